@@ -1,0 +1,79 @@
+// Locks on the files in the shared folder.
+//
+// These are open file description locks, which the system releases when the last process that has
+// one ends. Unlike an flock, one can be looked at without taking it, so asking who has a piece
+// never gets in a session's way.
+import file_details
+import io
+import system
+
+// A file counts as taken while this byte is locked.
+const taken_byte = 0
+
+pub type LockFolder { pub readonly path: Path }
+
+pub unique type Lock { pub readonly name: Text, file: io.File }
+
+// The folder has to exist. If it were made here, a mistyped path would give a session a folder of
+// its own, where everything is free.
+pub fn LockFolder.open(path: Path) -> LockFolder {
+  metadata = file_details.metadata(path, true) else fail io.error(path, :missing)
+  if metadata.kind is not :folder { fail io.error(path, :not_folder) }
+  LockFolder { path }
+}
+
+pub fn LockFolder.file_names(self) -> List<Text> { io.list_names(@path) }
+
+// Returns none at once if someone else has the lock. It lasts until the result is dropped.
+pub fn LockFolder.try_lock(self, name: Str) -> Lock? {
+  file = @open_for_locking(name)
+  match Disk.lock(file.handle, taken_byte, 1, :exclusive) {
+    :done => Lock { name, file }
+    :failed(:busy) => none
+    :failed(reason) => fail file.error(reason)
+  }
+}
+
+fn LockFolder.open_for_locking(self, name: Str) -> io.File {
+  // An io.Folder follows no link that someone has left in place of a lock file.
+  folder = io.Folder.open_to_edit(@path)
+
+  // Every engineer has to be able to lock the file, so only the folder's permissions limit who may.
+  // A chmod would come too late for a session that arrives just then, or after a crash.
+  file = without_umask(() => folder.open_to_write(name, mode: 0o666, durable: false))
+
+  // A second name could be another piece's, or that of a file that mustn't be written to.
+  if file_details.metadata_of(file).links > 1 {
+    fail io.Error { path: "{file.name} (it has a second hard link)", reason: :denied }
+  }
+
+  file
+}
+
+fn without_umask(open: fn() -> io.File fails io.Error) -> io.File {
+  umask = ProcessControl.umask(0)
+  file = open() catch e {
+    _ = ProcessControl.umask(umask)
+    fail e
+  }
+
+  _ = ProcessControl.umask(umask)
+  file
+}
+
+// Looks at a lock without taking it or changing anything.
+pub fn LockFolder.is_taken(self, name: Str) -> Bool {
+  file = io.Folder.open_to_read(@path).open(name) catch io.Error { reason: :missing, .. } {
+    return false
+  }
+
+  is_locked(file, taken_byte)
+}
+
+fn is_locked(file: io.File, byte: u8) -> Bool {
+  match Disk.is_locked(file.handle, byte, 1) {
+    :locked => true
+    :unlocked => false
+    :failed(reason) => fail file.error(reason)
+  }
+}

@@ -1,0 +1,38 @@
+import system { Disks }
+import unix { FakeProcess }
+import ./studio { empty_studio }
+
+with Fs, Disk, Disks, FileInfo, FileControl = empty_studio(),
+  Process, ProcessControl = FakeProcess.new()
+
+test "a lock keeps others out until it's dropped" {
+  folder = LockFolder.open("studio")
+  lock = folder.try_lock("gong.lock") else panic("it's free")
+  expect folder.is_taken("gong.lock") and folder.try_lock("gong.lock") is none
+
+  _ = take lock
+  expect not folder.is_taken("gong.lock") and folder.try_lock("gong.lock") is not none
+}
+
+test "looking at a lock makes no file" {
+  folder = LockFolder.open("studio")
+  expect not folder.is_taken("gong.lock") and folder.file_names().is_empty()
+}
+
+test "a folder that's missing isn't made" {
+  expect LockFolder.open("stduio") fails io.Error { reason: :missing, .. }
+}
+
+test "a link in place of a lock file is refused" {
+  folder = LockFolder.open("studio")
+  io.save("studio/take.wav", "music")
+  file_details.make_symlink("take.wav", "studio/gong.lock")
+  file_details.make_hard_link("studio/take.wav", "studio/drum.lock")
+  expect folder.try_lock("gong.lock") fails io.Error { reason: :link, .. }
+  expect folder.try_lock("drum.lock") fails io.Error { reason: :denied, .. }
+}
+
+test "a disk that can't lock is a failure, and not a free or a taken piece" {
+  Disk.lock.answer_next(:failed(:unsupported))
+  expect LockFolder.open("studio").try_lock("gong.lock") fails io.Error { reason: :unsupported, .. }
+}
