@@ -6,13 +6,31 @@
 import file_details
 import io
 import system
+import ./notes { Note }
 
 // A file counts as taken while this byte is locked.
 const taken_byte = 0
 
+// The holder locks this one too once it has written its note. Until then, the note in the file is
+// an earlier session's.
+const signed_byte = 1
+
+// A larger file is something that was copied over a lock file, and isn't read.
+const max_note_bytes = 16 << 20
+
 pub type LockFolder { pub readonly path: Path }
 
 pub unique type Lock { pub readonly name: Text, file: io.File }
+
+pub type State = free | held(Note) | held_unsigned
+
+pub fn State.describe(self, now: Moment) -> Text {
+  match self {
+    :free => "free"
+    :held(note) => "held by {note.describe(now)}"
+    :held_unsigned => "held by a process that has left no note"
+  }
+}
 
 // The folder has to exist. If it were made here, a mistyped path would give a session a folder of
 // its own, where everything is free.
@@ -61,13 +79,33 @@ fn without_umask(open: fn() -> io.File fails io.Error) -> io.File {
   file
 }
 
+// Says who has this lock. The note is written in place, since a new file would have no lock on it.
+pub fn Lock.sign(self, note: Note) {
+  contents = note.encode()
+  @file.write_at(0, contents)
+  @file.resize(contents.size)
+  if Disk.lock(@file.handle, signed_byte, 1, :exclusive) is :failed(reason) {
+    fail @file.error(reason)
+  }
+}
+
 // Looks at a lock without taking it or changing anything.
-pub fn LockFolder.is_taken(self, name: Str) -> Bool {
+pub fn LockFolder.inspect(self, name: Str) -> State {
   file = io.Folder.open_to_read(@path).open(name) catch io.Error { reason: :missing, .. } {
-    return false
+    return :free
   }
 
-  is_locked(file, taken_byte)
+  if not is_locked(file, taken_byte) { return :free }
+  if not is_locked(file, signed_byte) { return :held_unsigned }
+  if read_note(file) is some(note) { :held(note) } else { :held_unsigned }
+}
+
+fn read_note(file: io.File) -> Note? {
+  contents = file.read_all(max_note_bytes) catch io.Error { reason: :too_large | :changed, .. } {
+    return none
+  }
+
+  notes.decode(contents)
 }
 
 fn is_locked(file: io.File, byte: u8) -> Bool {

@@ -1,6 +1,6 @@
 import system { Disks }
 import unix { FakeProcess }
-import ./studio { empty_studio }
+import ./studio { empty_studio, note_of }
 
 with Fs, Disk, Disks, FileInfo, FileControl = empty_studio(),
   Process, ProcessControl = FakeProcess.new()
@@ -8,15 +8,15 @@ with Fs, Disk, Disks, FileInfo, FileControl = empty_studio(),
 test "a lock keeps others out until it's dropped" {
   folder = LockFolder.open("studio")
   lock = folder.try_lock("gong.lock") else panic("it's free")
-  expect folder.is_taken("gong.lock") and folder.try_lock("gong.lock") is none
+  expect folder.inspect("gong.lock") is :held_unsigned and folder.try_lock("gong.lock") is none
 
   _ = take lock
-  expect not folder.is_taken("gong.lock") and folder.try_lock("gong.lock") is not none
+  expect folder.inspect("gong.lock") is :free and folder.try_lock("gong.lock") is not none
 }
 
 test "looking at a lock makes no file" {
   folder = LockFolder.open("studio")
-  expect not folder.is_taken("gong.lock") and folder.file_names().is_empty()
+  expect folder.inspect("gong.lock") is :free and folder.file_names().is_empty()
 }
 
 test "a folder that's missing isn't made" {
@@ -35,4 +35,23 @@ test "a link in place of a lock file is refused" {
 test "a disk that can't lock is a failure, and not a free or a taken piece" {
   Disk.lock.answer_next(:failed(:unsupported))
   expect LockFolder.open("studio").try_lock("gong.lock") fails io.Error { reason: :unsupported, .. }
+}
+
+test "a leftover note blocks nobody, and is never taken for the holder's" {
+  folder = LockFolder.open("studio")
+  io.save("studio/gong.lock", note_of("Somebody who crashed").encode())
+  expect folder.inspect("gong.lock") is :free
+
+  lock = folder.try_lock("gong.lock") else panic("it's free")
+  expect folder.inspect("gong.lock") is :held_unsigned
+  lock.sign(note_of("Ayu"))
+  expect folder.inspect("gong.lock") == :held(note_of("Ayu"))
+}
+
+test "whatever is written over a note, the lock still counts" (scribble: List<u8>) {
+  folder = LockFolder.open("studio")
+  lock = folder.try_lock("gong.lock") else panic("it's free")
+  lock.sign(note_of("Ayu"))
+  io.open_to_write("studio/gong.lock").write_at(0, scribble)
+  expect folder.inspect("gong.lock") is not :free and folder.try_lock("gong.lock") is none
 }

@@ -19,7 +19,7 @@ Options is cli.Cli { dir as "-d --dir FOLDER", action as "COMMAND" }
 const folder_error: u8 = 74
 
 fn show_status(path: Path) -> u8 {
-  for line in status.report(LockFolder.open(path)) { Console.print(line) }
+  for line in status.report(LockFolder.open(path), Clock.now()) { Console.print(line) }
   0
 }
 

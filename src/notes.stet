@@ -1,0 +1,38 @@
+// The note that a session writes in a file that it has locked. A note is only ever shown to people.
+// It has no say in whether a piece is free.
+import json { Json }
+import printf
+
+pub data Session is Json { name: Text, pid: Int, host: Text }
+pub data Note is Json { session: Session, since: Moment }
+
+pub fn Note.encode(self) -> Text { json.encode(self) + "\n" }
+
+pub fn decode(contents: [u8]) -> Note? { json.try_decode<Note>(try contents.utf8()) }
+
+// Returns a phrase such as "Ayu (pid 41 on booth) for 1m5s". Anyone may have written the note, so
+// it's made safe for a terminal.
+pub fn Note.describe(self, now: Moment) -> Text {
+  // The writer's clock may be ahead of this one.
+  age = describe_age(max((now - @since).seconds(), 0))
+  printf.replace_control_chars("{@session.name} (pid {@session.pid} on {@session.host}) for {age}")
+}
+
+fn describe_age(seconds: Int) -> Text {
+  if seconds < 60 { return "{seconds}s" }
+  minutes = seconds / 60
+  if minutes < 60 { "{minutes}m{seconds % 60}s" } else { "{minutes / 60}h{minutes % 60}m" }
+}
+
+test "a note reads back" (session: Session) {
+  note = Note { session, since: Moment.from_seconds(1_800_000_000) }
+  expect decode(note.encode()) == note
+}
+
+test "a note is shown with its age, and can't control the terminal" {
+  start = Moment.epoch()
+  note = Note { session: Session { name: "Ayu\n", pid: 41, host: "booth" }, since: start }
+  expect note.describe(start + 65.4s) == "Ayu� (pid 41 on booth) for 1m5s"
+  expect note.describe(start + 26h + 5m).ends_with(" for 26h5m")
+  expect note.describe(start - 1h).ends_with(" for 0s")
+}
