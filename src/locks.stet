@@ -22,6 +22,9 @@ pub type LockFolder { pub readonly path: Path }
 
 pub unique type Lock { pub readonly name: Text, file: io.File }
 
+// What a lock's name leads to now. A lock keeps others out only while that's the locked file.
+pub type Placement = in_place | deleted | replaced
+
 pub type State = free | held(Note) | held_unsigned
 
 pub fn State.describe(self, now: Moment) -> Text {
@@ -87,6 +90,13 @@ pub fn Lock.sign(self, note: Note) {
   if Disk.lock(@file.handle, signed_byte, 1, :exclusive) is :failed(reason) {
     fail @file.error(reason)
   }
+}
+
+pub fn LockFolder.placement(self, lock: Lock) -> Placement {
+  found = io.stat_no_follow("{@path}/{lock.name}") else return :deleted
+
+  // The locked file is open, so its inode can't have been given to another.
+  if found.is_same_file(lock.file.stat()) { :in_place } else { :replaced }
 }
 
 // Looks at a lock without taking it or changing anything.

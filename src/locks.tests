@@ -55,3 +55,13 @@ test "whatever is written over a note, the lock still counts" (scribble: List<u8
   io.open_to_write("studio/gong.lock").write_at(0, scribble)
   expect folder.inspect("gong.lock") is not :free and folder.try_lock("gong.lock") is none
 }
+
+test "a lock file that's deleted or replaced is out of place" {
+  folder = LockFolder.open("studio")
+  lock = folder.try_lock("gong.lock") else panic("it's free")
+  expect folder.placement(lock) is :in_place
+  io.remove("studio/gong.lock")
+  expect folder.placement(lock) is :deleted
+  io.save("studio/gong.lock", "")
+  expect folder.placement(lock) is :replaced
+}
