@@ -1,22 +1,86 @@
+// gear run GEAR... -- COMMAND...
 // gear status
 import cli
 import io
 import settings
+import unix
+import ./exit_codes
+import ./kit
 import ./locks { LockFolder }
+import ./messages { say }
+import ./notes { Note, Session }
+import ./pieces { Piece }
+import ./recording { CommandLine }
 import ./status
 
-// Locks all the gear that a recording session needs, or none of it.
+// Locks all the gear that a recording session needs, or none of it, and runs its command:
+//
+//     gear run slendro big-gong recorder -- arecord take.wav
 data Options {
   dir: cli.File?,  // the shared folder of lock files, in place of $GEAR_DIR
   action: Action,
 }
 
 type Action =
-  | status  // show who has each piece
+  | run(words: List<Word>, Run)  // lock the gear, and run the command that follows --
+  | status                       // show who has each piece
+
+type Word = word(Text) | separator
+
+data Run {
+  name: Text?,  // what others see this session as, in place of $USER
+}
 
 Options is cli.Cli { dir as "-d --dir FOLDER", action as "COMMAND" }
+Word is cli.Cli { word as "GEAR", separator as "--" }
+Run is cli.Cli { name as "--as NAME" }
 
-const folder_error: u8 = 74
+data Request { gear: List<Piece>, command: CommandLine }
+
+fn parse_request(words: [Word]) -> Request {
+  separator = words.find_where(word => word is :separator) else words.size
+  gear = pieces.parse_all(texts(words[..separator])) catch pieces.BadName { name } {
+    rule: LogLine = "begin with a letter or a digit, and have only those (in ASCII), - _ and ."
+    fail cli.invalid("gear", "{name} can't be a piece's name, which has to {rule}")
+  }
+
+  if gear.is_empty() { fail cli.invalid("gear", "name at least one piece of gear") }
+  command = CommandLine.of(texts(words[separator..]))
+    else fail cli.invalid("gear", "put -- and a command after the gear")
+  Request { gear, command }
+}
+
+fn texts(words: [Word]) -> List<Text> {
+  words.filter_map(word => if word is :word(text) { copy text } else { none })
+}
+
+fn this_session(name: Text?) -> Session {
+  Session {
+    name: name else Env.get("USER").map(user => "{user}") else "user {Process.user()}",
+    pid: Process.pid(),
+    host: if Process.host_name() is :ok(host) { host } else { "an unknown host" },
+  }
+}
+
+fn run_session(folder: LockFolder, request: Request, options: Run) -> u8 {
+  recording.check_command(request.command)
+  note = Note { session: this_session(options.name), since: Clock.now() }
+  match kit.try_claim(folder, request.gear, note) {
+    :claimed(gear) => exit_codes.after_take(recording.run(request.command, gear))
+    :blocked(piece) => {
+      say("{piece} is {folder.inspect(pieces.file_name(piece)).describe(Clock.now())}")
+      exit_codes.gear_is_taken
+    }
+  }
+}
+
+fn run(path: Path, words: [Word], options: Run) -> u8 {
+  request = parse_request(words) catch e { return cli.report(e) }
+  run_session(LockFolder.open(path), request, options) catch recording.CannotStart { reason } {
+    say("can't run {request.command[0]}: {reason}")
+    if reason is :missing { exit_codes.not_found } else { exit_codes.cannot_run }
+  }
+}
 
 fn show_status(path: Path) -> u8 {
   for line in status.report(LockFolder.open(path), Clock.now()) { Console.print(line) }
@@ -30,8 +94,9 @@ fn main() -> u8 {
     else return cli.report(cli.invalid("gear", "name the shared folder with --dir or GEAR_DIR"))
 
   match options.action {
+    :run(words, run_options) => run(path, words, run_options)
     :status => show_status(path)
   } catch e {
-    io.report(folder_error, "gear: {e}")
+    io.report(exit_codes.folder_error, "gear: {e}")
   }
 }

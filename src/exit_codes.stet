@@ -1,0 +1,14 @@
+// The codes that gear exits with. Its own are from sysexits.h, or are the ones that shells use.
+import ./recording { Ending }
+
+pub const folder_error: u8 = 74
+pub const gear_is_taken: u8 = 75
+pub const cannot_run: u8 = 126
+pub const not_found: u8 = 127
+
+pub fn after_take(ending: Ending) -> u8 {
+  match ending {
+    :exited(code) => u8(code)
+    :killed(signal) => u8(128 + signal)
+  }
+}

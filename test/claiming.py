@@ -1,0 +1,35 @@
+#!/usr/bin/env python3
+"""Getting the gear, and running the command."""
+import os
+import unittest
+
+from studio import StudioTest, write
+
+
+class Claiming(StudioTest):
+    def test_the_command_gets_its_streams_and_arguments_as_they_are(self):
+        script = 'cat; printf %s "$0" >&2; exit 7'
+        result = self.gear("run", "gong", "--", "sh", "-c", script, b"-\xff x", input=b"music")
+        self.assertEqual((result.returncode, result.stdout, result.stderr), (7, b"music", b"-\xff x"))
+
+    def test_anyone_can_use_the_lock_files_and_the_command_keeps_its_umask(self):
+        result = self.gear("run", "gong", "--", "sh", "-c", "umask", umask=0o077)
+        self.assertEqual(result.stdout, b"0077\n")
+        self.assertEqual(os.stat("studio/gong.lock").st_mode & 0o777, 0o666)
+
+    def test_a_command_that_cannot_run(self):
+        write("not-executable")
+        self.assertEqual(self.gear("run", "gong", "--", "./not-executable").returncode, 126)
+        self.assertEqual(self.gear("run", "gong", "--", "./missing").returncode, 127)
+
+    def test_a_lock_file_of_any_age_is_held_until_the_take_ends(self):
+        ayu = self.start("Ayu", "gong").started()
+        os.utime("studio/gong.lock", (0, 0))
+        budi = self.start("Budi", "gong", "true")
+        budi.says(f"gong is held by Ayu (pid {ayu.pid} ")
+        self.assertEqual(budi.wait(), 75)
+        self.assertEqual(ayu.finish(), 0)
+        self.assertEqual(self.status(), "gong: free\n")
+
+
+unittest.main()

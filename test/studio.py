@@ -1,0 +1,87 @@
+"""What the scripts share. They run the built program, $PROGRAM, with real locks and processes."""
+import os
+import signal
+import subprocess
+import tempfile
+import time
+import unittest
+
+PROGRAM = os.environ["PROGRAM"]
+PATIENCE = 30  # Seconds. Only a test that fails waits this long.
+
+# A take that lasts until the test calls `finish`, or until the test's folder is gone.
+TAKE = 'touch "$0.started"; while [ -e "$0.started" ]; do sleep 0.02; done'
+
+
+def read(path):
+    with open(path) as file:
+        return file.read()
+
+
+def write(path, text=""):
+    with open(path, "w") as file:
+        file.write(text)
+
+
+def wait_until(condition, what):
+    deadline = time.monotonic() + PATIENCE
+    while not condition():
+        assert time.monotonic() < deadline, f"gave up waiting for {what}"
+        time.sleep(0.01)
+
+
+def wait_for_file(path):
+    wait_until(lambda: os.path.exists(path), path)
+
+
+class Session(subprocess.Popen):
+    """A `gear run` in the background, with no terminal. Its script gets its name as $0."""
+
+    def __init__(self, name, gear, script=TAKE, **options):
+        self.name = name
+        with open(f"{name}.log", "w") as log:
+            super().__init__(
+                [PROGRAM, "run", "--as", name, *gear.split(), "--", "sh", "-c", script, name],
+                **{"stdin": subprocess.DEVNULL, "stderr": log, "start_new_session": True, **options},
+            )
+
+    def log(self):
+        return read(f"{self.name}.log")
+
+    def says(self, text):
+        wait_until(lambda: text in self.log(), f"{self.name} to say {text!r}")
+
+    def started(self):
+        wait_for_file(f"{self.name}.started")
+        return self
+
+    def finish(self):
+        os.remove(f"{self.name}.started")
+        return self.wait(PATIENCE)
+
+
+class StudioTest(unittest.TestCase):
+    """Gives each test a folder of its own, with the shared folder in it as studio/."""
+
+    def setUp(self):
+        # Children would inherit these as ignored if the tests were started in the background.
+        for kind in (signal.SIGINT, signal.SIGQUIT, signal.SIGHUP):
+            signal.signal(kind, signal.SIG_DFL)
+        folder = tempfile.TemporaryDirectory(dir=os.getcwd())
+        self.addCleanup(folder.cleanup)
+        self.addCleanup(os.chdir, os.getcwd())
+        os.chdir(folder.name)
+        os.mkdir("studio")
+        os.environ["GEAR_DIR"] = "studio"
+
+    def start(self, *arguments, **options):
+        session = Session(*arguments, **options)
+        self.addCleanup(session.wait)
+        self.addCleanup(session.kill)
+        return session
+
+    def gear(self, *arguments, **options):
+        return subprocess.run([PROGRAM, *arguments], capture_output=True, timeout=PATIENCE, **options)
+
+    def status(self):
+        return self.gear("status", check=True, text=True).stdout
