@@ -5,13 +5,13 @@ import io
 import settings
 import unix
 import ./exit_codes
-import ./kit
 import ./locks { LockFolder }
 import ./messages { say }
-import ./notes { Note, Session }
+import ./notes { Session }
 import ./pieces { Piece }
 import ./recording { CommandLine }
 import ./status
+import ./waiting
 
 // Locks all the gear that a recording session needs, or none of it, and runs its command:
 //
@@ -28,12 +28,13 @@ type Action =
 type Word = word(Text) | separator
 
 data Run {
-  name: Text?,  // what others see this session as, in place of $USER
+  name: Text?,      // what others see this session as, in place of $USER
+  wait: Duration?,  // give up after this long, such as 10m, or 0s to try just once
 }
 
 Options is cli.Cli { dir as "-d --dir FOLDER", action as "COMMAND" }
 Word is cli.Cli { word as "GEAR", separator as "--" }
-Run is cli.Cli { name as "--as NAME" }
+Run is cli.Cli { name as "--as NAME", wait as "-w --wait DURATION" }
 
 data Request { gear: List<Piece>, command: CommandLine }
 
@@ -64,14 +65,10 @@ fn this_session(name: Text?) -> Session {
 
 fn run_session(folder: LockFolder, request: Request, options: Run) -> u8 {
   recording.check_command(request.command)
-  note = Note { session: this_session(options.name), since: Clock.now() }
-  match kit.try_claim(folder, request.gear, note) {
-    :claimed(gear) => exit_codes.after_take(recording.run(request.command, gear))
-    :blocked(piece) => {
-      say("{piece} is {folder.inspect(pieces.file_name(piece)).describe(Clock.now())}")
-      exit_codes.gear_is_taken
-    }
-  }
+  session = this_session(options.name)
+  gear = waiting.claim_gear(folder, request.gear, session, options.wait else forever)
+    else return exit_codes.gear_is_taken
+  exit_codes.after_take(recording.run(request.command, gear))
 }
 
 fn run(path: Path, words: [Word], options: Run) -> u8 {

@@ -1,5 +1,6 @@
 // These tests run the real main on a simulated machine. The scripts in test/ use a real one.
 import exec { Script }
+import tasks
 import server/scenarios { CommandResult, run_command, start_command, wait, write_file }
 
 with scenarios
@@ -44,7 +45,7 @@ test "a session is told who has its gear, and doesn't start" {
   in_studio(() => {
     _ = start_command("run --as Ayu Gong recorder -- record")
     wait(5s)
-    budi = run_command("run drum gong -- tune")
+    budi = run_command("run --wait 0s drum gong -- tune")
     expect budi.exit_code == 75 and budi.stderr.contains("gong is held by Ayu (pid ")
     expect Exec.calls == [["record"]]
     expect run_command("run drum -- tune") == CommandResult {}
@@ -62,5 +63,51 @@ test "a mistake in the command line locks nothing and runs nothing" {
     }
 
     expect Exec.calls.is_empty() and run_command("status").stdout == ""
+  })
+}
+
+test "a session waits empty-handed, is told each holder once, and starts when all is free" {
+  in_studio(() => {
+    _ = start_command("run --as Ayu gong -- record")
+    wait(5s)
+    budi = start_command("run --as Budi drum gong recorder -- tune")
+    wait(20s)
+
+    // Budi isn't sitting on the drum or the recorder, so Citra gets them at her first attempt.
+    _ = start_command("run --as Citra --wait 0s drum recorder -- record")
+    wait(50s)
+    expect Exec.calls == [["record"], ["record"]]
+
+    expect budi.wait_for_exit(12s) == 0 and Exec.calls.size == 3
+    expect budi.stderr().lines().map(line => copy line.cut('(').0) == [
+      "gear: gong is held by Ayu ",
+      "gear: drum is held by Citra ",
+      "gear: recorder is held by Citra ",
+    ]
+  })
+}
+
+test "a session gives up when its time is up, and not before" {
+  in_studio(() => {
+    _ = start_command("run gong -- record")
+    wait(1s)
+    budi = start_command("run --wait 10s gong -- tune")
+    expect budi.wait_for_exit(9.9s) is none and budi.wait_for_exit(200ms) == 75
+    expect budi.stderr().ends_with("gear: gave up waiting for gong, and didn't run the command\n")
+    expect Exec.calls == [["record"]]
+  })
+}
+
+test "sessions that want each other's gear all get a turn, and never at once" {
+  in_studio(() => {
+    Exec.register("strike", Script { steps: [:sleep(20s)] })
+    wants = ["gong drum", "drum flute", "flute gong"]
+    began = Clock.monotonic()
+    results =
+      simulate(only: [], () => tasks.map_index(3, at => run_command("run {wants[at]} -- strike")))
+
+    // Each pair shares a piece, so any overlap would make this shorter.
+    expect results.all(result => result.exit_code == 0) and Exec.calls.size == 3
+    expect Clock.monotonic() - began >= 60s
   })
 }

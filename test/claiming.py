@@ -1,9 +1,10 @@
 #!/usr/bin/env python3
 """Getting the gear, and running the command."""
 import os
+import random
 import unittest
 
-from studio import StudioTest, write
+from studio import PATIENCE, StudioTest, write
 
 
 class Claiming(StudioTest):
@@ -27,9 +28,21 @@ class Claiming(StudioTest):
         os.utime("studio/gong.lock", (0, 0))
         budi = self.start("Budi", "gong", "true")
         budi.says(f"gong is held by Ayu (pid {ayu.pid} ")
-        self.assertEqual(budi.wait(), 75)
+        self.assertEqual(self.gear("run", "--wait", "0s", "gong", "--", "true").returncode, 75)
+        self.assertIsNone(budi.poll())
         self.assertEqual(ayu.finish(), 0)
+        self.assertEqual(budi.wait(PATIENCE), 0)
         self.assertEqual(self.status(), "gong: free\n")
+
+    def test_a_crowd_never_shares_a_piece(self):
+        def take(gear):  # mkdir fails if another take has marked the same piece.
+            return f"mkdir {gear} && sleep 0.02 && rmdir {gear}"
+
+        chooser = random.Random(1)
+        gear = ["gong", "kendang", "pelog", "recorder", "slendro", "suling"]
+        wants = [" ".join(chooser.sample(gear, 3)) for _ in range(40)]
+        crowd = [self.start(f"s{n}", want, take(want)) for n, want in enumerate(wants)]
+        self.assertEqual([session.wait(4 * PATIENCE) for session in crowd], [0] * len(crowd))
 
 
 unittest.main()
