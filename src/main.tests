@@ -1,7 +1,7 @@
 // These tests run the real main on a simulated machine. The scripts in test/ use a real one.
 import exec { Script }
 import tasks
-import server/scenarios { CommandResult, run_command, start_command, wait, write_file }
+import server/scenarios { CommandResult, remove_file, run_command, start_command, wait, write_file }
 
 with scenarios
 
@@ -109,5 +109,53 @@ test "sessions that want each other's gear all get a turn, and never at once" {
     // Each pair shares a piece, so any overlap would make this shorter.
     expect results.all(result => result.exit_code == 0) and Exec.calls.size == 3
     expect Clock.monotonic() - began >= 60s
+  })
+}
+
+// Returns the lines that status prints, without the process IDs and times.
+fn status_lines() -> List<Text> {
+  run_command("status").stdout.lines().map(line => {
+    (start, rest) = line.cut_text(" (pid ")
+    if (rest else "").cut(',').1 is some(wants) { "{start},{wants}" } else { copy start }
+  })
+}
+
+test "status shows who's waiting, longest first, and leaves out a waiter that crashed" {
+  in_studio(() => {
+    _ = start_command("run --as Ayu gong -- record")
+    wait(2s)
+    budi = start_command("run --as Budi gong -- tune")
+    wait(2s)
+    _ = start_command("run --as Citra gong drum -- tune")
+    wait(2s)
+    expect status_lines() == [
+      "drum: free",
+      "gong: held by Ayu",
+      "waiting: Budi, wants gong",
+      "waiting: Citra, wants drum, gong",
+    ]
+
+    budi.signal(:kill)
+    wait(2s)
+    expect status_lines()[2..] == ["waiting: Citra, wants drum, gong"]
+
+    _ = start_command("run --as Dewi gong -- tune")
+    remove_file("studio/2.waiting")
+    wait(2s)
+    expect status_lines()[2..] == ["waiting: Citra, wants drum, gong", "waiting: Dewi, wants gong"]
+
+    wait(1m)
+    expect status_lines() == ["drum: free", "gong: free"]
+  })
+}
+
+test "a session that can't be listed says so once, and still gets its turn" {
+  in_studio(() => {
+    write_file("studio/1.waiting/in-the-way", "")
+    _ = start_command("run gong -- record")
+    wait(1s)
+    budi = run_command("run gong -- tune")
+    expect budi.exit_code == 0 and budi.stderr.count("won't be listed") == 1
+    expect run_command("status") == CommandResult { stdout: "gong: free\n" }
   })
 }

@@ -2,9 +2,12 @@
 // It has no say in whether a piece is free.
 import json { Json }
 import printf
+import ./pieces { Piece }
 
 pub data Session is Json { name: Text, pid: Int, host: Text }
-pub data Note is Json { session: Session, since: Moment }
+
+// Only a session that's waiting lists what it `wants`.
+pub data Note is Json { session: Session, since: Moment, wants: List<Piece> = [] }
 
 pub fn Note.encode(self) -> Text { json.encode(self) + "\n" }
 

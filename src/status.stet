@@ -1,14 +1,19 @@
 // What `gear status` prints.
 import ./locks { LockFolder }
 import ./pieces
+import ./seats
 
-// Returns a line for each piece that has a lock file.
+// Returns a line for each piece that has a lock file, and then one for each session that's waiting.
 pub fn report(folder: LockFolder, now: Moment) -> List<Text> {
   var lines = List<Text>()
   for name in folder.file_names() {
     piece = pieces.of_file_name(name) else continue
     state = folder.inspect(name).describe(now) catch e { "unknown: {e.unquoted()}" }
     lines.push("{piece}: {state}")
+  }
+
+  for note in seats.waiters(folder) {
+    lines.push("waiting: {note.describe(now)}, wants {note.wants.join(", ")}")
   }
 
   lines

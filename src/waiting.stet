@@ -2,12 +2,16 @@
 import tasks
 import ./delays { Backoff }
 import ./kit { Kit }
-import ./locks { LockFolder, State }
+import ./locks { Lock, LockFolder, State }
 import ./messages { say }
 import ./notes { Note, Session }
 import ./pieces { Piece }
+import ./seats
 
 type Holders = List<(Piece, State)>
+
+// Whether this session shows up as waiting. After `failed`, it has said why it doesn't.
+type Listing = unlisted | seated(Lock) | failed
 
 // Returns none if the gear is still taken after `patience`.
 pub fn claim_gear(
@@ -17,7 +21,8 @@ pub fn claim_gear(
   patience: Duration,
 ) -> Kit? {
   began = Clock.monotonic()
-  var backoff = Backoff.new(), announced = Holders()
+  waiting_note = Note { session, since: Clock.now(), wants: copy wanted }
+  var backoff = Backoff.new(), announced = Holders(), listing = Listing.unlisted
   loop {
     blocker = match kit.try_claim(folder, wanted, Note { session, since: Clock.now() }) {
       :claimed(gear) => return gear
@@ -37,6 +42,7 @@ pub fn claim_gear(
       return none
     }
 
+    listing.renew(folder, waiting_note)
     _ = tasks.sleep(min(Duration.from_ms(backoff.next_ms()), time_left))
   }
 }
@@ -49,4 +55,19 @@ fn find_holders(folder: LockFolder, wanted: [Piece]) -> Holders {
   }
 
   holders
+}
+
+// Takes a seat, or a new one if its file was tidied away. The list is only for show, so a session
+// that can't get on it goes on waiting.
+fn Listing.renew(edit self, folder: LockFolder, note: Note) {
+  {
+    if self is :seated(seat) and folder.placement(seat) is :in_place { return }
+    self = :seated(seats.sit(folder, note))
+  } catch e {
+    if self is not :failed {
+      say("this session won't be listed as waiting: {e.unquoted()}")
+    }
+
+    self = :failed
+  }
 }
