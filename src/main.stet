@@ -3,6 +3,7 @@
 import cli
 import io
 import settings
+import sockets
 import unix
 import ./exit_codes
 import ./locks { LockFolder }
@@ -11,6 +12,7 @@ import ./notes { Session }
 import ./pieces { Piece }
 import ./recording { CommandLine }
 import ./status
+import ./takes
 import ./waiting
 
 // Locks all the gear that a recording session needs, or none of it, and runs its command:
@@ -68,7 +70,14 @@ fn run_session(folder: LockFolder, request: Request, options: Run) -> u8 {
   session = this_session(options.name)
   gear = waiting.claim_gear(folder, request.gear, session, options.wait else forever)
     else return exit_codes.gear_is_taken
-  exit_codes.after_take(recording.run(request.command, gear))
+  ending = takes.run(request.command, gear)
+
+  // A shell treats a command that a signal ended differently from one that returned the same code.
+  if ending is :killed(number) and unix.SignalKind.of_number(number) is some(signal) {
+    if signal is :int | :term | :hup { Signals.exit_with_signal(signal) }
+  }
+
+  exit_codes.after_take(ending)
 }
 
 fn run(path: Path, words: [Word], options: Run) -> u8 {

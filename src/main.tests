@@ -159,3 +159,27 @@ test "a session that can't be listed says so once, and still gets its turn" {
     expect run_command("status") == CommandResult { stdout: "gong: free\n" }
   })
 }
+
+test "a signal reaches the take, and the gear is held until the take ends" {
+  in_studio(() => {
+    Exec.register("stubborn", Script { steps: [:sleep(1m)], ignores_signals: true, code: 4 })
+    ayu = start_command("run --as Ayu gong -- stubborn")
+    wait(1s)
+    ayu.signal(each(:int, :term, :hup, :usr1))
+    expect ayu.wait_for_exit(50s) is none and status_lines() == ["gong: held by Ayu"]
+    expect ayu.wait_for_exit(10s) == 4
+  })
+}
+
+test "a signal ends a session that's waiting, and its command never runs" {
+  in_studio(() => {
+    _ = start_command("run --as Ayu gong -- record")
+    wait(1s)
+    budi = start_command("run gong -- tune")
+    wait(1s)
+    budi.signal(:term)
+    expect budi.wait_for_exit(1s) == 143 and status_lines() == ["gong: held by Ayu"]
+    wait(2m)
+    expect Exec.calls == [["record"]]
+  })
+}

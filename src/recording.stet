@@ -1,10 +1,16 @@
 // Runs the session's command.
 import exec
 import system
+import tasks
+import unix
 import ./kit { Kit }
+import ./messages { say }
 
 // `killed` holds the signal's number.
 pub type Ending = exited(Int) | killed(Int)
+
+// Dropping one kills its command.
+pub unique type Recording { child: exec.Child, group: Int, pub readonly ending: Ending? = none }
 
 pub data CannotStart { reason: system.FsError }
 
@@ -17,24 +23,42 @@ pub fn check_command(line: CommandLine) {
   exec.check_exists(command_of(line)) catch reason { fail CannotStart { reason } }
 }
 
-// Runs the command to its end. Only a session that has all of its gear has a Kit to pass.
-pub fn run(line: CommandLine, _gear: Kit) -> Ending {
+// Only a session that has all of its gear has a Kit to pass.
+pub fn start(line: CommandLine, _gear: Kit) -> Recording {
   options = exec.Start {
     input: :inherit,
     output: :inherit,
     error: :inherit,
     passes_inherited_fds: true,
+    // In gear's own group, it would get Ctrl-C twice: from the terminal, and then from gear.
+    group: :new_group,
   }
 
-  child = match exec.start(command_of(line), options) {
-    :started(started) => started
+  match exec.start(command_of(line), options) {
+    :started(child) => Recording { group: Exec.pid(child), child }
     :not_runnable => fail CannotStart { reason: :invalid }
     :failed(reason) => fail CannotStart { reason }
   }
+}
 
-  match exec.wait_for_end(child) {
-    :exited(code) => :exited(code)
-    :killed(signal) => :killed(signal)
-    :gone | :timed_out => panic("the command is waited for once, and with no time limit")
+// Waits for the command to end or be paused. It loses nothing if it's canceled.
+pub fn Recording.wait(edit self) {
+  if @ending is not none {
+    _ = tasks.sleep(forever)
+    return
+  }
+
+  match Exec.wait(@child) {
+    :exited(code) => @ending = :exited(code)
+    :killed(signal) => @ending = :killed(signal)
+    :stopped(_) | :timed_out | :canceled => {}
+    :closed | :malformed => panic("the command's end was missed")
+  }
+}
+
+// Sends a signal to the command and all that it started.
+pub fn Recording.pass_on(self, signal: unix.SignalKind) {
+  if ProcessControl.signal_group(@group, signal) is :failed(reason) and reason is not :missing {
+    say("couldn't pass SIG{signal.name.upper_ascii()} on to the command: {reason}")
   }
 }
