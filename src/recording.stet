@@ -4,13 +4,19 @@ import system
 import tasks
 import unix
 import ./kit { Kit }
+import ./leftovers
 import ./messages { say }
 
 // `killed` holds the signal's number.
 pub type Ending = exited(Int) | killed(Int)
 
 // Dropping one kills its command.
-pub unique type Recording { child: exec.Child, group: Int, pub readonly ending: Ending? = none }
+pub unique type Recording {
+  child: exec.Child,
+  group: Int,
+  ending: Ending? = none,
+  has_announced_leftovers: Bool = false,
+}
 
 pub data CannotStart { reason: system.FsError }
 
@@ -34,6 +40,7 @@ pub fn start(line: CommandLine, _gear: Kit) -> Recording {
     group: :new_group,
   }
 
+  leftovers.start_adopting()
   match exec.start(command_of(line), options) {
     :started(child) => Recording { group: Exec.pid(child), child }
     :not_runnable => fail CannotStart { reason: :invalid }
@@ -58,7 +65,27 @@ pub fn Recording.wait(edit self) {
 
 // Sends a signal to the command and all that it started.
 pub fn Recording.pass_on(self, signal: unix.SignalKind) {
-  if ProcessControl.signal_group(@group, signal) is :failed(reason) and reason is not :missing {
-    say("couldn't pass SIG{signal.name.upper_ascii()} on to the command: {reason}")
+  // Once a group is empty its number may be reused, so only those with a known member get it.
+  var groups = leftovers.find().filter_map(leftover => leftover.group)
+  if @ending is none { groups.push(@group) }
+  for group in Set.of(groups) {
+    if ProcessControl.signal_group(group, signal) is :failed(reason) and reason is not :missing {
+      say("couldn't pass SIG{signal.name.upper_ascii()} on to the command: {reason}")
+    }
   }
+}
+
+// Returns the command's ending once the whole take is over, which is when the gear can be released.
+pub fn Recording.outcome(edit self) -> Ending? {
+  _ = leftovers.reap()
+  ending = try @ending
+  if leftovers.are_gone() { return ending }
+
+  if not @has_announced_leftovers {
+    pids = leftovers.find().map(leftover => "{leftover.pid}").join(", ")
+    say("the command has ended, but the gear is kept until what it left running does (pid {pids})")
+    @has_announced_leftovers = true
+  }
+
+  none
 }

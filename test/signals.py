@@ -1,10 +1,13 @@
 #!/usr/bin/env python3
-"""Passing signals along."""
+"""Passing signals along, and knowing when a take is over."""
 import os
 import signal
 import unittest
 
-from studio import PATIENCE, TAKE, StudioTest, read, wait_for_file
+from studio import PATIENCE, TAKE, StudioTest, read, wait_for_file, write
+
+# Runs the file named recorder in a process of its own.
+RECORDER = "sh -c '. ./recorder' $0"
 
 
 class Signals(StudioTest):
@@ -27,6 +30,29 @@ class Signals(StudioTest):
 
     def test_a_take_that_is_killed_gives_the_code_that_a_shell_would(self):
         self.assertEqual(self.start("Ayu", "gong", "kill -KILL $$").wait(PATIENCE), 137)
+
+    def test_the_gear_is_kept_while_a_killed_scripts_recorder_finishes_its_file(self):
+        write("recorder", f"trap 'touch stopping' TERM; {TAKE}")
+        ayu = self.start("Ayu", "gong", f"{RECORDER}; echo converting").started()
+        ayu.terminate()
+        wait_for_file("stopping")
+        ayu.says("the gear is kept")
+        self.assertIn("held by Ayu", self.status())
+        self.assertEqual(ayu.finish(), -signal.SIGTERM)
+
+    def test_a_leftover_in_a_group_of_its_own_keeps_the_gear_and_gets_signals(self):
+        write("recorder", TAKE)
+        ayu = self.start("Ayu", "gong", f"timeout 100 {RECORDER} &").started()
+        ayu.says("the gear is kept")
+        self.assertIn("held by Ayu", self.status())
+        ayu.terminate()
+        self.assertEqual(ayu.wait(PATIENCE), 0)
+
+    def test_a_daemon_that_the_command_starts_keeps_nothing(self):
+        write("recorder", TAKE)
+        ayu = self.start("Ayu", "gong", f"setsid {RECORDER} &").started()
+        self.assertEqual(ayu.wait(PATIENCE), 0)
+        self.assertEqual(self.status(), "gong: free\n")
 
 
 unittest.main()

@@ -1,0 +1,57 @@
+// The processes that a command leaves running, as when a script is killed and its recorder is still
+// writing the file. They're part of the take. A daemon isn't, and is known by having a session of
+// its own.
+import exec
+import io
+import unix
+import ./messages { say }
+
+// `group` is none if the system hides it, as it may for a process under sudo.
+pub data Leftover { pid: Int, group: Int? }
+
+data Membership { group: Int, session: Int }
+
+// From now on, each orphan below this program becomes its child, so that none is missed.
+pub fn start_adopting() {
+  if Exec.adopt_orphans() is :failed(reason) {
+    say("can't keep track of processes that the command leaves running: {reason}")
+  }
+}
+
+// Collects the orphans that have ended, and returns whether there were any.
+pub fn reap() -> Bool {
+  var found_any = false
+  while Exec.reap() is :exited(_, _) | :killed(_, _) { found_any = true }
+  found_any
+}
+
+// Returns the orphans that are part of the take.
+pub fn find() -> List<Leftover> {
+  :ok(pids) = Exec.adopted() else return []  // `start_adopting` has said why.
+  var found = List<Leftover>()
+  for pid in pids {
+    membership = parse_stat(io.read("/proc/{pid}/stat")) catch _ { none }
+    if membership is some(known) and known.session != Process.identity().session { continue }
+    found.push(Leftover { pid, group: membership?.group })
+  }
+
+  found
+}
+
+// Whether nothing is left of a take whose command has ended.
+pub fn are_gone() -> Bool {
+  // One that ended during the search may have left orphans that the search missed.
+  loop {
+    is_empty = find().is_empty()
+    if not reap() { return is_empty }
+  }
+}
+
+// The line begins "PID (NAME) STATE PARENT GROUP SESSION", and the name may hold any bytes.
+fn parse_stat(stat: [u8]) -> Membership? {
+  [_, _, group, session, ..] = (try stat.cut_last(')').1).words().list() else return none
+  Membership { group: try group.to_int(), session: try session.to_int() }
+}
+
+expect parse_stat("77 (a) R 1 2 (b) S 40 41 42 0 -1") == Membership { group: 41, session: 42 }
+expect parse_stat("77 (rec) S") is none
