@@ -1,13 +1,15 @@
 // The codes that gear exits with. Its own are from sysexits.h, or are the ones that shells use.
-import ./recording { Ending }
+import ./takes { Outcome }
 
 pub const folder_error: u8 = 74
 pub const gear_is_taken: u8 = 75
+pub const gear_was_lost: u8 = 76
 pub const cannot_run: u8 = 126
 pub const not_found: u8 = 127
 
-pub fn after_take(ending: Ending) -> u8 {
-  match ending {
+pub fn after_take(outcome: Outcome) -> u8 {
+  match outcome.ending {
+    :exited(0) if outcome.has_lost_gear => gear_was_lost
     :exited(code) => u8(code)
     :killed(signal) => u8(128 + signal)
   }

@@ -1,10 +1,15 @@
 // A session's gear, which is locked all together or not at all.
+import tasks
+import ./holds { Event, Hold }
 import ./locks { Lock, LockFolder }
 import ./notes { Note }
 import ./pieces { Piece }
 
+const reclaim_tries = 10
+const reclaim_pause = 10ms
+
 // Only `try_claim` makes one. Dropping it releases the gear.
-pub unique type Kit { locks: List<Lock> }
+pub unique type Kit { pub readonly holds: List<Hold>, note: Note }
 
 // `blocked` names the piece that stopped the attempt. It holds no locks.
 pub type Attempt = claimed(Kit) | blocked(Piece)
@@ -19,10 +24,31 @@ pub fn try_claim(folder: LockFolder, wanted: [Piece], note: Note) -> Attempt {
   // Notes come last, so that nobody is named for a piece that they're about to put back.
   for lock in held { lock.sign(note) }
 
-  // A lock on a file that has been deleted since it was opened keeps nobody out.
-  for at, lock in held {
+  var claimed = List<Hold>()
+  for at, lock in take held {
+    // A lock on a file that has been deleted since it was opened keeps nobody out.
     if folder.placement(lock) is not :in_place { return :blocked(wanted[at]) }
+    claimed.push(Hold.new(wanted[at], lock))
   }
 
-  :claimed(Kit { locks: held })
+  :claimed(Kit { holds: claimed, note })
+}
+
+// Checks every lock, reclaims those that have vanished, and returns what has to be reported.
+pub fn Kit.check(edit self, folder: LockFolder) -> List<Event> {
+  var events = List<Event>()
+  for tries in 1..=reclaim_tries {
+    for edit hold in @holds {
+      if hold.check(folder, @note, tries == reclaim_tries) is some(event) { events.push(event) }
+    }
+
+    if not @holds.any(hold => hold.standing is :vanished(_)) { break }
+    _ = tasks.sleep(reclaim_pause)
+  }
+
+  events
+}
+
+pub fn Kit.lost_pieces(self) -> List<Piece> {
+  @holds.filter_map(hold => if hold.standing is :lost { copy hold.piece } else { none })
 }

@@ -1,5 +1,6 @@
 import io
 import system { Disks }
+import tasks
 import unix { FakeProcess }
 import ./studio { empty_studio, note_of }
 
@@ -44,4 +45,86 @@ test "a lock file that's deleted during the attempt doesn't count" {
   Fs.stat_path.answer_next(:failed(:missing))
   expect try_claim(folder, gear, note_of("Ayu")) is :blocked(_)
   expect held_pieces(folder).is_empty()
+}
+
+fn claimed(folder: LockFolder, wanted: [Piece], name: Str) -> Kit {
+  :claimed(kit) = try_claim(folder, wanted, note_of(name)) else panic("the gear is free")
+  kit
+}
+
+fn is_all_held_by(folder: LockFolder, name: Str) -> Bool {
+  gear.all(piece => folder.inspect("{piece}.lock") == :held(note_of(name)))
+}
+
+test "a lock file that's deleted or replaced is reclaimed, and reported once" {
+  folder = LockFolder.open("studio")
+  var ayu = claimed(folder, gear, "Ayu")
+  expect ayu.check(folder).is_empty()
+
+  io.remove("studio/gong.lock")
+  io.save("studio/slendro.lock", "tidied")
+  expect ayu.check(folder) == [:reclaimed("gong", :deleted), :reclaimed("slendro", :replaced)]
+  expect ayu.check(folder).is_empty() and is_all_held_by(folder, "Ayu")
+}
+
+test "a session isn't blocked by its own lock when that's renamed to another piece" {
+  folder = LockFolder.open("studio")
+  var ayu = claimed(folder, gear, "Ayu")
+  io.rename("studio/slendro.lock", "studio/gong.lock")
+  expect ayu.check(folder) == [:reclaimed("slendro", :deleted), :reclaimed("gong", :replaced)]
+  expect is_all_held_by(folder, "Ayu")
+}
+
+test "a piece that someone else gets first is lost, until they're done" {
+  folder = LockFolder.open("studio")
+  var ayu = claimed(folder, gear, "Ayu")
+  io.remove("studio/gong.lock")
+  budi = claimed(folder, ["gong"], "Budi")
+  expect ayu.check(folder) == [:lost("gong", :taken(:held(note_of("Budi"))))]
+  expect ayu.check(folder).is_empty() and held_pieces(folder) == gear
+
+  _ = take budi
+  expect ayu.check(folder) == [:regained("gong")] and is_all_held_by(folder, "Ayu")
+}
+
+test "a session that came and went unnoticed still counts as a loss" {
+  folder = LockFolder.open("studio")
+  var ayu = claimed(folder, gear, "Ayu")
+  io.remove("studio/gong.lock")
+  _ = claimed(folder, ["gong"], "Budi")
+  expect ayu.check(folder) == [:lost("gong", :used_meanwhile(note_of("Budi")))]
+  expect ayu.check(folder) == [:regained("gong")]
+}
+
+test "a waiter's passing attempt isn't a loss" {
+  folder = LockFolder.open("studio")
+  var ayu = claimed(folder, gear, "Ayu")
+  io.remove("studio/gong.lock")
+  (events, _) = tasks.race(
+    () => tasks.uncanceled(1m, () => ayu.check(folder)),
+    () => {
+      _lock = folder.try_lock("gong.lock") catch e { panic("{e}") }
+      _ = tasks.sleep(25ms)
+    },
+  )
+  expect events == [:reclaimed("gong", :replaced)]  // The waiter has made a new file.
+}
+
+test "a lock that can't be made again, or can't be checked, is lost" {
+  folder = LockFolder.open("studio")
+  var ayu = claimed(folder, gear, "Ayu")
+  Fs.stat_path.answer_next(:failed(:other))
+  expect ayu.check(folder) is [:lost("gong", :failed(_))] and is_all_held_by(folder, "Ayu")
+  expect ayu.check(folder) == [:regained("gong")]
+
+  io.remove("studio/gong.lock")
+  io.make_folders("studio/gong.lock")
+  expect ayu.check(folder) is [:lost("gong", :failed(_))]
+}
+
+test "a note that's wiped is written again" {
+  folder = LockFolder.open("studio")
+  var ayu = claimed(folder, gear, "Ayu")
+  io.open_to_write("studio/gong.lock").resize(0)
+  expect ayu.check(folder).is_empty() and is_all_held_by(folder, "Ayu")
 }

@@ -20,7 +20,7 @@ const max_note_bytes = 16 << 20
 
 pub type LockFolder { pub readonly path: Path }
 
-pub unique type Lock { pub readonly name: Text, file: io.File }
+pub unique type Lock { pub readonly name: Text, file: io.File, identity: io.Stat }
 
 // What a lock's name leads to now. A lock keeps others out only while that's the locked file.
 pub type Placement = in_place | deleted | replaced
@@ -49,7 +49,7 @@ pub fn LockFolder.file_names(self) -> List<Text> { io.list_names(@path) }
 pub fn LockFolder.try_lock(self, name: Str) -> Lock? {
   file = @open_for_locking(name)
   match Disk.lock(file.handle, taken_byte, 1, :exclusive) {
-    :done => Lock { name, file }
+    :done => Lock { name, identity: file.stat(), file }
     :failed(:busy) => none
     :failed(reason) => fail file.error(reason)
   }
@@ -84,19 +84,25 @@ fn without_umask(open: fn() -> io.File fails io.Error) -> io.File {
 
 // Says who has this lock. The note is written in place, since a new file would have no lock on it.
 pub fn Lock.sign(self, note: Note) {
-  contents = note.encode()
-  @file.write_at(0, contents)
-  @file.resize(contents.size)
+  contents = note.encode().into_bytes()
+  if @file.size() != contents.size or @file.read_exact(0, contents.size) != contents {
+    @file.write_at(0, contents)
+    @file.resize(contents.size)
+  }
+
   if Disk.lock(@file.handle, signed_byte, 1, :exclusive) is :failed(reason) {
     fail @file.error(reason)
   }
 }
 
+// Returns the note in the file, which is the previous holder's until this lock is signed.
+pub fn Lock.read_note(self) -> Note? { read_note(@file) }
+
 pub fn LockFolder.placement(self, lock: Lock) -> Placement {
   found = io.stat_no_follow("{@path}/{lock.name}") else return :deleted
 
   // The locked file is open, so its inode can't have been given to another.
-  if found.is_same_file(lock.file.stat()) { :in_place } else { :replaced }
+  if found.is_same_file(lock.identity) { :in_place } else { :replaced }
 }
 
 // Looks at a lock without taking it or changing anything.

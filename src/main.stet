@@ -68,16 +68,16 @@ fn this_session(name: Text?) -> Session {
 fn run_session(folder: LockFolder, request: Request, options: Run) -> u8 {
   recording.check_command(request.command)
   session = this_session(options.name)
-  gear = waiting.claim_gear(folder, request.gear, session, options.wait else forever)
+  var gear = waiting.claim_gear(folder, request.gear, session, options.wait else forever)
     else return exit_codes.gear_is_taken
-  ending = takes.run(request.command, gear)
+  outcome = takes.run(request.command, folder, edit gear)
 
   // A shell treats a command that a signal ended differently from one that returned the same code.
-  if ending is :killed(number) and unix.SignalKind.of_number(number) is some(signal) {
+  if outcome.ending is :killed(number) and unix.SignalKind.of_number(number) is some(signal) {
     if signal is :int | :term | :hup { Signals.exit_with_signal(signal) }
   }
 
-  exit_codes.after_take(ending)
+  exit_codes.after_take(outcome)
 }
 
 fn run(path: Path, words: [Word], options: Run) -> u8 {

@@ -1,7 +1,9 @@
 // These tests run the real main on a simulated machine. The scripts in test/ use a real one.
 import exec { Script }
 import tasks
-import server/scenarios { CommandResult, remove_file, run_command, start_command, wait, write_file }
+import server/scenarios {
+  CommandResult, main_host, move_clock, remove_file, run_command, start_command, wait, write_file,
+}
 
 with scenarios
 
@@ -181,5 +183,71 @@ test "a signal ends a session that's waiting, and its command never runs" {
     expect budi.wait_for_exit(1s) == 143 and status_lines() == ["gong: held by Ayu"]
     wait(2m)
     expect Exec.calls == [["record"]]
+  })
+}
+
+test "a deleted lock file is reclaimed, and the take is none the worse" {
+  in_studio(() => {
+    ayu = start_command("run --as Ayu gong -- record")
+    wait(5s)
+    remove_file("studio/gong.lock")
+    wait(1s)
+    expect status_lines() == ["gong: held by Ayu"]
+    expect ayu.wait_for_exit(1m) == 0
+    expect ayu.stderr() == "gear: the lock file of gong was deleted; reclaimed it\n"
+  })
+}
+
+test "a lost piece is reported at once, again later and at the end, and the take goes on" {
+  in_studio(() => {
+    ayu = start_command("run gong drum -- record")
+    wait(5s)
+    main_host().edit_disk(disk => disk.denied = ["studio/gong.lock"])
+    wait(1s)
+    expect ayu.stderr().starts_with("gear: *** LOST gong *** ")
+    wait(40s)
+    main_host().edit_disk(disk => disk.denied = [])
+
+    expect ayu.wait_for_exit(13s) is none and ayu.wait_for_exit(2s) == 76
+    expect Exec.signals.is_empty()
+    expect ayu.stderr().lines()[1..] == [
+      "gear: *** STILL WITHOUT gong *** The take goes on.",
+      "gear: got gong back",
+      "gear: *** CHECK THIS TAKE *** It was without gong for some of the time.",
+    ]
+  })
+}
+
+test "a take keeps its gear however old its note gets" {
+  in_studio(() => {
+    ayu = start_command("run --as Ayu gong -- record")
+    wait(5s)
+    move_clock(1000h)
+    expect run_command("run --wait 10s gong -- tune").exit_code == 75
+    expect ayu.wait_for_exit(1m) == 0 and ayu.stderr() == ""
+  })
+}
+
+test "whenever a lock file is deleted, two takes never share its piece unannounced" {
+  in_studio(() => {
+    Exec.register("strike", Script { steps: [:sleep(5s)] })
+    moment = 100ms * each(0, 1, 10, 30)
+    began = Clock.monotonic()
+    (results, _) = simulate(
+      only: [],
+      () => tasks.all(
+        () => tasks.map_index(2, _ => run_command("run gong drum -- strike")),
+        () => {
+          wait(moment)
+          remove_file("studio/drum.lock")
+          remove_file("studio/gong.lock")
+        },
+      ),
+    )
+
+    expect results.all(
+      result => result.exit_code == if result.stderr.contains("LOST") { 76 } else { 0 }
+    )
+    expect Clock.monotonic() - began >= 10s or results.any(result => result.exit_code == 76)
   })
 }

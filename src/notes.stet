@@ -13,12 +13,16 @@ pub fn Note.encode(self) -> Text { json.encode(self) + "\n" }
 
 pub fn decode(contents: [u8]) -> Note? { json.try_decode<Note>(try contents.utf8()) }
 
-// Returns a phrase such as "Ayu (pid 41 on booth) for 1m5s". Anyone may have written the note, so
-// it's made safe for a terminal.
+// Anyone may have written the note, so this is made safe for a terminal.
+pub fn Session.describe(self) -> Text {
+  printf.replace_control_chars("{@name} (pid {@pid} on {@host})")
+}
+
+// Returns a phrase such as "Ayu (pid 41 on booth) for 1m5s".
 pub fn Note.describe(self, now: Moment) -> Text {
   // The writer's clock may be ahead of this one.
   age = describe_age(max((now - @since).seconds(), 0))
-  printf.replace_control_chars("{@session.name} (pid {@session.pid} on {@session.host}) for {age}")
+  "{@session.describe()} for {age}"
 }
 
 fn describe_age(seconds: Int) -> Text {

@@ -2,21 +2,34 @@
 import sockets
 import tasks
 import unix
+import ./alarms { Alarms }
 import ./kit { Kit }
+import ./locks { LockFolder }
 import ./recording { CommandLine, Ending }
 
 const passed_on: List<unix.SignalKind> = [:int, :term, :hup, :quit, :usr1, :usr2, :alrm, :winch]
 
 const check_interval = 250ms
 
-pub fn run(line: CommandLine, gear: Kit) -> Ending {
+pub data Outcome { ending: Ending, has_lost_gear: Bool }
+
+pub fn run(line: CommandLine, folder: LockFolder, edit gear: Kit) -> Outcome {
   // Signals are caught before the command starts, so that none can end gear and leave it running.
   sockets.receive_signals(passed_on, signals => {
-    var command = recording.start(line, gear)
+    var command = recording.start(line, gear), alarms = Alarms.new()
     loop {
       (_, received) = tasks.race(() => command.wait(), () => signals.next(wait: check_interval))
       if received is some(signal) { command.pass_on(signal) }
-      if command.outcome() is some(ending) { return ending }
+
+      // The locks are checked once more after the end, so that no part of the take is left out.
+      outcome = command.outcome()
+      for event in gear.check(folder) { alarms.report(event) }
+      if outcome is some(ending) {
+        alarms.sum_up()
+        return Outcome { ending, has_lost_gear: not alarms.ever_lost.is_empty() }
+      }
+
+      alarms.remind(gear)
     }
   })
 }

@@ -1,0 +1,45 @@
+#!/usr/bin/env python3
+"""Someone tidies the shared folder during a take."""
+import os
+import signal
+import unittest
+
+from studio import StudioTest, read, write
+
+
+class Tidying(StudioTest):
+    def test_deleted_and_replaced_lock_files_are_reclaimed(self):
+        ayu = self.start("Ayu", "gong slendro").started()
+        os.remove("studio/gong.lock")
+        ayu.says("the lock file of gong was deleted; reclaimed it")
+        write("fresh")
+        os.rename("fresh", "studio/slendro.lock")
+        ayu.says("the lock file of slendro was replaced; reclaimed it")
+        self.assertEqual(self.status().count("held by Ayu"), 2)
+        self.assertEqual(ayu.finish(), 0)
+
+    def test_a_piece_that_another_session_gets_is_lost_and_the_take_goes_on(self):
+        ayu = self.start("Ayu", "gong").started()
+        ayu.send_signal(signal.SIGSTOP)  # So that Budi wins the race.
+        os.waitpid(ayu.pid, os.WUNTRACED)
+        os.remove("studio/gong.lock")
+        budi = self.start("Budi", "gong").started()
+        ayu.send_signal(signal.SIGCONT)
+        ayu.says("*** LOST gong *** Its lock file vanished, and it's now held by Budi")
+
+        self.assertEqual(budi.finish(), 0)
+        ayu.says("got gong back")
+        self.assertIsNone(ayu.poll())
+        self.assertEqual(ayu.finish(), 76)
+
+    def test_a_link_in_place_of_a_lock_file_is_never_written_through(self):
+        ayu = self.start("Ayu", "gong").started()
+        write("studio/take.wav", "music")
+        os.symlink("take.wav", "link")
+        os.rename("link", "studio/gong.lock")
+        ayu.says("*** LOST gong ***")
+        self.assertEqual(ayu.finish(), 76)
+        self.assertEqual(read("studio/take.wav"), "music")
+
+
+unittest.main()
