@@ -6,6 +6,7 @@
 import file_details
 import io
 import system
+import unix
 import ./notes { Note }
 
 // A file counts as taken while this byte is locked.
@@ -18,7 +19,8 @@ const signed_byte = 1
 // A larger file is something that was copied over a lock file, and isn't read.
 const max_note_bytes = 16 << 20
 
-pub type LockFolder { pub readonly path: Path }
+// `original` has the folder's permissions, in case it has to be made again.
+pub type LockFolder { pub readonly path: Path, original: unix.Metadata }
 
 pub unique type Lock { pub readonly name: Text, file: io.File, identity: io.Stat }
 
@@ -40,14 +42,18 @@ pub fn State.describe(self, now: Moment) -> Text {
 pub fn LockFolder.open(path: Path) -> LockFolder {
   metadata = file_details.metadata(path, true) else fail io.error(path, :missing)
   if metadata.kind is not :folder { fail io.error(path, :not_folder) }
-  LockFolder { path }
+  LockFolder { path, original: metadata }
 }
 
 pub fn LockFolder.file_names(self) -> List<Text> { io.list_names(@path) }
 
 // Returns none at once if someone else has the lock. It lasts until the result is dropped.
 pub fn LockFolder.try_lock(self, name: Str) -> Lock? {
-  file = @open_for_locking(name)
+  file = @open_for_locking(name) catch io.Error { reason: :missing, .. } {
+    @make_again()
+    @open_for_locking(name)
+  }
+
   match Disk.lock(file.handle, taken_byte, 1, :exclusive) {
     :done => Lock { name, identity: file.stat(), file }
     :failed(:busy) => none
@@ -69,6 +75,21 @@ fn LockFolder.open_for_locking(self, name: Str) -> io.File {
   }
 
   file
+}
+
+// Puts back a folder that was tidied away, so that the same people can use it as before.
+fn LockFolder.make_again(self) {
+  file_details.make_folder(@path, 0o700, durable: false) catch io.Error { reason: :exists, .. } {
+    return  // Another session was quicker.
+  }
+
+  // A user who isn't in that group can't give the folder to it, and still needs the folder.
+  folder = io.Folder.open_to_edit(@path)
+  file_details.set_metadata(
+    folder,
+    group: @original.group,
+  ) catch io.Error { reason: :denied, .. } {}
+  file_details.set_metadata(folder, mode: @original.mode)
 }
 
 fn without_umask(open: fn() -> io.File fails io.Error) -> io.File {

@@ -23,6 +23,17 @@ test "a folder that's missing isn't made" {
   expect LockFolder.open("stduio") fails io.Error { reason: :missing, .. }
 }
 
+test "a folder that's tidied away later is put back as it was" {
+  file_details.chown("studio", none, 50)
+  file_details.chmod("studio", 0o2770)
+  folder = LockFolder.open("studio")
+  io.remove_tree("studio")
+  expect folder.inspect("gong.lock") is :free and folder.try_lock("gong.lock") is not none
+  expect file_details.metadata("studio", true) is some(made)
+    and made.mode == 0o2770
+    and made.group == 50
+}
+
 test "a link in place of a lock file is refused" {
   folder = LockFolder.open("studio")
   io.save("studio/take.wav", "music")

@@ -55,6 +55,11 @@ class Session(subprocess.Popen):
         wait_for_file(f"{self.name}.started")
         return self
 
+    def pause(self):
+        """Stops gear itself, and not its command."""
+        self.send_signal(signal.SIGSTOP)
+        os.waitpid(self.pid, os.WUNTRACED)
+
     def finish(self):
         os.remove(f"{self.name}.started")
         return self.wait(PATIENCE)

@@ -4,7 +4,7 @@ import os
 import signal
 import unittest
 
-from studio import StudioTest, read, write
+from studio import StudioTest, read, wait_until, write
 
 
 class Tidying(StudioTest):
@@ -20,8 +20,7 @@ class Tidying(StudioTest):
 
     def test_a_piece_that_another_session_gets_is_lost_and_the_take_goes_on(self):
         ayu = self.start("Ayu", "gong").started()
-        ayu.send_signal(signal.SIGSTOP)  # So that Budi wins the race.
-        os.waitpid(ayu.pid, os.WUNTRACED)
+        ayu.pause()  # So that Budi wins the race.
         os.remove("studio/gong.lock")
         budi = self.start("Budi", "gong").started()
         ayu.send_signal(signal.SIGCONT)
@@ -31,6 +30,20 @@ class Tidying(StudioTest):
         ayu.says("got gong back")
         self.assertIsNone(ayu.poll())
         self.assertEqual(ayu.finish(), 76)
+
+    def test_the_whole_folder_is_put_back_for_holders_and_waiters(self):
+        os.chmod("studio", 0o2775)
+        ayu = self.start("Ayu", "gong").started()
+        budi = self.start("Budi", "gong")
+        wait_until(lambda: "waiting: Budi" in self.status(), "Budi to be listed")
+        budi.pause()  # So that Ayu wins the race.
+        os.rename("studio", "old")
+        ayu.says("reclaimed it")
+        self.assertEqual(os.stat("studio").st_mode & 0o7777, 0o2775)
+
+        budi.send_signal(signal.SIGCONT)
+        wait_until(lambda: "waiting: Budi" in self.status(), "Budi to be listed again")
+        self.assertEqual((ayu.finish(), budi.started().finish()), (0, 0))
 
     def test_a_link_in_place_of_a_lock_file_is_never_written_through(self):
         ayu = self.start("Ayu", "gong").started()
