@@ -251,3 +251,15 @@ test "whenever a lock file is deleted, two takes never share its piece unannounc
     expect Clock.monotonic() - began >= 10s or results.any(result => result.exit_code == 76)
   })
 }
+
+test "a deletion is noticed at once, or within a quarter of a second if there are no watches" {
+  in_studio(() => {
+    has_watches = each(true, false)
+    if not has_watches { main_host().edit_disk(disk => disk.max_watches = 0) }
+    ayu = start_command("run gong -- record")
+    wait(5s + 50ms * each(0..5))
+    remove_file("studio/gong.lock")
+    wait(if has_watches { 5ms } else { 260ms })
+    expect ayu.stderr().contains("reclaimed it")
+  })
+}

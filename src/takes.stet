@@ -5,20 +5,21 @@ import unix
 import ./alarms { Alarms }
 import ./kit { Kit }
 import ./locks { LockFolder }
+import ./lookout { Lookout }
 import ./recording { CommandLine, Ending }
 
 const passed_on: List<unix.SignalKind> = [:int, :term, :hup, :quit, :usr1, :usr2, :alrm, :winch]
-
-const check_interval = 250ms
 
 pub data Outcome { ending: Ending, has_lost_gear: Bool }
 
 pub fn run(line: CommandLine, folder: LockFolder, edit gear: Kit) -> Outcome {
   // Signals are caught before the command starts, so that none can end gear and leave it running.
   sockets.receive_signals(passed_on, signals => {
+    lookout = Lookout.new(folder.path)
     var command = recording.start(line, gear), alarms = Alarms.new()
     loop {
-      (_, received) = tasks.race(() => command.wait(), () => signals.next(wait: check_interval))
+      (_, received, _) =
+        tasks.race(() => command.wait(), () => signals.next(), () => lookout.wait())
       if received is some(signal) { command.pass_on(signal) }
 
       // The locks are checked once more after the end, so that no part of the take is left out.
