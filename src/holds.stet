@@ -1,5 +1,6 @@
 // A session's hold on one piece during its take, and how that's mended if the lock file vanishes.
 import io
+import system
 import ./locks { Lock, LockFolder, Placement, State }
 import ./notes { Note }
 import ./pieces { Piece }
@@ -19,6 +20,8 @@ pub type Cause = taken(State) | used_meanwhile(Note) | failed(io.Error)
 pub type Event = reclaimed(Piece, Placement) | lost(Piece, Cause) | regained(Piece)
 
 pub fn Hold.new(piece: Piece, take lock: Lock) -> Hold { Hold { piece, lock } }
+
+pub fn Hold.file_id(self) -> system.FileId? { @lock?.file_id }
 
 // Checks the lock, and tries once to get it back if it has gone. Returns what has to be reported.
 // It can't fail, since nothing that happens in the folder may end the take.

@@ -1,4 +1,5 @@
 // A session's gear, which is locked all together or not at all.
+import system
 import tasks
 import ./holds { Event, Hold }
 import ./locks { Lock, LockFolder }
@@ -51,4 +52,8 @@ pub fn Kit.check(edit self, folder: LockFolder) -> List<Event> {
 
 pub fn Kit.lost_pieces(self) -> List<Piece> {
   @holds.filter_map(hold => if hold.standing is :lost { copy hold.piece } else { none })
+}
+
+pub fn Kit.file_ids(self, include: fn(Piece) -> Bool) -> List<system.FileId> {
+  @holds.filter_map(hold => if include(hold.piece) { hold.file_id() } else { none })
 }

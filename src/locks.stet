@@ -22,7 +22,13 @@ const max_note_bytes = 16 << 20
 // `original` has the folder's permissions, in case it has to be made again.
 pub type LockFolder { pub readonly path: Path, original: unix.Metadata }
 
-pub unique type Lock { pub readonly name: Text, file: io.File, identity: io.Stat }
+// Closing the file wouldn't release the lock while a copy is in escrow, so it's unlocked first.
+pub unique type Lock {
+  pub readonly name: Text,
+  pub readonly file_id: system.FileId,
+  file: io.File,
+  identity: io.Stat,
+} cleanup Disk.lock(file_id, taken_byte, signed_byte + 1, :unlock)
 
 // What a lock's name leads to now. A lock keeps others out only while that's the locked file.
 pub type Placement = in_place | deleted | replaced
@@ -55,7 +61,7 @@ pub fn LockFolder.try_lock(self, name: Str) -> Lock? {
   }
 
   match Disk.lock(file.handle, taken_byte, 1, :exclusive) {
-    :done => Lock { name, identity: file.stat(), file }
+    :done => Lock { name, file_id: file.handle.id(), identity: file.stat(), file }
     :failed(:busy) => none
     :failed(reason) => fail file.error(reason)
   }

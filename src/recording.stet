@@ -3,9 +3,14 @@ import exec
 import system
 import tasks
 import unix
+import ./escrow { Escrow }
 import ./kit { Kit }
 import ./leftovers
 import ./messages { say }
+import ./pieces { Piece }
+
+// This is well away from the numbers that scripts choose for their own descriptors.
+const escrow_descriptor = 137
 
 // `killed` holds the signal's number.
 pub type Ending = exited(Int) | killed(Int)
@@ -14,6 +19,7 @@ pub type Ending = exited(Int) | killed(Int)
 pub unique type Recording {
   child: exec.Child,
   group: Int,
+  escrow: Escrow,
   ending: Ending? = none,
   has_announced_leftovers: Bool = false,
 }
@@ -30,7 +36,11 @@ pub fn check_command(line: CommandLine) {
 }
 
 // Only a session that has all of its gear has a Kit to pass.
-pub fn start(line: CommandLine, _gear: Kit) -> Recording {
+pub fn start(line: CommandLine, gear: Kit) -> Recording {
+  (opened, receiver) = Escrow.open()
+  var escrow = opened
+  escrow.deposit(gear.file_ids(_ => true))
+
   options = exec.Start {
     input: :inherit,
     output: :inherit,
@@ -38,14 +48,24 @@ pub fn start(line: CommandLine, _gear: Kit) -> Recording {
     passes_inherited_fds: true,
     // In gear's own group, it would get Ctrl-C twice: from the terminal, and then from gear.
     group: :new_group,
+    // If gear is killed, nobody is watching the locks. This lets a recorder close its file and
+    // stop.
+    parent_death_signal: :hup,
+    extra_fds: if receiver is some(socket) { [socket.id()] } else { [] },
+    first_extra_fd: escrow_descriptor,
   }
 
   leftovers.start_adopting()
   match exec.start(command_of(line), options) {
-    :started(child) => Recording { group: Exec.pid(child), child }
+    :started(child) => Recording { group: Exec.pid(child), child, escrow }
     :not_runnable => fail CannotStart { reason: :invalid }
     :failed(reason) => fail CannotStart { reason }
   }
+}
+
+// Gives the command a share in the new locks on these pieces.
+pub fn Recording.share_locks(edit self, gear: Kit, relocked: Set<Piece>) {
+  @escrow.deposit(gear.file_ids(piece => relocked.has(piece)))
 }
 
 // Waits for the command to end or be paused. It loses nothing if it's canceled.

@@ -3,9 +3,11 @@ import sockets
 import tasks
 import unix
 import ./alarms { Alarms }
+import ./holds { Event }
 import ./kit { Kit }
 import ./locks { LockFolder }
 import ./lookout { Lookout }
+import ./pieces { Piece }
 import ./recording { CommandLine, Ending }
 
 const passed_on: List<unix.SignalKind> = [:int, :term, :hup, :quit, :usr1, :usr2, :alrm, :winch]
@@ -24,7 +26,9 @@ pub fn run(line: CommandLine, folder: LockFolder, edit gear: Kit) -> Outcome {
 
       // The locks are checked once more after the end, so that no part of the take is left out.
       outcome = command.outcome()
-      for event in gear.check(folder) { alarms.report(event) }
+      events = gear.check(folder)
+      if outcome is none { command.share_locks(gear, relocked_pieces(events)) }
+      for event in events { alarms.report(event) }
       if outcome is some(ending) {
         alarms.sum_up()
         return Outcome { ending, has_lost_gear: not alarms.ever_lost.is_empty() }
@@ -33,4 +37,13 @@ pub fn run(line: CommandLine, folder: LockFolder, edit gear: Kit) -> Outcome {
       alarms.remind(gear)
     }
   })
+}
+
+fn relocked_pieces(events: [Event]) -> Set<Piece> {
+  var relocked = Set<Piece>()
+  for event in events {
+    if event is :reclaimed(piece, _) | :regained(piece) { relocked.add(piece) }
+  }
+
+  relocked
 }

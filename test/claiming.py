@@ -34,6 +34,12 @@ class Claiming(StudioTest):
         self.assertEqual(budi.wait(PATIENCE), 0)
         self.assertEqual(self.status(), "gong: free\n")
 
+    def test_a_session_with_thousands_of_pieces(self):
+        gear = " ".join(f"key-{n}" for n in range(2000))
+        ayu = self.start("Ayu", gear).started()
+        self.assertEqual(self.status().count("held by Ayu"), 2000)
+        self.assertEqual((ayu.finish(), ayu.log()), (0, ""))
+
     def test_a_crowd_never_shares_a_piece(self):
         def take(gear):  # mkdir fails if another take has marked the same piece.
             return f"mkdir {gear} && sleep 0.02 && rmdir {gear}"

@@ -1,0 +1,44 @@
+// Keeps a take's gear locked if gear itself is killed and the recording runs on.
+//
+// A lock lasts as long as any copy of its descriptor does, even one that's waiting unread in a
+// socket. So the command inherits one end of a socket, and each lock is sent there. Unlike passing
+// the descriptors themselves, that also works for a lock that's reclaimed after the start.
+import net
+import sockets
+import system
+import tasks
+import ./messages { say }
+
+// Linux's limit.
+const descriptors_per_message = 253
+
+// A full socket never drains, so there's no point in waiting longer.
+const send_limit = 50ms
+
+// `sender` is none once the escrow has failed.
+pub unique type Escrow { sender: net.Conn? }
+
+// Also returns the end for the command to inherit.
+pub fn Escrow.open() -> (Escrow, net.Conn?) {
+  if take Sockets.pair() is :ok(sender, receiver) { return (Escrow { sender }, receiver) }
+  warn()
+  (Escrow { sender: none }, none)
+}
+
+pub fn Escrow.deposit(edit self, files: [system.FileId]) {
+  for batch in files.chunks(descriptors_per_message) {
+    some(sender) = @sender else return
+    descriptors = batch.map(file => sockets.DescriptorId.file(file))
+    result = tasks.limit_waits(send_limit, () => Sockets.send_descriptors(sender, [0], descriptors))
+    if result is not :sent {
+      @sender = none
+
+      // A command that closes its end, as sudo does, has given up its share in all of the locks.
+      if result is not :failed(:closed | :reset) { warn() }
+    }
+  }
+}
+
+fn warn() {
+  say("can't share the locks with the command, so some won't outlast this process if it's killed")
+}
