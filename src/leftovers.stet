@@ -7,9 +7,9 @@ import unix
 import ./messages { say }
 
 // `group` is none if the system hides it, as it may for a process under sudo.
-pub data Leftover { pid: Int, group: Int? }
+pub data Leftover { pid: Int, group: Int?, is_stopped: Bool }
 
-data Membership { group: Int, session: Int }
+data ProcessStat { is_stopped: Bool, group: Int, session: Int }
 
 // From now on, each orphan below this program becomes its child, so that none is missed.
 pub fn start_adopting() {
@@ -30,9 +30,9 @@ pub fn find() -> List<Leftover> {
   :ok(pids) = Exec.adopted() else return []  // `start_adopting` has said why.
   var found = List<Leftover>()
   for pid in pids {
-    membership = parse_stat(io.read("/proc/{pid}/stat")) catch _ { none }
-    if membership is some(known) and known.session != Process.identity().session { continue }
-    found.push(Leftover { pid, group: membership?.group })
+    stat = parse_stat(io.read("/proc/{pid}/stat")) catch _ { none }
+    if stat is some(known) and known.session != Process.identity().session { continue }
+    found.push(Leftover { pid, group: stat?.group, is_stopped: stat?.is_stopped == true })
   }
 
   found
@@ -48,10 +48,12 @@ pub fn are_gone() -> Bool {
 }
 
 // The line begins "PID (NAME) STATE PARENT GROUP SESSION", and the name may hold any bytes.
-fn parse_stat(stat: [u8]) -> Membership? {
-  [_, _, group, session, ..] = (try stat.cut_last(')').1).words().list() else return none
-  Membership { group: try group.to_int(), session: try session.to_int() }
+fn parse_stat(stat: [u8]) -> ProcessStat? {
+  [state, _, group, session, ..] = (try stat.cut_last(')').1).words().list() else return none
+  ProcessStat { is_stopped: state == "T", group: try group.to_int(), session: try session.to_int() }
 }
 
-expect parse_stat("77 (a) R 1 2 (b) S 40 41 42 0 -1") == Membership { group: 41, session: 42 }
+expect parse_stat("77 (a) R 1 2 (b) S 40 41 42 0 -1")
+  == ProcessStat { is_stopped: false, group: 41, session: 42 }
+
 expect parse_stat("77 (rec) S") is none

@@ -4,8 +4,9 @@ import system
 import tasks
 import unix
 import ./escrow { Escrow }
+import ./jobs { Tty }
 import ./kit { Kit }
-import ./leftovers
+import ./leftovers { Leftover }
 import ./messages { say }
 import ./pieces { Piece }
 
@@ -20,6 +21,8 @@ pub unique type Recording {
   child: exec.Child,
   group: Int,
   escrow: Escrow,
+  tty: Tty,
+  stopped_by: unix.SignalKind? = none,
   ending: Ending? = none,
   has_announced_leftovers: Bool = false,
 }
@@ -56,11 +59,23 @@ pub fn start(line: CommandLine, gear: Kit) -> Recording {
   }
 
   leftovers.start_adopting()
-  match exec.start(command_of(line), options) {
-    :started(child) => Recording { group: Exec.pid(child), child, escrow }
+  child = match exec.start(command_of(line), options) {
+    :started(started) => started
     :not_runnable => fail CannotStart { reason: :invalid }
     :failed(reason) => fail CannotStart { reason }
   }
+
+  recording = Recording { group: Exec.pid(child), child, escrow, tty: Tty.open() }
+  recording.offer_terminal()
+  recording
+}
+
+fn Recording.offer_terminal(self) {
+  if jobs.is_interactive() and @tty.foreground(@group) is :gear { @tty.lend(@child) }
+}
+
+fn Recording.take_terminal_back(self) {
+  if @tty.foreground(@group) is :command { @tty.take_back() }
 }
 
 // Gives the command a share in the new locks on these pieces.
@@ -78,13 +93,45 @@ pub fn Recording.wait(edit self) {
   match Exec.wait(@child) {
     :exited(code) => @ending = :exited(code)
     :killed(signal) => @ending = :killed(signal)
-    :stopped(_) | :timed_out | :canceled => {}
+    :stopped(signal) => @stopped_by = unix.SignalKind.of_number(signal)
+    :timed_out | :canceled => {}
     :closed | :malformed => panic("the command's end was missed")
   }
 }
 
+// Deals with a command that has been stopped. Returns true if gear has to suspend itself too.
+pub fn Recording.handle_stop(edit self) -> Bool {
+  if @ending is not none { return false }
+  signal = @stopped_by else return false
+  match jobs.reaction(signal, @tty.foreground(@group)) {
+    :lend_terminal => {
+      @tty.lend(@child)
+      @pass_on(:cont)
+      false
+    }
+    :suspend => {
+      @take_terminal_back()
+      true
+    }
+    :keep_watching => false
+  }
+}
+
+// Passes on a signal that gear has received.
+pub fn Recording.pass_on(edit self, signal: unix.SignalKind) {
+  if signal is :cont {
+    @offer_terminal()
+    @stopped_by = none
+  }
+
+  @send(signal)
+
+  // A stopped command can't act on a request to end.
+  if signal is :int | :term | :hup | :quit and @stopped_by is not none { @pass_on(:cont) }
+}
+
 // Sends a signal to the command and all that it started.
-pub fn Recording.pass_on(self, signal: unix.SignalKind) {
+fn Recording.send(self, signal: unix.SignalKind) {
   // Once a group is empty its number may be reused, so only those with a known member get it.
   var groups = leftovers.find().filter_map(leftover => leftover.group)
   if @ending is none { groups.push(@group) }
@@ -99,13 +146,25 @@ pub fn Recording.pass_on(self, signal: unix.SignalKind) {
 pub fn Recording.outcome(edit self) -> Ending? {
   _ = leftovers.reap()
   ending = try @ending
-  if leftovers.are_gone() { return ending }
+  if leftovers.are_gone() {
+    @take_terminal_back()
+    return ending
+  }
 
-  if not @has_announced_leftovers {
-    pids = leftovers.find().map(leftover => "{leftover.pid}").join(", ")
+  @look_after(leftovers.find())
+  none
+}
+
+fn Recording.look_after(edit self, remaining: [Leftover]) {
+  // A recorder needs the terminal to the last, to put its modes back.
+  if not remaining.any(leftover => leftover.group == @group) { @take_terminal_back() }
+
+  // No shell knows of these processes, so nobody else would continue one.
+  if remaining.any(leftover => leftover.is_stopped) { @send(:cont) }
+
+  if not @has_announced_leftovers and not remaining.is_empty() {
+    pids = remaining.map(leftover => "{leftover.pid}").join(", ")
     say("the command has ended, but the gear is kept until what it left running does (pid {pids})")
     @has_announced_leftovers = true
   }
-
-  none
 }

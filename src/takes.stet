@@ -1,42 +1,100 @@
 // The event loop that looks after a take, from the start of its command to its end.
-import sockets
+import sockets { SignalQueue }
 import tasks
 import unix
 import ./alarms { Alarms }
 import ./holds { Event }
+import ./jobs
 import ./kit { Kit }
 import ./locks { LockFolder }
 import ./lookout { Lookout }
 import ./pieces { Piece }
-import ./recording { CommandLine, Ending }
+import ./recording { CommandLine, Ending, Recording }
 
-const passed_on: List<unix.SignalKind> = [:int, :term, :hup, :quit, :usr1, :usr2, :alrm, :winch]
+// SIGTSTP is passed on too, but gear has to stop catching that one to suspend itself.
+const passed_on: List<unix.SignalKind> = [
+  :int,
+  :term,
+  :hup,
+  :quit,
+  :usr1,
+  :usr2,
+  :alrm,
+  :winch,
+  :cont,
+]
 
 pub data Outcome { ending: Ending, has_lost_gear: Bool }
+
+type Take { command: Recording, alarms: Alarms, lookout: Lookout }
 
 pub fn run(line: CommandLine, folder: LockFolder, edit gear: Kit) -> Outcome {
   // Signals are caught before the command starts, so that none can end gear and leave it running.
   sockets.receive_signals(passed_on, signals => {
-    lookout = Lookout.new(folder.path)
-    var command = recording.start(line, gear), alarms = Alarms.new()
-    loop {
-      (_, received, _) =
-        tasks.race(() => command.wait(), () => signals.next(), () => lookout.wait())
-      if received is some(signal) { command.pass_on(signal) }
+    var current = Take {
+      command: recording.start(line, gear),
+      alarms: Alarms.new(),
+      lookout: Lookout.new(folder.path),
+    }
 
-      // The locks are checked once more after the end, so that no part of the take is left out.
-      outcome = command.outcome()
-      events = gear.check(folder)
-      if outcome is none { command.share_locks(gear, relocked_pieces(events)) }
-      for event in events { alarms.report(event) }
-      if outcome is some(ending) {
-        alarms.sum_up()
-        return Outcome { ending, has_lost_gear: not alarms.ever_lost.is_empty() }
+    loop {
+      ended = sockets.receive_signals(
+        [:tstp],
+        suspends => current.watch(folder, edit gear, signals, suspends),
+      )
+      if ended is some(ending) {
+        current.alarms.sum_up()
+        return Outcome { ending, has_lost_gear: not current.alarms.ever_lost.is_empty() }
       }
 
-      alarms.remind(gear)
+      jobs.suspend_own_job()
+      current.resume(folder, edit gear, signals)
     }
   })
+}
+
+// Returns how the take ended, or none if it has been suspended.
+fn Take.watch(
+  edit self,
+  folder: LockFolder,
+  edit gear: Kit,
+  signals: SignalQueue,
+  suspends: SignalQueue,
+) -> Ending? {
+  loop {
+    (_, received, suspend, _) = tasks.race(
+      () => @command.wait(),
+      () => signals.next(),
+      () => suspends.next(),
+      () => @lookout.wait(),
+    )
+
+    if suspend is some(signal) { @command.pass_on(signal) }
+    if received is some(signal) { @command.pass_on(signal) }
+
+    // The locks are checked once more after the end, so that no part of the take is left out.
+    outcome = @command.outcome()
+    @check_locks(folder, edit gear)
+    if outcome is not none { return outcome }
+    if @command.handle_stop() { return none }
+  }
+}
+
+// Catches up on what happened while gear was suspended, before the recording goes on.
+fn Take.resume(edit self, folder: LockFolder, edit gear: Kit, signals: SignalQueue) {
+  @check_locks(folder, edit gear)
+  while signals.next(wait: 0s) is some(signal) {
+    if signal is not :cont { @command.pass_on(signal) }
+  }
+
+  @command.pass_on(:cont)
+}
+
+fn Take.check_locks(edit self, folder: LockFolder, edit gear: Kit) {
+  events = gear.check(folder)
+  @command.share_locks(gear, relocked_pieces(events))
+  for event in events { @alarms.report(event) }
+  @alarms.remind(gear)
 }
 
 fn relocked_pieces(events: [Event]) -> Set<Piece> {

@@ -4,7 +4,7 @@ import os
 import signal
 import unittest
 
-from studio import PATIENCE, TAKE, StudioTest, read, wait_for_file, write
+from studio import PATIENCE, TAKE, StudioTest, is_stopped, read, wait_for_file, wait_until, write
 
 # Runs the file named recorder in a process of its own.
 RECORDER = "sh -c '. ./recorder' $0"
@@ -21,6 +21,15 @@ class Signals(StudioTest):
         self.assertIn("held by Ayu", self.status())
         self.assertEqual(ayu.finish(), 0)
         self.assertEqual([read(name) for name in names], ["got\n"] * len(names))
+
+    def test_a_paused_take_is_still_watched_and_can_be_ended(self):
+        ayu = self.start("Ayu", "gong", "echo $$ > pid; " + TAKE).started()
+        ayu.send_signal(signal.SIGTSTP)
+        wait_until(lambda: is_stopped(int(read("pid"))), "the take to pause")
+        os.remove("studio/gong.lock")
+        ayu.says("reclaimed it")
+        ayu.terminate()
+        self.assertEqual(ayu.wait(PATIENCE), -signal.SIGTERM)
 
     def test_gear_ends_by_the_signal_that_ended_the_take(self):
         ayu = self.start("Ayu", "gong").started()

@@ -34,6 +34,10 @@ def wait_for_file(path):
     wait_until(lambda: os.path.exists(path), path)
 
 
+def is_stopped(pid):
+    return read(f"/proc/{pid}/stat").rpartition(")")[2].split()[0] == "T"
+
+
 class Session(subprocess.Popen):
     """A `gear run` in the background, with no terminal. Its script gets its name as $0."""
 

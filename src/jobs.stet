@@ -1,0 +1,59 @@
+// Job control. The command has a process group of its own, so gear stands in for the shell: it
+// lends the terminal to the command, and stops itself when the command is suspended.
+import exec
+import net
+import tasks
+import unix
+
+// Which process group the terminal takes input for. It's `nobody` if there's no terminal.
+pub type Foreground = gear | command | other | nobody
+
+pub type Reaction = lend_terminal | suspend | keep_watching
+
+// What to do when the command has been stopped by this signal.
+pub table reaction(stopped_by: unix.SignalKind, foreground: Foreground) -> Reaction {
+  _                       | :nobody           => :keep_watching
+  :ttin or :ttou          | :gear or :command => :lend_terminal
+  :ttin or :ttou or :tstp | _                 => :suspend
+  // Some programs answer Ctrl-Z with SIGSTOP, and would leave the terminal dead.
+  _                       | :command          => :suspend
+  _                       | _                 => :keep_watching
+}
+
+pub unique type Tty { conn: net.Conn? }
+
+pub fn Tty.open() -> Tty {
+  Tty { conn: if take Exec.open_stream("/dev/tty", :reads) is :ok(conn) { conn } else { none } }
+}
+
+pub fn Tty.foreground(self, command_group: Int) -> Foreground {
+  some(conn) = @conn else return :nobody
+  :ok(group) = Exec.foreground(conn) else return :nobody  // The terminal has been closed.
+  if group == command_group { return :command }
+  if group == Process.identity().process_group { :gear } else { :other }
+}
+
+// These two fail only if the terminal or the command has gone, and then there's nothing to do.
+pub fn Tty.lend(self, child: exec.Child) {
+  if @conn is some(conn) { _ = Exec.set_foreground(conn, child) }
+}
+
+pub fn Tty.take_back(self) {
+  if @conn is some(conn) { _ = Exec.reclaim_foreground(conn) }
+}
+
+// Whether the command should have the terminal before it asks. In a pipeline it shouldn't, since a
+// neighbor such as a pager may be using it.
+pub fn is_interactive() -> Bool {
+  Terminal.is_terminal(:input) and Terminal.is_terminal(:output)
+}
+
+// Stops gear's own job until the shell continues it. SIGTSTP mustn't be caught meanwhile. Unlike
+// SIGSTOP, it does nothing if there's no shell that could continue the job.
+pub fn suspend_own_job() {
+  group = Process.identity().process_group
+  if group > 1 { _ = ProcessControl.signal_group(group, :tstp) }
+
+  // The signal may be handled by another thread, a moment later.
+  _ = tasks.sleep(50ms)
+}

@@ -1,0 +1,107 @@
+#!/usr/bin/env python3
+"""Sessions that are typed into a real shell, on a terminal."""
+import os
+import pty
+import select
+import sys
+import unittest
+
+from studio import PROGRAM, StudioTest, is_stopped, read, wait_for_file, wait_until, write
+
+# Logs each line that's typed and each Ctrl-C, until it reads "stop".
+RECORDER = """
+import os, signal
+def log(text):
+    with open("heard", "a") as file:
+        print(text, file=file)
+signal.signal(signal.SIGINT, lambda *_: log("interrupt"))
+with open("pids.new", "w") as file:
+    print(os.getpid(), os.getppid(), file=file)
+os.rename("pids.new", "pids")
+while (line := input()) != "stop":
+    log(line)
+"""
+
+
+class Terminal(StudioTest):
+    def setUp(self):
+        super().setUp()
+        write("recorder.py", RECORDER)
+        write("heard")
+        self.screen = b""
+        shell, self.terminal = pty.fork()
+        if shell == 0:
+            os.environ.update(GEAR=PROGRAM, HISTFILE="/dev/null", TERM="dumb")
+            os.execvp("bash", ["bash", "--norc", "-i", "-b"])
+        self.addCleanup(os.waitpid, shell, 0)
+        self.addCleanup(os.close, self.terminal)
+
+    def type(self, keys):
+        os.write(self.terminal, keys.encode())
+
+    def shows(self, text):
+        def is_shown():
+            while select.select([self.terminal], [], [], 0)[0]:
+                self.screen += os.read(self.terminal, 4096)
+            return text.encode() in self.screen
+
+        wait_until(is_shown, f"the screen to show {text!r}")
+
+    def hears(self, lines):
+        wait_until(lambda: read("heard").split() == lines, f"the recorder to hear {lines}")
+
+    def record(self, rest_of_line=""):
+        """Starts a take, and returns the process IDs of the recorder and of gear."""
+        self.type(f'"$GEAR" run gong -- "$PYTHON" recorder.py {rest_of_line}\n')
+        wait_for_file("pids")
+        return [int(pid) for pid in read("pids").split()]
+
+    def test_the_take_gets_the_keyboard_and_one_interrupt_for_each_ctrl_c(self):
+        for rest_of_line in ["", "| cat"]:
+            write("heard")
+            self.record(f"{rest_of_line}; echo code$?")
+            self.type("one\n")
+            self.hears(["one"])
+            self.type("\x03")
+            self.hears(["one", "interrupt"])
+            self.type("two\nstop\n")
+            self.shows("code0")
+            self.hears(["one", "interrupt", "two"])
+            self.screen = b""
+            os.remove("pids")
+
+    def test_ctrl_z_suspends_the_session_with_its_gear_and_fg_resumes_it(self):
+        recorder, gear = self.record()
+        self.type("one\n")
+        self.hears(["one"])
+        self.type("\x1a")
+        self.shows("Stopped")
+        self.assertTrue(is_stopped(recorder) and is_stopped(gear))
+        self.assertIn("gong: held", self.status())
+
+        os.remove("studio/gong.lock")
+        self.type("fg; echo code$?\n")
+        self.shows("reclaimed it")
+        self.type("two\nstop\n")
+        self.shows("code0")
+        self.hears(["one", "two"])
+
+    def test_a_background_take_that_wants_the_keyboard_waits_for_fg(self):
+        _, gear = self.record("&")
+        self.shows("Stopped")
+        self.type("fg; echo code$?\n")
+        wait_until(lambda: not is_stopped(gear), "gear to be continued")
+        self.type("one\nstop\n")
+        self.shows("code0")
+        self.hears(["one"])
+
+    def test_a_script_gets_the_terminal_back_after_its_take(self):
+        write("script", '"$GEAR" run gong -- touch recorded; read title; echo "title is $title"')
+        self.type("sh script\n")
+        wait_for_file("recorded")
+        self.type("Ladrang\n")
+        self.shows("title is Ladrang")
+
+
+os.environ["PYTHON"] = sys.executable
+unittest.main()
