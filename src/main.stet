@@ -68,9 +68,9 @@ fn this_session(name: Text?) -> Session {
 fn run_session(folder: LockFolder, request: Request, options: Run) -> u8 {
   recording.check_command(request.command)
   session = this_session(options.name)
-  var gear = waiting.claim_gear(folder, request.gear, session, options.wait else forever)
+  gear = waiting.claim_gear(folder, request.gear, session, options.wait else forever)
     else return exit_codes.gear_is_taken
-  outcome = takes.run(request.command, folder, edit gear)
+  outcome = takes.run(request.command, folder, take gear)
 
   // A shell treats a command that a signal ended differently from one that returned the same code.
   if outcome.ending is :killed(number) and unix.SignalKind.of_number(number) is some(signal) {

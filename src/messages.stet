@@ -1,4 +1,61 @@
 // What gear says for itself. It all goes to standard error, since the output is the command's.
-import io
+import exec
+import net
+import printf
+import unix
 
-pub fn say(message: Str) { io.print_error("gear: {message}") }
+pub port Messages {
+  send(line: Str)
+
+  // Writes more of what couldn't be written before.
+  flush()
+}
+
+default Messages = Direct {}
+
+pub fn say(message: Str) {
+  Messages.send("gear: {printf.replace_control_chars(message)}\n")
+}
+
+// If this fails, there's nowhere left to say so.
+fn write_and_wait(bytes: [u8]) { _ = Stderr.write(bytes) }
+
+type Direct {}
+
+Direct is Messages {
+  fn send(self, line: Str) { write_and_wait(line) }
+  fn flush(self) {}
+}
+
+// Holds messages for as long as standard error is stalled, as by Ctrl-S or a pager, so that a
+// take's locks are still watched meanwhile.
+pub type Outbox { stream: net.ConnId?, unsent: List<u8> }
+
+pub fn Outbox.open() -> Outbox {
+  stream = if Exec.standard_stream(:error) is :ok(opened) { some(opened) } else { none }
+  Outbox { stream, unsent: [] }
+}
+
+pub Outbox is Messages {
+  fn send(edit self, line: Str) {
+    @unsent.extend(line)
+    @write_what_fits()
+  }
+
+  fn flush(edit self) { @write_what_fits() }
+}
+
+fn Outbox.write_what_fits(edit self) {
+  if @unsent.is_empty() { return }
+  if @stream is some(stream) and Net.write_some(stream, @unsent) is :sent(count) {
+    @unsent.remove_range(0, count)
+  } else {
+    @drain()
+  }
+}
+
+// Writes the rest, however long that takes.
+pub fn Outbox.drain(edit self) {
+  if not @unsent.is_empty() { write_and_wait(@unsent) }
+  @unsent.clear()
+}

@@ -8,6 +8,7 @@ import ./jobs
 import ./kit { Kit }
 import ./locks { LockFolder }
 import ./lookout { Lookout }
+import ./messages { Messages, Outbox }
 import ./pieces { Piece }
 import ./recording { CommandLine, Ending, Recording }
 
@@ -28,7 +29,18 @@ pub data Outcome { ending: Ending, has_lost_gear: Bool }
 
 type Take { command: Recording, alarms: Alarms, lookout: Lookout }
 
-pub fn run(line: CommandLine, folder: LockFolder, edit gear: Kit) -> Outcome {
+// Runs the command, and releases the gear when the take is over.
+pub fn run(line: CommandLine, folder: LockFolder, take gear: Kit) -> Outcome {
+  var outbox = Outbox.open()
+  outcome = with Messages = edit outbox { supervise(line, folder, edit gear) }
+
+  // The next session shouldn't have to wait for this one's last messages to be read.
+  _ = take gear
+  outbox.drain()
+  outcome
+}
+
+fn supervise(line: CommandLine, folder: LockFolder, edit gear: Kit) -> Outcome {
   // Signals are caught before the command starts, so that none can end gear and leave it running.
   sockets.receive_signals(passed_on, signals => {
     var current = Take {
@@ -95,6 +107,7 @@ fn Take.check_locks(edit self, folder: LockFolder, edit gear: Kit) {
   @command.share_locks(gear, relocked_pieces(events))
   for event in events { @alarms.report(event) }
   @alarms.remind(gear)
+  Messages.flush()
 }
 
 fn relocked_pieces(events: [Event]) -> Set<Piece> {

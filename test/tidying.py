@@ -1,10 +1,12 @@
 #!/usr/bin/env python3
 """Someone tidies the shared folder during a take."""
+import fcntl
 import os
 import signal
+import subprocess
 import unittest
 
-from studio import StudioTest, read, wait_until, write
+from studio import PATIENCE, TAKE, StudioTest, read, wait_until, write
 
 
 class Tidying(StudioTest):
@@ -53,6 +55,36 @@ class Tidying(StudioTest):
         ayu.says("*** LOST gong ***")
         self.assertEqual(ayu.finish(), 76)
         self.assertEqual(read("studio/take.wav"), "music")
+
+    def test_the_watch_goes_on_while_nobody_reads_the_messages(self):
+        reader, writer = os.pipe()
+        size = fcntl.fcntl(writer, fcntl.F_GETPIPE_SZ)
+        os.write(writer, b"." * size)
+        ayu = self.start("Ayu", "gong", stderr=writer).started()
+        os.close(writer)
+        for _ in range(3):
+            os.remove("studio/gong.lock")
+            wait_until(lambda: "held by Ayu" in self.status(), "the gong to be reclaimed")
+
+        os.remove("Ayu.started")
+        wait_until(lambda: self.status() == "gong: free\n", "the gong to be released")
+        with open(reader) as messages:
+            self.assertEqual(messages.read().count("reclaimed it"), 3)
+        self.assertEqual(ayu.wait(PATIENCE), 0)
+
+    def test_the_take_goes_on_if_the_reader_of_the_messages_has_gone(self):
+        ayu = self.start("Ayu", "gong", stderr=subprocess.PIPE).started()
+        ayu.stderr.close()
+        os.remove("studio/gong.lock")
+        wait_until(lambda: "held by Ayu" in self.status(), "the gong to be reclaimed")
+        self.assertEqual(ayu.finish(), 0)
+
+    def test_messages_share_a_log_file_with_the_commands_own(self):
+        ayu = self.start("Ayu", "gong", f"echo before >&2; {TAKE}; echo after >&2").started()
+        os.remove("studio/gong.lock")
+        ayu.says("reclaimed it")
+        self.assertEqual(ayu.finish(), 0)
+        self.assertEqual(ayu.log(), "before\ngear: the lock file of gong was deleted; reclaimed it\nafter\n")
 
 
 unittest.main()
