@@ -12,6 +12,8 @@ pub fn Backoff.new() -> Backoff { Backoff { ceiling_ms: first_ceiling_ms } }
 
 // Returns a time between half of the ceiling and all of it, and doubles the ceiling.
 pub fn Backoff.next_ms(edit self) -> Int {
+  claim 25 <= result <= 1000
+
   half = @ceiling_ms / 2
   @ceiling_ms = min(@ceiling_ms * 2, last_ceiling_ms)
   half + Random.below(half + 1)

@@ -8,9 +8,13 @@ pub const cannot_run: u8 = 126
 pub const not_found: u8 = 127
 
 pub fn after_take(outcome: Outcome) -> u8 {
+  // A take never looks successful if it failed or lost a piece, and its own failure isn't hidden.
+  claim (result == 0) == (outcome.ending == :exited(0) and not outcome.has_lost_gear)
+  claim if outcome.ending is :exited(code) and code != 0 { result == code }
+
   match outcome.ending {
     :exited(0) if outcome.has_lost_gear => gear_was_lost
-    :exited(code) => u8(code)
+    :exited(code) => code
     :killed(signal) => u8(128 + signal)
   }
 }

@@ -26,6 +26,19 @@ pub fn Hold.file_id(self) -> system.FileId? { @lock?.file_id }
 // Checks the lock, and tries once to get it back if it has gone. Returns what has to be reported.
 // It can't fail, since nothing that happens in the folder may end the take.
 pub fn Hold.check(edit self, folder: LockFolder, note: Note, is_last_try: Bool) -> Event? {
+  claim @piece == old @piece
+
+  // A piece is only called secure if its lock was just seen in place, or was just taken.
+  claim if @standing is :secure {
+    @lock is not none
+      and (LockFolder.placement returned :in_place or LockFolder.try_lock returned some(_))
+  }
+
+  // The last try always decides, and a loss is reported exactly when it's new.
+  claim if is_last_try { @standing is :secure | :lost }
+  claim (result is some(:lost(piece, _)) and piece == @piece)
+    == (@standing is :lost and old @standing is not :lost)
+
   if @lock is some(lock) {
     placement = folder.placement(lock) catch e { return @lose(:failed(e)) }
     if placement is :in_place {

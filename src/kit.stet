@@ -17,6 +17,28 @@ pub type Attempt = claimed(Kit) | blocked(Piece)
 
 // Tries once for every piece, and never waits.
 pub fn try_claim(folder: LockFolder, wanted: [Piece], note: Note) -> Attempt {
+  // A Kit has every piece that was wanted, and each of them was locked.
+  claim if succeeds and result is :claimed(kit) {
+    kit.holds.size == wanted.size and every at in 0..wanted.size {
+      kit.holds[at].piece == wanted[at] and kit.holds[at].standing is :secure
+    }
+  }
+
+  claim if succeeds and result is :claimed(_) {
+    every piece in wanted {
+      LockFolder.try_lock(_, pieces.file_name(piece)) returned some(_)
+    }
+  }
+
+  // Only a live lock or a vanished file stops an attempt, and never a note or an age.
+  claim if succeeds and result is :blocked(piece) {
+    LockFolder.try_lock(_, pieces.file_name(piece)) returned none
+      or LockFolder.placement returned :deleted | :replaced
+  }
+
+  claim never uses Clock
+  claim never uses tasks
+
   var held = List<Lock>()
   for piece in wanted {
     held.push(folder.try_lock(pieces.file_name(piece)) else return :blocked(piece))
@@ -37,6 +59,15 @@ pub fn try_claim(folder: LockFolder, wanted: [Piece], note: Note) -> Attempt {
 
 // Checks every lock, reclaims those that have vanished, and returns what has to be reported.
 pub fn Kit.check(edit self, folder: LockFolder) -> List<Event> {
+  // Every piece is left secure or lost, and none becomes lost without a report.
+  claim @holds.size == (old @holds).size
+  claim every hold in @holds { hold.standing is :secure | :lost }
+  claim every at in 0..@holds.size {
+    if @holds[at].standing is :lost and (old @holds)[at].standing is not :lost {
+      any event in result { event is :lost(piece, _) and piece == @holds[at].piece }
+    }
+  }
+
   var events = List<Event>()
   for tries in 1..=reclaim_tries {
     for edit hold in @holds {

@@ -55,6 +55,15 @@ pub fn LockFolder.file_names(self) -> List<Text> { io.list_names(@path) }
 
 // Returns none at once if someone else has the lock. It lasts until the result is dropped.
 pub fn LockFolder.try_lock(self, name: Str) -> Lock? {
+  // The system's answer alone decides.
+  claim if succeeds {
+    if result is some(lock) {
+      lock.name == name and last Disk.lock(_, 0, 1, :exclusive) returned :done
+    } else {
+      last Disk.lock(_, 0, 1, :exclusive) returned :failed(:busy)
+    }
+  }
+
   file = @open_for_locking(name) catch io.Error { reason: :missing, .. } {
     @make_again()
     @open_for_locking(name)

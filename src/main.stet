@@ -1,11 +1,13 @@
 // gear run GEAR... -- COMMAND...
 // gear status
 import cli
+import exec
 import io
 import settings
 import sockets
 import unix
 import ./exit_codes
+import ./kit
 import ./locks { LockFolder }
 import ./messages { say }
 import ./notes { Session }
@@ -38,6 +40,13 @@ Options is cli.Cli { dir as "-d --dir FOLDER", action as "COMMAND" }
 Word is cli.Cli { word as "GEAR", separator as "--" }
 Run is cli.Cli { name as "--as NAME", wait as "-w --wait DURATION" }
 
+// No program is started but the take's command, and that only after a claim of its gear.
+claim never uses exec.start except [recording.start]
+
+claim before recording.start(_, _) {
+  any kit.try_claim(_, _, _) returned attempt { attempt is :claimed(_) }
+}
+
 data Request { gear: List<Piece>, command: CommandLine }
 
 fn parse_request(words: [Word]) -> Request {
@@ -66,6 +75,12 @@ fn this_session(name: Text?) -> Session {
 }
 
 fn run_session(folder: LockFolder, request: Request, options: Run) -> u8 {
+  // The take gets a Kit with every piece of the request.
+  claim before takes.run(_, _, gear) {
+    gear.holds.size == request.gear.size
+      and every at in 0..request.gear.size { gear.holds[at].piece == request.gear[at] }
+  }
+
   recording.check_command(request.command)
   session = this_session(options.name)
   gear = waiting.claim_gear(folder, request.gear, session, options.wait else forever)

@@ -13,8 +13,7 @@ import ./pieces { Piece }
 // This is well away from the numbers that scripts choose for their own descriptors.
 const escrow_descriptor = 137
 
-// `killed` holds the signal's number.
-pub type Ending = exited(Int) | killed(Int)
+pub type Ending = exited(u8) | killed(unix.SignalNumber)
 
 // Dropping one kills its command.
 pub unique type Recording {
@@ -91,7 +90,7 @@ pub fn Recording.wait(edit self) {
   }
 
   match Exec.wait(@child) {
-    :exited(code) => @ending = :exited(code)
+    :exited(code) => @ending = :exited(u8(code))
     :killed(signal) => @ending = :killed(signal)
     :stopped(signal) => @stopped_by = unix.SignalKind.of_number(signal)
     :timed_out | :canceled => {}

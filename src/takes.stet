@@ -1,4 +1,5 @@
 // The event loop that looks after a take, from the start of its command to its end.
+import exec
 import sockets { SignalQueue }
 import tasks
 import unix
@@ -103,6 +104,12 @@ fn Take.resume(edit self, folder: LockFolder, edit gear: Kit, signals: SignalQue
 }
 
 fn Take.check_locks(edit self, folder: LockFolder, edit gear: Kit) {
+  // Whatever it finds, it can't fail, and leaves the take alone.
+  claim succeeds
+  claim ProcessControl.signal_group never called
+  claim ProcessControl.signal never called
+  claim Exec.signal never called
+
   events = gear.check(folder)
   @command.share_locks(gear, relocked_pieces(events))
   for event in events { @alarms.report(event) }

@@ -20,6 +20,16 @@ pub fn claim_gear(
   session: Session,
   patience: Duration,
 ) -> Kit? {
+  claim if succeeds and result is some(gear) {
+    gear.holds.size == wanted.size
+      and every at in 0..wanted.size { gear.holds[at].piece == wanted[at] }
+  }
+
+  // It only waits while no attempt has kept anything.
+  claim before pause(_) {
+    every kit.try_claim(_, _, _) returned attempt { attempt is :blocked(_) }
+  }
+
   began = Clock.monotonic()
   waiting_note = Note { session, since: Clock.now(), wants: copy wanted }
   var backoff = Backoff.new(), announced = Holders(), listing = Listing.unlisted
@@ -43,9 +53,11 @@ pub fn claim_gear(
     }
 
     listing.renew(folder, waiting_note)
-    _ = tasks.sleep(min(Duration.from_ms(backoff.next_ms()), time_left))
+    pause(min(Duration.from_ms(backoff.next_ms()), time_left))
   }
 }
+
+fn pause(time: Duration) { _ = tasks.sleep(time) }
 
 fn find_holders(folder: LockFolder, wanted: [Piece]) -> Holders {
   var holders = Holders()
