@@ -10,8 +10,8 @@ import ./leftovers { Leftover }
 import ./messages { say }
 import ./pieces { Piece }
 
-// This is well away from the numbers that scripts choose for their own descriptors.
-const escrow_descriptor = 137
+// This is clear of the numbers that shells and scripts choose, and under even a tight ulimit.
+const escrow_descriptor = 47
 
 pub type Ending = exited(u8) | killed(unix.SignalNumber)
 

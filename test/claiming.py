@@ -2,6 +2,7 @@
 """Getting the gear, and running the command."""
 import os
 import random
+import subprocess
 import unittest
 
 from studio import PATIENCE, StudioTest, write
@@ -17,6 +18,10 @@ class Claiming(StudioTest):
         result = self.gear("run", "gong", "--", "sh", "-c", "umask", umask=0o077)
         self.assertEqual(result.stdout, b"0077\n")
         self.assertEqual(os.stat("studio/gong.lock").st_mode & 0o777, 0o666)
+
+    def test_a_tight_limit_on_open_files(self):
+        script = 'ulimit -n 64; exec "$PROGRAM" run gong -- true'
+        self.assertEqual(subprocess.run(["sh", "-c", script], timeout=PATIENCE).returncode, 0)
 
     def test_a_command_that_cannot_run(self):
         write("not-executable")

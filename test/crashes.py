@@ -30,7 +30,7 @@ class Crashes(StudioTest):
 
     def test_a_command_that_closes_what_it_inherits_is_still_looked_after(self):
         write("recorder", TAKE)
-        ayu = self.start("Ayu", "gong", "exec bash -c 'exec 137>&-; . ./recorder' $0").started()
+        ayu = self.start("Ayu", "gong", "exec bash -c 'exec 47>&-; . ./recorder' $0").started()
         os.remove("studio/gong.lock")
         ayu.says("reclaimed it")
         self.assertEqual(ayu.finish(), 0)
