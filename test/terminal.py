@@ -10,11 +10,15 @@ from studio import PROGRAM, StudioTest, is_stopped, read, wait_for_file, wait_un
 
 # Logs each line that's typed and each Ctrl-C, until it reads "stop".
 RECORDER = """
-import os, signal
+import os, signal, threading
 def log(text):
     with open("heard", "a") as file:
         print(text, file=file)
-signal.signal(signal.SIGINT, lambda *_: log("interrupt"))
+def log_interrupts():
+    while signal.sigwait([signal.SIGINT]):
+        log("interrupt")
+signal.pthread_sigmask(signal.SIG_BLOCK, [signal.SIGINT])
+threading.Thread(target=log_interrupts, daemon=True).start()
 with open("pids.new", "w") as file:
     print(os.getpid(), os.getppid(), file=file)
 os.rename("pids.new", "pids")
