@@ -7,6 +7,8 @@
   since nobody is watching its locks any more, and whatever runs on keeps the gear until it ends.
 - **Should the longest waiter go first?** The spec asks for random retries, so today there's no
   queue, and small sessions can keep overtaking one that needs a lot of gear.
+- **Does the shared folder have to be allowed to be sticky, like /tmp?** The runtime won't open
+  another user's file for writing there, so today such a folder only works for one user.
 
 ## Rules that must always hold
 1. My recording never starts without all of its gear.
@@ -16,4 +18,27 @@
 4. A crashed session's leftover note blocks nobody, and is never shown as the holder.
 5. If one of my lock files vanishes, I get the lock back or I'm loudly told that it's lost.
 6. Trouble with a lock never kills my take.
-7. A signal that I send reaches my take once, and I get its exit code.
+7. A signal that I send reaches my take once, and my take's failure is never hidden.
+
+## Other rules
+- The wait between attempts is random, between half of a ceiling and all of it. The ceiling begins
+  at 50 ms and doubles up to 1 s.
+- A waiter names each holder once, and again only when that changes.
+- A missing command is reported before any waiting.
+- Lock files stay when a session ends, with its note in them. `gear` never removes a file.
+- Lock files have mode 666, so the folder's permissions alone decide who may use them.
+- A link, a folder or a file with a second hard link in place of a lock file is refused.
+- A folder that's removed under a running or waiting session is put back with its mode and group.
+  So `rm -r` on it may complain that it isn't empty.
+- A waiter that tries in the instant between a deletion and the reclaim gets the piece, and starts.
+  The first session then reports the loss, and the second isn't told.
+- A holder with no note, or a failure, is retried for about 100 ms before a piece is called lost.
+- A piece counts as lost if another session used it between the deletion and the reclaim, or while
+  its lock file can't be looked at.
+- A suspended session keeps its gear. It checks its locks again before the recording resumes.
+- On a terminal the command has the keyboard, so Ctrl-C ends the take and not a script that called
+  `gear`. In a pipeline the command gets the terminal only when it first uses it.
+- If SIGINT, SIGTERM or SIGHUP ended the command, `gear` ends by that signal too.
+- The command inherits descriptor 47, which keeps its gear locked if `gear` is killed. A program
+  that closes it, as sudo does, gives that up. After a few hundred reclaims in one take, new locks
+  aren't covered by it, and `gear` says so.

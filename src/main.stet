@@ -26,7 +26,7 @@ data Options {
 }
 
 type Action =
-  | run(words: List<Word>, Run)  // lock the gear, and run the command that follows --
+  | run(words: List<Word>, Run)  // lock the gear and record: run GEAR... -- COMMAND...
   | status                       // show who has each piece
 
 type Word = word(Text) | separator
