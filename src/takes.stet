@@ -44,26 +44,34 @@ pub fn run(line: CommandLine, folder: LockFolder, take gear: Kit) -> Outcome {
 fn supervise(line: CommandLine, folder: LockFolder, edit gear: Kit) -> Outcome {
   // Signals are caught before the command starts, so that none can end gear and leave it running.
   sockets.receive_signals(passed_on, signals => {
-    var current = Take {
-      command: recording.start(line, gear),
-      alarms: Alarms.new(),
-      lookout: Lookout.new(folder.path),
-    }
+    (started, first_result) = sockets.receive_signals([:tstp], suspends => {
+      var fresh = Take.start(line, folder, gear)
+      ended = fresh.watch(folder, edit gear, signals, suspends)
+      (fresh, ended)
+    })
 
+    var current = started, ended = first_result
     loop {
-      ended = sockets.receive_signals(
-        [:tstp],
-        suspends => current.watch(folder, edit gear, signals, suspends),
-      )
       if ended is some(ending) {
         current.alarms.sum_up()
         return Outcome { ending, has_lost_gear: not current.alarms.ever_lost.is_empty() }
       }
 
       jobs.suspend_own_job()
-      current.resume(folder, edit gear, signals)
+      ended = sockets.receive_signals([:tstp], suspends => {
+        current.resume(folder, edit gear, signals)
+        current.watch(folder, edit gear, signals, suspends)
+      })
     }
   })
+}
+
+fn Take.start(line: CommandLine, folder: LockFolder, gear: Kit) -> Take {
+  Take {
+    command: recording.start(line, gear),
+    alarms: Alarms.new(),
+    lookout: Lookout.new(folder.path),
+  }
 }
 
 // Returns how the take ended, or none if it has been suspended.

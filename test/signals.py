@@ -23,7 +23,8 @@ class Signals(StudioTest):
         self.assertEqual([read(name) for name in names], ["got\n"] * len(names))
 
     def test_a_paused_take_is_still_watched_and_can_be_ended(self):
-        ayu = self.start("Ayu", "gong", "echo $$ > pid; " + TAKE).started()
+        # This take doesn't fork, since a shell that's paused inside vfork doesn't show as stopped.
+        ayu = self.start("Ayu", "gong", "echo $$ > pid; : > $0.started; exec sleep 100").started()
         ayu.send_signal(signal.SIGTSTP)
         wait_until(lambda: is_stopped(int(read("pid"))), "the take to pause")
         os.remove("studio/gong.lock")
