@@ -1,5 +1,6 @@
 // These tests run the real main on a simulated machine. The scripts in test/ use a real one.
 import exec { Script }
+import sim
 import tasks
 import server/scenarios {
   CommandResult, main_host, move_clock, remove_file, run_command, start_command, wait, write_file,
@@ -261,5 +262,24 @@ test "a deletion is noticed at once, or within a quarter of a second if there ar
     remove_file("studio/gong.lock")
     wait(if has_watches { 5ms } else { 260ms })
     expect ayu.stderr().contains("reclaimed it")
+  })
+}
+
+test "of two sessions that start together, exactly one gets the gear" {
+  in_studio(() => {
+    Exec.register("strike", Script { steps: [:sleep(10s)] })
+    results = simulate(only: [], () => {
+      sim.set_max_delay(10ms)
+      tasks.map_index(2, _ => run_command("run --wait 0s gong drum -- strike"))
+    })
+
+    expect results.map(result => result.exit_code).sorted() == [0, 75] and Exec.calls.size == 1
+  })
+}
+
+test "whatever crashes or fails in one session, the next gets the gear at its first attempt" {
+  in_studio(() => {
+    _ = simulate(() => run_command("run gong drum -- tune"))
+    expect run_command("run --wait 0s gong drum -- tune") == CommandResult {}
   })
 }
