@@ -54,8 +54,9 @@ one piece, whose lock is `big-gong.lock`. It's an fcntl lock, which flock(1) doe
 Proved:
 - The command starts only after an attempt in which the system granted a lock for every piece
   requested. Turning the command line into that list of pieces is only tested.
-- An attempt is only blocked by a live lock, or by a lock file that vanishes during it. It never
-  reads the clock, so age plays no part.
+- An attempt is only blocked by a live lock, or by a lock file that vanishes during it, though it
+  can also fail with an error if the folder or a file is unusable. It never reads the clock, so age
+  plays no part.
 - A session only backs off while all of its attempts have been blocked, and each backoff that it
   draws is from 25 ms to 1 s. That a blocked attempt has put back its locks is only tested.
 - A check of the locks leaves each piece either secure or lost. It's secure only if its lock was
