@@ -219,6 +219,18 @@ test "a lost piece is reported at once, again later and at the end, and the take
   })
 }
 
+test "a loss in the last moments of a take is still reported" {
+  in_studio(() => {
+    // This ends between two of the regular checks, and a denial wakes no watch.
+    Exec.register("strike", Script { steps: [:sleep(1.1s)] })
+    ayu = start_command("run gong -- strike")
+    wait(1.05s)
+    main_host().edit_disk(disk => disk.denied = ["studio/gong.lock"])
+    expect ayu.stderr() == "" and ayu.wait_for_exit(100ms) == 76
+    expect ayu.stderr().starts_with("gear: *** LOST gong *** ")
+  })
+}
+
 test "a take keeps its gear however old its note gets" {
   in_studio(() => {
     ayu = start_command("run --as Ayu gong -- record")

@@ -82,6 +82,10 @@ fn Take.watch(
   signals: SignalQueue,
   suspends: SignalQueue,
 ) -> Ending? {
+  // A take is only over when its recording says so, and the locks are checked once more after that.
+  claim if result is not none { Recording.outcome returned some(_) }
+  claim after Recording.outcome returned some(_) { Kit.check returned _ }
+
   loop {
     (_, received, suspend, _) = tasks.race(
       () => @command.wait(),
