@@ -2,6 +2,7 @@
 import exec { Script }
 import sim
 import tasks
+import unix
 import server/scenarios {
   CommandResult, main_host, move_clock, remove_file, run_command, start_command, wait, write_file,
 }
@@ -163,14 +164,15 @@ test "a session that can't be listed says so once, and still gets its turn" {
   })
 }
 
-test "a signal reaches the take, and the gear is held until the take ends" {
+test "a signal reaches the take once, and the gear is held until the take ends" {
   in_studio(() => {
     Exec.register("stubborn", Script { steps: [:sleep(1m)], ignores_signals: true, code: 4 })
     ayu = start_command("run --as Ayu gong -- stubborn")
     wait(1s)
-    ayu.signal(each(:int, :term, :hup, :usr1))
+    signal: unix.SignalKind = each(:int, :term, :hup, :usr1)
+    ayu.signal(signal)
     expect ayu.wait_for_exit(50s) is none and status_lines() == ["gong: held by Ayu"]
-    expect ayu.wait_for_exit(10s) == 4
+    expect ayu.wait_for_exit(10s) == 4 and Exec.signals == [signal]
   })
 }
 

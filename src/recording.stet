@@ -105,7 +105,7 @@ pub fn Recording.handle_stop(edit self) -> Bool {
   match jobs.reaction(signal, @tty.foreground(@group)) {
     :lend_terminal => {
       @tty.lend(@child)
-      @pass_on(:cont)
+      @resume()
       false
     }
     :suspend => {
@@ -118,23 +118,38 @@ pub fn Recording.handle_stop(edit self) -> Bool {
 
 // Passes on a signal that gear has received.
 pub fn Recording.pass_on(edit self, signal: unix.SignalKind) {
-  if signal is :cont {
-    @offer_terminal()
-    @stopped_by = none
-  }
+  claim Recording.send(_, signal).calls.size == 1
 
+  if signal is :cont { return @resume() }
   @send(signal)
 
   // A stopped command can't act on a request to end.
-  if signal is :int | :term | :hup | :quit and @stopped_by is not none { @pass_on(:cont) }
+  if signal is :int | :term | :hup | :quit and @stopped_by is not none { @resume() }
+}
+
+// Continues the take, with the terminal if it should have it.
+pub fn Recording.resume(edit self) {
+  @offer_terminal()
+  @stopped_by = none
+  @send(:cont)
 }
 
 // Sends a signal to the command and all that it started.
 fn Recording.send(self, signal: unix.SignalKind) {
+  // It goes to a running command's group, and to no group twice.
+  claim if @ending is none { ProcessControl.signal_group(@group, signal) called }
+  claim before ProcessControl.signal_group(group, sent) {
+    sent == signal and ProcessControl.signal_group(group, _) never called
+  }
+
   // Once a group is empty its number may be reused, so only those with a known member get it.
   var groups = leftovers.find().filter_map(leftover => leftover.group)
   if @ending is none { groups.push(@group) }
-  for group in Set.of(groups) {
+  groups.sort()
+  groups.dedup()
+  for at, group in groups {
+    invariant every done in groups[..at] { ProcessControl.signal_group(done, signal) called }
+
     if ProcessControl.signal_group(group, signal) is :failed(reason) and reason is not :missing {
       say("couldn't pass SIG{signal.name.upper_ascii()} on to the command: {reason}")
     }

@@ -42,6 +42,11 @@ pub fn run(line: CommandLine, folder: LockFolder, take gear: Kit) -> Outcome {
 }
 
 fn supervise(line: CommandLine, folder: LockFolder, edit gear: Kit) -> Outcome {
+  // A take that has been suspended only goes on by way of `resume`.
+  claim before Take.watch(_) {
+    after jobs.suspend_own_job returned _ { Take.resume returned _ }
+  }
+
   // Signals are caught before the command starts, so that none can end gear and leave it running.
   sockets.receive_signals(passed_on, signals => {
     (started, first_result) = sockets.receive_signals([:tstp], suspends => {
@@ -84,7 +89,13 @@ fn Take.watch(
 ) -> Ending? {
   // A take is only over when its recording says so, and the locks are checked once more after that.
   claim if result is not none { Recording.outcome returned some(_) }
-  claim after Recording.outcome returned some(_) { Kit.check returned _ }
+  claim after Recording.outcome returned some(_) { Take.check_locks returned _ }
+
+  // Each signal that's received is sent on, and the only one that gear adds is SIGCONT.
+  claim after SignalQueue.next returned some(signal) { Recording.send(_, signal) called }
+  claim before Recording.send(_, signal) {
+    signal is :cont or SignalQueue.next returned some(signal)
+  }
 
   loop {
     (_, received, suspend, _) = tasks.race(
@@ -107,17 +118,29 @@ fn Take.watch(
 
 // Catches up on what happened while gear was suspended, before the recording goes on.
 fn Take.resume(edit self, folder: LockFolder, edit gear: Kit, signals: SignalQueue) {
+  // The recording isn't woken until the locks have been checked.
+  claim before Recording.send(_, _) { Take.check_locks returned _ }
+
+  // The queue is emptied, and the recording gets each signal that was in it, and is continued.
+  claim last SignalQueue.next returned none
+  claim after SignalQueue.next returned some(signal) { Recording.send(_, signal) called }
+  claim Recording.send(_, :cont) called
+
   @check_locks(folder, edit gear)
   while signals.next(wait: 0s) is some(signal) {
+    invariant after SignalQueue.next returned some(seen) {
+      seen is :cont or Recording.send(_, seen) called
+    }
+
     if signal is not :cont { @command.pass_on(signal) }
   }
 
-  @command.pass_on(:cont)
+  @command.resume()
 }
 
 fn Take.check_locks(edit self, folder: LockFolder, edit gear: Kit) {
   // Whatever it finds, it can't fail, and leaves the take alone.
-  claim succeeds
+  claim succeeds and Kit.check returned _
   claim ProcessControl.signal_group never called
   claim ProcessControl.signal never called
   claim Exec.signal never called

@@ -1,8 +1,10 @@
 #!/usr/bin/env python3
 """Sessions that are typed into a real shell, on a terminal."""
+import fcntl
 import os
 import pty
 import select
+import signal
 import sys
 import unittest
 
@@ -24,6 +26,19 @@ with open("pids.new", "w") as file:
 os.rename("pids.new", "pids")
 while (line := input()) != "stop":
     log(line)
+"""
+
+# Says on standard error when it gets SIGCONT or SIGTERM, and ends on SIGTERM.
+SIGNAL_RECORDER = """
+import os, signal
+awaited = [signal.SIGCONT, signal.SIGTERM]
+signal.pthread_sigmask(signal.SIG_BLOCK, awaited)
+with open("pids.new", "w") as file:
+    print(os.getpid(), os.getppid(), file=file)
+os.rename("pids.new", "pids")
+while signal.sigwait(awaited) == signal.SIGCONT:
+    os.write(2, b"continued\\n")
+os.write(2, b"terminated\\n")
 """
 
 
@@ -89,6 +104,34 @@ class Terminal(StudioTest):
         self.type("two\nstop\n")
         self.shows("code0")
         self.hears(["one", "two"])
+
+    def suspended_take(self):
+        """Starts a take that logs to the file named log, presses Ctrl-Z, and returns gear's ID."""
+        write("recorder.py", SIGNAL_RECORDER)
+        recorder, gear = self.record("2>> log")
+        wait_until(lambda: os.tcgetpgrp(self.terminal) == recorder, "the take to get the terminal")
+        self.type("\x1a")
+        self.shows("Stopped")
+        return gear
+
+    def test_a_loss_during_a_suspension_is_reported_before_the_recording_goes_on(self):
+        gear = self.suspended_take()
+        os.remove("studio/gong.lock")
+        with open("studio/gong.lock", "w") as file:
+            # A holder with no note makes the check slow, so a recorder that's woken early goes first.
+            fcntl.lockf(file, fcntl.LOCK_EX)
+            self.type("fg; echo code$?\n")
+            wait_until(lambda: "continued" in read("log"), "the recorder to be continued")
+            self.assertRegex(read("log"), r"^gear: \*\*\* LOST gong \*\*\* .*\ncontinued\n")
+        os.kill(gear, signal.SIGTERM)
+        self.shows("code76")
+
+    def test_a_signal_that_is_sent_to_a_suspended_session_reaches_the_take(self):
+        os.kill(self.suspended_take(), signal.SIGTERM)
+        self.type("fg; echo code$?\n")
+        self.shows("code0")
+        self.assertEqual(read("log").count("terminated"), 1)
+        self.assertEqual(self.status(), "gong: free\n")
 
     def test_a_background_take_that_wants_the_keyboard_waits_for_fg(self):
         _, gear = self.record("&")
