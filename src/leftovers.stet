@@ -40,6 +40,9 @@ pub fn find() -> List<Leftover> {
 
 // Whether nothing is left of a take whose command has ended.
 pub fn are_gone() -> Bool {
+  claim last find returned found and result == found.is_empty()
+  claim last reap returned false
+
   // One that ended during the search may have left orphans that the search missed.
   loop {
     is_empty = find().is_empty()
@@ -56,4 +59,5 @@ fn parse_stat(stat: [u8]) -> ProcessStat? {
 expect parse_stat("77 (a) R 1 2 (b) S 40 41 42 0 -1")
   == ProcessStat { is_stopped: false, group: 41, session: 42 }
 
+expect parse_stat("77 (rec) T 40 41 42") is some(ProcessStat { is_stopped: true, .. })
 expect parse_stat("77 (rec) S") is none

@@ -158,6 +158,13 @@ fn Recording.send(self, signal: unix.SignalKind) {
 
 // Returns the command's ending once the whole take is over, which is when the gear can be released.
 pub fn Recording.outcome(edit self) -> Ending? {
+  claim if result is not none { result == @ending and last leftovers.are_gone returned true }
+
+  // Until then, whatever an ended command has left is looked after.
+  claim if result is none and @ending is not none {
+    last leftovers.are_gone returned false and Recording.look_after returned _
+  }
+
   _ = leftovers.reap()
   ending = try @ending
   if leftovers.are_gone() {
@@ -170,6 +177,11 @@ pub fn Recording.outcome(edit self) -> Ending? {
 }
 
 fn Recording.look_after(edit self, remaining: [Leftover]) {
+  // A leftover that stayed stopped would keep the gear for ever.
+  claim every leftover in remaining {
+    if leftover.is_stopped { Recording.send(_, :cont) called }
+  }
+
   // A recorder needs the terminal to the last, to put its modes back.
   if not remaining.any(leftover => leftover.group == @group) { @take_terminal_back() }
 

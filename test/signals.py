@@ -58,6 +58,14 @@ class Signals(StudioTest):
         ayu.terminate()
         self.assertEqual(ayu.wait(PATIENCE), 0)
 
+    def test_a_leftover_that_is_stopped_is_continued_so_that_the_gear_comes_free(self):
+        write("recorder", f"{TAKE}; kill -STOP $$; touch finished")
+        ayu = self.start("Ayu", "gong", f"{RECORDER} &").started()
+        ayu.says("the gear is kept")
+        self.assertEqual(ayu.finish(), 0)
+        self.assertTrue(os.path.exists("finished"))
+        self.assertEqual(self.status(), "gong: free\n")
+
     def test_a_daemon_that_the_command_starts_keeps_nothing(self):
         write("recorder", TAKE)
         ayu = self.start("Ayu", "gong", f"setsid {RECORDER} &").started()
