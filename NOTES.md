@@ -39,6 +39,8 @@
 - A process that the command leaves behind is continued if it's stopped, since no shell knows of it.
 - On a terminal the command has the keyboard, so Ctrl-C ends the take and not a script that called
   `gear`. In a pipeline the command gets the terminal only when it first uses it.
+- Under `stty tostop`, `gear` borrows the terminal from its command for an instant to print. In the
+  background, or while a leftover has the terminal, it keeps watching and prints once it can.
 - If SIGINT, SIGTERM or SIGHUP ended the command, `gear` ends by that signal too.
 - The command inherits descriptor 47, which keeps its gear locked if `gear` is killed. A program
   that closes it, as sudo does, gives that up. After a few hundred reclaims in one take, new locks

@@ -33,6 +33,12 @@ pub fn Tty.foreground(self, command_group: Int) -> Foreground {
   if group == Process.identity().process_group { :gear } else { :other }
 }
 
+// Whether a message from the background would stop gear, as it does after `stty tostop`.
+pub fn Tty.stops_background_writer(self) -> Bool {
+  some(conn) = @conn else return false
+  Terminal.is_terminal(:error) and Exec.modes(conn) is :ok(modes) and modes.has(:tostop)
+}
+
 // These two fail only if the terminal or the command has gone, and then there's nothing to do.
 pub fn Tty.lend(self, child: exec.Child) {
   if @conn is some(conn) { _ = Exec.set_foreground(conn, child) }

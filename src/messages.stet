@@ -7,7 +7,10 @@ import unix
 pub port Messages {
   send(line: Str)
 
-  // Writes more of what couldn't be written before.
+  // Whether a message is still waiting to be written.
+  has_unsent() readonly -> Bool
+
+  // Writes as much of what's waiting as it can.
   flush()
 }
 
@@ -24,11 +27,12 @@ type Direct {}
 
 Direct is Messages {
   fn send(self, line: Str) { write_and_wait(line) }
+  fn has_unsent(self) -> Bool { false }
   fn flush(self) {}
 }
 
-// Holds messages for as long as standard error is stalled, as by Ctrl-S or a pager, so that a
-// take's locks are still watched meanwhile.
+// Holds messages until it's flushed, and then for as long as standard error is stalled, as by
+// Ctrl-S or a pager, so that a take's locks are still watched meanwhile.
 pub type Outbox { stream: net.ConnId?, unsent: List<u8> }
 
 pub fn Outbox.open() -> Outbox {
@@ -37,11 +41,8 @@ pub fn Outbox.open() -> Outbox {
 }
 
 pub Outbox is Messages {
-  fn send(edit self, line: Str) {
-    @unsent.extend(line)
-    @write_what_fits()
-  }
-
+  fn send(edit self, line: Str) { @unsent.extend(line) }
+  fn has_unsent(self) -> Bool { not @unsent.is_empty() }
   fn flush(edit self) { @write_what_fits() }
 }
 

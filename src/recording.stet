@@ -7,7 +7,7 @@ import ./escrow { Escrow }
 import ./jobs { Tty }
 import ./kit { Kit }
 import ./leftovers { Leftover }
-import ./messages { say }
+import ./messages { Messages, say }
 import ./pieces { Piece }
 
 // This is clear of the numbers that shells and scripts choose, and under even a tight ulimit.
@@ -75,6 +75,23 @@ fn Recording.offer_terminal(self) {
 
 fn Recording.take_terminal_back(self) {
   if @tty.foreground(@group) is :command { @tty.take_back() }
+}
+
+// Writes gear's messages, unless that would get gear stopped, which would leave the locks
+// unwatched.
+pub fn Recording.flush_messages(self) {
+  if not Messages.has_unsent() { return }
+  if not @tty.stops_background_writer() { return Messages.flush() }
+  match @tty.foreground(@group) {
+    :gear | :nobody => Messages.flush()
+    :command if @ending is none => {
+      @tty.take_back()
+      Messages.flush()
+      @tty.lend(@child)
+    }
+    // The terminal isn't gear's to take, or couldn't be given back to an ended command's group.
+    :command | :other => {}
+  }
 }
 
 // Gives the command a share in the new locks on these pieces.

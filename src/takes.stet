@@ -149,7 +149,7 @@ fn Take.check_locks(edit self, folder: LockFolder, edit gear: Kit) {
   @command.share_locks(gear, relocked_pieces(events))
   for event in events { @alarms.report(event) }
   @alarms.remind(gear)
-  Messages.flush()
+  @command.flush_messages()
 }
 
 fn relocked_pieces(events: [Event]) -> Set<Piece> {

@@ -8,7 +8,7 @@ import signal
 import sys
 import unittest
 
-from studio import PROGRAM, StudioTest, is_stopped, read, wait_for_file, wait_until, write
+from studio import PROGRAM, TAKE, StudioTest, is_stopped, read, wait_for_file, wait_until, write
 
 # Logs each line that's typed and each Ctrl-C, until it reads "stop".
 RECORDER = """
@@ -141,6 +141,30 @@ class Terminal(StudioTest):
         self.type("one\nstop\n")
         self.shows("code0")
         self.hears(["one"])
+
+    def test_a_report_does_not_suspend_a_session_under_stty_tostop(self):
+        self.type("stty tostop\n")
+        recorder, _ = self.record("; echo code$?")
+        self.type("one\n")
+        self.hears(["one"])
+        os.remove("studio/gong.lock")
+        self.shows("reclaimed it")
+        wait_until(lambda: os.tcgetpgrp(self.terminal) == recorder, "the take to get the terminal")
+        self.type("two\nstop\n")
+        self.shows("code0")
+        self.hears(["one", "two"])
+
+    def test_a_background_session_under_stty_tostop_keeps_watching_and_reports_after_fg(self):
+        write("recorder", TAKE)
+        self.type('stty tostop; "$GEAR" run gong -- sh -c ". ./recorder" Ayu &\n')
+        wait_for_file("Ayu.started")
+        for _ in range(3):
+            os.remove("studio/gong.lock")
+            wait_until(lambda: "gong: held by" in self.status(), "the gong to be reclaimed")
+        self.type("fg; echo code$?\n")
+        self.shows("reclaimed it")
+        os.remove("Ayu.started")
+        self.shows("code0")
 
     def test_a_script_gets_the_terminal_back_after_its_take(self):
         write("script", '"$GEAR" run gong -- touch recorded; read title; echo "title is $title"')
