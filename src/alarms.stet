@@ -8,11 +8,15 @@ import ./pieces { Piece }
 const reminder_interval = 30s
 
 // `ever_lost` includes the pieces that have been regained since.
-pub type Alarms { pub readonly ever_lost: List<Piece>, last_raised: MonotonicTime }
+pub type Alarms { ever_lost: List<Piece>, last_raised: MonotonicTime }
 
 pub fn Alarms.new() -> Alarms { Alarms { ever_lost: [], last_raised: Clock.monotonic() } }
 
+pub fn Alarms.has_seen_loss(self) -> Bool { not @ever_lost.is_empty() }
+
 pub fn Alarms.report(edit self, event: Event) {
+  claim @has_seen_loss() == ((old self).has_seen_loss() or event is :lost(_, _))
+
   match event {
     :reclaimed(piece, placement) =>
       say("the lock file of {piece} was {placement.name}; reclaimed it")

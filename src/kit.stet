@@ -81,6 +81,13 @@ pub fn Kit.check(edit self, folder: LockFolder) -> List<Event> {
   events
 }
 
+// Whether a check has found that a piece was lost.
+pub spec fn has_found_loss() -> Bool {
+  any Kit.check returned events {
+    any event in events { event is :lost(_, _) }
+  }
+}
+
 pub fn Kit.lost_pieces(self) -> List<Piece> {
   @holds.filter_map(hold => if hold.standing is :lost { copy hold.piece } else { none })
 }

@@ -81,6 +81,9 @@ fn run_session(folder: LockFolder, request: Request, options: Run) -> u8 {
       and every at in 0..request.gear.size { gear.holds[at].piece == request.gear[at] }
   }
 
+  // A session only succeeds if its command ran and succeeded.
+  claim if succeeds and result == 0 { Exec.wait returned :exited(0) }
+
   recording.check_command(request.command)
   session = this_session(options.name)
   gear = waiting.claim_gear(folder, request.gear, session, options.wait else forever)
@@ -109,6 +112,20 @@ fn show_status(path: Path) -> u8 {
 }
 
 fn main() -> u8 {
+  // A loss never ends in success.
+  claim if succeeds and kit.has_found_loss() { result != 0 }
+
+  // A take gives its command's own code, except that a success becomes 76 after a loss.
+  claim if succeeds {
+    every takes.run returned outcome {
+      result == match outcome.ending {
+        :exited(0) => if outcome.has_lost_gear { 76 } else { 0 }
+        :exited(code) => Int(code)
+        :killed(signal) => 128 + signal
+      }
+    }
+  }
+
   options = cli.read<Options>("gear") catch e { return cli.report(e) }
   path = options.dir?.path()
     else settings.path("GEAR_DIR")

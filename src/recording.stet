@@ -22,7 +22,7 @@ pub unique type Recording {
   escrow: Escrow,
   tty: Tty,
   stopped_by: unix.SignalKind? = none,
-  ending: Ending? = none,
+  pub readonly ending: Ending? = none,
   has_announced_leftovers: Bool = false,
 }
 
@@ -97,6 +97,14 @@ pub fn Recording.flush_messages(self) {
 // Gives the command a share in the new locks on these pieces.
 pub fn Recording.share_locks(edit self, gear: Kit, relocked: Set<Piece>) {
   @escrow.deposit(gear.file_ids(piece => relocked.has(piece)))
+}
+
+// Whether the system has said that the command ended like this.
+pub spec fn has_ended_by(ending: Ending) -> Bool {
+  match ending {
+    :exited(code) => any Exec.wait returned :exited(seen) { seen == code }
+    :killed(signal) => any Exec.wait returned :killed(seen) { seen == signal }
+  }
 }
 
 // Waits for the command to end or be paused. It loses nothing if it's canceled.

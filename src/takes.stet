@@ -28,12 +28,26 @@ const passed_on: List<unix.SignalKind> = [
 
 pub data Outcome { ending: Ending, has_lost_gear: Bool }
 
+// An outcome has the ending that the system gave, and has lost gear exactly if a check found that.
+spec fn is_accurate(outcome: Outcome) -> Bool {
+  recording.has_ended_by(outcome.ending) and outcome.has_lost_gear == kit.has_found_loss()
+}
+
 type Take { command: Recording, alarms: Alarms, lookout: Lookout }
 
 // Runs the command, and releases the gear when the take is over.
 pub fn run(line: CommandLine, folder: LockFolder, take gear: Kit) -> Outcome {
+  claim if succeeds { is_accurate(result) }
+  claim if succeeds { last supervise returned outcome and result == outcome }
+
   var outbox = Outbox.open()
-  outcome = with Messages = edit outbox { supervise(line, folder, edit gear) }
+  outcome = with Messages = edit outbox {
+    // Signals are caught before the command starts, so that none can end gear and leave it running.
+    sockets.receive_signals(passed_on, signals => supervise(line, folder, edit gear, signals))
+  }
+
+  prove Exec.wait called
+  prove if outcome.has_lost_gear { Kit.check called }
 
   // The next session shouldn't have to wait for this one's last messages to be read.
   _ = take gear
@@ -41,34 +55,42 @@ pub fn run(line: CommandLine, folder: LockFolder, take gear: Kit) -> Outcome {
   outcome
 }
 
-fn supervise(line: CommandLine, folder: LockFolder, edit gear: Kit) -> Outcome {
+fn supervise(
+  line: CommandLine,
+  folder: LockFolder,
+  edit gear: Kit,
+  signals: SignalQueue,
+) -> Outcome {
+  claim if succeeds { is_accurate(result) }
+
   // A take that has been suspended only goes on by way of `resume`.
   claim before Take.watch(_) {
     after jobs.suspend_own_job returned _ { Take.resume returned _ }
   }
 
-  // Signals are caught before the command starts, so that none can end gear and leave it running.
-  sockets.receive_signals(passed_on, signals => {
-    (started, first_result) = sockets.receive_signals([:tstp], suspends => {
-      var fresh = Take.start(line, folder, gear)
-      ended = fresh.watch(folder, edit gear, signals, suspends)
-      (fresh, ended)
-    })
-
-    var current = started, ended = first_result
-    loop {
-      if ended is some(ending) {
-        current.alarms.sum_up()
-        return Outcome { ending, has_lost_gear: not current.alarms.ever_lost.is_empty() }
-      }
-
-      jobs.suspend_own_job()
-      ended = sockets.receive_signals([:tstp], suspends => {
-        current.resume(folder, edit gear, signals)
-        current.watch(folder, edit gear, signals, suspends)
-      })
-    }
+  (started, first_result) = sockets.receive_signals([:tstp], suspends => {
+    var fresh = Take.start(line, folder, gear)
+    ended = fresh.watch(folder, edit gear, signals, suspends)
+    (fresh, ended)
   })
+
+  var current = started, ended = first_result
+  loop {
+    invariant current.alarms.has_seen_loss() == kit.has_found_loss()
+    invariant ended is none or ended == current.command.ending
+    invariant if current.command.ending is some(ending) { recording.has_ended_by(ending) }
+
+    if ended is some(ending) {
+      current.alarms.sum_up()
+      return Outcome { ending, has_lost_gear: current.alarms.has_seen_loss() }
+    }
+
+    jobs.suspend_own_job()
+    ended = sockets.receive_signals([:tstp], suspends => {
+      current.resume(folder, edit gear, signals)
+      current.watch(folder, edit gear, signals, suspends)
+    })
+  }
 }
 
 fn Take.start(line: CommandLine, folder: LockFolder, gear: Kit) -> Take {
@@ -87,6 +109,14 @@ fn Take.watch(
   signals: SignalQueue,
   suspends: SignalQueue,
 ) -> Ending? {
+  claim @alarms.has_seen_loss() == ((old @alarms).has_seen_loss() or kit.has_found_loss())
+
+  claim if @command.ending is some(ending) {
+    (old @command).ending == ending or recording.has_ended_by(ending)
+  }
+
+  claim result is none or result == @command.ending
+
   // A take is only over when its recording says so, and the locks are checked once more after that.
   claim if result is not none { Recording.outcome returned some(_) }
   claim after Recording.outcome returned some(_) { Take.check_locks returned _ }
@@ -98,6 +128,11 @@ fn Take.watch(
   }
 
   loop {
+    invariant @alarms.has_seen_loss() == ((old @alarms).has_seen_loss() or kit.has_found_loss())
+    invariant if @command.ending is some(ending) {
+      (old @command).ending == ending or recording.has_ended_by(ending)
+    }
+
     (_, received, suspend, _) = tasks.race(
       () => @command.wait(),
       () => signals.next(),
@@ -118,6 +153,10 @@ fn Take.watch(
 
 // Catches up on what happened while gear was suspended, before the recording goes on.
 fn Take.resume(edit self, folder: LockFolder, edit gear: Kit, signals: SignalQueue) {
+  claim @alarms.has_seen_loss() == ((old @alarms).has_seen_loss() or kit.has_found_loss())
+
+  claim @command.ending == (old @command).ending
+
   // The recording isn't woken until the locks have been checked.
   claim before Recording.send(_, _) { Take.check_locks returned _ }
 
@@ -139,6 +178,8 @@ fn Take.resume(edit self, folder: LockFolder, edit gear: Kit, signals: SignalQue
 }
 
 fn Take.check_locks(edit self, folder: LockFolder, edit gear: Kit) {
+  claim @alarms.has_seen_loss() == ((old @alarms).has_seen_loss() or kit.has_found_loss())
+
   // Whatever it finds, it can't fail, and leaves the take alone.
   claim succeeds and Kit.check returned _
   claim ProcessControl.signal_group never called
@@ -147,7 +188,13 @@ fn Take.check_locks(edit self, folder: LockFolder, edit gear: Kit) {
 
   events = gear.check(folder)
   @command.share_locks(gear, relocked_pieces(events))
-  for event in events { @alarms.report(event) }
+  for at, event in events {
+    invariant @alarms.has_seen_loss()
+      == ((old @alarms).has_seen_loss() or any done in events[..at] { done is :lost(_, _) })
+
+    @alarms.report(event)
+  }
+
   @alarms.remind(gear)
   @command.flush_messages()
 }
