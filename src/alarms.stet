@@ -14,7 +14,13 @@ pub fn Alarms.new() -> Alarms { Alarms { ever_lost: [], last_raised: Clock.monot
 
 pub fn Alarms.has_seen_loss(self) -> Bool { not @ever_lost.is_empty() }
 
+// Whether the engineer has been told that this piece is lost.
+pub spec fn has_announced_loss(piece: Piece) -> Bool {
+  any say(message) returned _ { message.starts_with("*** LOST {piece} *** ") }
+}
+
 pub fn Alarms.report(edit self, event: Event) {
+  claim if event is :lost(piece, _) { has_announced_loss(piece) }
   claim @has_seen_loss() == ((old self).has_seen_loss() or event is :lost(_, _))
 
   match event {

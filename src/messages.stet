@@ -17,6 +17,8 @@ pub port Messages {
 default Messages = Direct {}
 
 pub fn say(message: Str) {
+  claim Messages.send("gear: {printf.replace_control_chars(message)}\n") called
+
   Messages.send("gear: {printf.replace_control_chars(message)}\n")
 }
 
@@ -41,12 +43,24 @@ pub fn Outbox.open() -> Outbox {
 }
 
 pub Outbox is Messages {
-  fn send(edit self, line: Str) { @unsent.extend(line) }
+  fn send(edit self, line: Str) {
+    claim @unsent == old @unsent + line.bytes
+
+    @unsent.extend(line)
+  }
+
   fn has_unsent(self) -> Bool { not @unsent.is_empty() }
   fn flush(edit self) { @write_what_fits() }
 }
 
 fn Outbox.write_what_fits(edit self) {
+  // Only the bytes that have been written leave the outbox.
+  claim (old @unsent).is_empty()
+    or Stderr.write(old @unsent) called
+    or any Net.write_some(_, bytes) returned :sent(count) {
+      bytes == old @unsent and @unsent == bytes[count..]
+    }
+
   if @unsent.is_empty() { return }
   if @stream is some(stream) and Net.write_some(stream, @unsent) is :sent(count) {
     @unsent.remove_range(0, count)
@@ -57,6 +71,8 @@ fn Outbox.write_what_fits(edit self) {
 
 // Writes the rest, however long that takes.
 pub fn Outbox.drain(edit self) {
+  claim (old @unsent).is_empty() or Stderr.write(old @unsent) called
+
   if not @unsent.is_empty() { write_and_wait(@unsent) }
   @unsent.clear()
 }

@@ -80,6 +80,10 @@ fn Recording.take_terminal_back(self) {
 // Writes gear's messages, unless that would get gear stopped, which would leave the locks
 // unwatched.
 pub fn Recording.flush_messages(self) {
+  claim Messages.flush called
+    or Messages.has_unsent returned false
+    or Tty.stops_background_writer returned true
+
   if not Messages.has_unsent() { return }
   if not @tty.stops_background_writer() { return Messages.flush() }
   match @tty.foreground(@group) {

@@ -40,6 +40,11 @@ pub fn run(line: CommandLine, folder: LockFolder, take gear: Kit) -> Outcome {
   claim if succeeds { is_accurate(result) }
   claim if succeeds { last supervise returned outcome and result == outcome }
 
+  // No message is left in the outbox.
+  claim if succeeds {
+    after supervise returned _ { Outbox.drain returned _ }
+  }
+
   var outbox = Outbox.open()
   outcome = with Messages = edit outbox {
     // Signals are caught before the command starts, so that none can end gear and leave it running.
@@ -180,6 +185,15 @@ fn Take.resume(edit self, folder: LockFolder, edit gear: Kit, signals: SignalQue
 fn Take.check_locks(edit self, folder: LockFolder, edit gear: Kit) {
   claim @alarms.has_seen_loss() == ((old @alarms).has_seen_loss() or kit.has_found_loss())
 
+  // Each loss is announced by name, and then the messages are written out if they can be.
+  claim after Kit.check returned events {
+    every event in events {
+      if event is :lost(piece, _) { alarms.has_announced_loss(piece) }
+    }
+  }
+
+  claim after messages.say returned _ { Recording.flush_messages returned _ }
+
   // Whatever it finds, it can't fail, and leaves the take alone.
   claim succeeds and Kit.check returned _
   claim ProcessControl.signal_group never called
@@ -191,6 +205,11 @@ fn Take.check_locks(edit self, folder: LockFolder, edit gear: Kit) {
   for at, event in events {
     invariant @alarms.has_seen_loss()
       == ((old @alarms).has_seen_loss() or any done in events[..at] { done is :lost(_, _) })
+    invariant after Kit.check returned _ {
+      every done in events[..at] {
+        if done is :lost(piece, _) { alarms.has_announced_loss(piece) }
+      }
+    }
 
     @alarms.report(event)
   }
