@@ -43,5 +43,5 @@
   background, or while a leftover has the terminal, it keeps watching and prints once it can.
 - If SIGINT, SIGTERM or SIGHUP ended the command, `gear` ends by that signal too.
 - The command inherits descriptor 47, which keeps its gear locked if `gear` is killed. A program
-  that closes it, as sudo does, gives that up. After a few hundred reclaims in one take, new locks
-  aren't covered by it, and `gear` says so.
+  that closes it, as sudo does, gives that up. After a few hundred reclaims or losses in one take,
+  new locks aren't covered by it, and `gear` says so.

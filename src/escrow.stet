@@ -25,6 +25,10 @@ pub fn Escrow.open() -> (Escrow, net.Conn?) {
   (Escrow { sender: none }, none)
 }
 
+pub spec fn was_given(file: system.FileId) -> Bool {
+  any Escrow.deposit(_, files) returned _ { files.has(file) }
+}
+
 pub fn Escrow.deposit(edit self, files: [system.FileId]) {
   for batch in files.chunks(descriptors_per_message) {
     some(sender) = @sender else return

@@ -14,10 +14,17 @@ pub unique type Hold {
   pub readonly standing: Standing = :secure,
   lock: Lock?,
 }
+  claim if @standing is :secure { @lock is not none }
 
 pub type Cause = taken(State) | used_meanwhile(Note) | failed(io.Error)
 
 pub type Event = reclaimed(Piece, Placement) | lost(Piece, Cause) | regained(Piece)
+
+pub fn Event.piece(self) -> Piece {
+  match self {
+    :reclaimed(piece, _) | :lost(piece, _) | :regained(piece) => piece
+  }
+}
 
 pub fn Hold.new(piece: Piece, take lock: Lock) -> Hold { Hold { piece, lock } }
 
@@ -38,6 +45,11 @@ pub fn Hold.check(edit self, folder: LockFolder, note: Note, is_last_try: Bool) 
   claim if is_last_try { @standing is :secure | :lost }
   claim (result is some(:lost(piece, _)) and piece == @piece)
     == (@standing is :lost and old @standing is not :lost)
+
+  // It never takes a new lock without saying so.
+  claim if @file_id() is not none and @file_id() != (old self).file_id() {
+    result is some(event) and event.piece() == @piece
+  }
 
   if @lock is some(lock) {
     placement = folder.placement(lock) catch e { return @lose(:failed(e)) }
@@ -94,6 +106,8 @@ fn renew_note(lock: Lock, note: Note) {
 }
 
 fn Hold.secure(edit self) -> Event? {
+  proved require @lock is not none
+
   match replace(edit @standing, :secure) {
     :secure => none
     :vanished(placement) => :reclaimed(@piece, placement)

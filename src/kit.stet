@@ -68,6 +68,13 @@ pub fn Kit.check(edit self, folder: LockFolder) -> List<Event> {
     }
   }
 
+  // Nor does any get a new lock without one.
+  claim every at in 0..@holds.size {
+    if @holds[at].file_id() is not none and @holds[at].file_id() != (old @holds)[at].file_id() {
+      any event in result { event.piece() == @holds[at].piece }
+    }
+  }
+
   var events = List<Event>()
   for tries in 1..=reclaim_tries {
     for edit hold in @holds {

@@ -4,11 +4,11 @@ import system
 import tasks
 import unix
 import ./escrow { Escrow }
+import ./holds { Event }
 import ./jobs { Tty }
 import ./kit { Kit }
 import ./leftovers { Leftover }
 import ./messages { Messages, say }
-import ./pieces { Piece }
 
 // This is clear of the numbers that shells and scripts choose, and under even a tight ulimit.
 const escrow_descriptor = 47
@@ -39,9 +39,16 @@ pub fn check_command(line: CommandLine) {
 
 // Only a session that has all of its gear has a Kit to pass.
 pub fn start(line: CommandLine, gear: Kit) -> Recording {
+  // The locks are in escrow before the command runs.
+  claim before exec.start(_, _) {
+    every hold in gear.holds {
+      if hold.file_id() is some(file) { escrow.was_given(file) }
+    }
+  }
+
   (opened, receiver) = Escrow.open()
-  var escrow = opened
-  escrow.deposit(gear.file_ids(_ => true))
+  var deposits = opened
+  deposits.deposit(gear.file_ids(_ => true))
 
   options = exec.Start {
     input: :inherit,
@@ -64,7 +71,7 @@ pub fn start(line: CommandLine, gear: Kit) -> Recording {
     :failed(reason) => fail CannotStart { reason }
   }
 
-  recording = Recording { group: Exec.pid(child), child, escrow, tty: Tty.open() }
+  recording = Recording { group: Exec.pid(child), child, escrow: deposits, tty: Tty.open() }
   recording.offer_terminal()
   recording
 }
@@ -98,9 +105,11 @@ pub fn Recording.flush_messages(self) {
   }
 }
 
-// Gives the command a share in the new locks on these pieces.
-pub fn Recording.share_locks(edit self, gear: Kit, relocked: Set<Piece>) {
-  @escrow.deposit(gear.file_ids(piece => relocked.has(piece)))
+// Gives the command a share in the locks that a check has taken. Any event may come with one, since
+// a piece that was used meanwhile is both locked again and lost.
+pub fn Recording.share_locks(edit self, gear: Kit, events: [Event]) {
+  changed = Set.of(events.map(event => event.piece()))
+  @escrow.deposit(gear.file_ids(piece => changed.has(piece)))
 }
 
 // Whether the system has said that the command ended like this.

@@ -4,13 +4,12 @@ import sockets { SignalQueue }
 import tasks
 import unix
 import ./alarms { Alarms }
-import ./holds { Event }
+import ./escrow
 import ./jobs
 import ./kit { Kit }
 import ./locks { LockFolder }
 import ./lookout { Lookout }
 import ./messages { Messages, Outbox }
-import ./pieces { Piece }
 import ./recording { CommandLine, Ending, Recording }
 
 // SIGTSTP is passed on too, but gear has to stop catching that one to suspend itself.
@@ -194,6 +193,13 @@ fn Take.check_locks(edit self, folder: LockFolder, edit gear: Kit) {
 
   claim after messages.say returned _ { Recording.flush_messages returned _ }
 
+  // Each lock that it has taken is put in escrow, in case gear is killed.
+  claim every at in 0..gear.holds.size {
+    if gear.holds[at].file_id() is some(file) and (old gear).holds[at].file_id() != file {
+      escrow.was_given(file)
+    }
+  }
+
   // Whatever it finds, it can't fail, and leaves the take alone.
   claim succeeds and Kit.check returned _
   claim ProcessControl.signal_group never called
@@ -201,7 +207,7 @@ fn Take.check_locks(edit self, folder: LockFolder, edit gear: Kit) {
   claim Exec.signal never called
 
   events = gear.check(folder)
-  @command.share_locks(gear, relocked_pieces(events))
+  @command.share_locks(gear, events)
   for at, event in events {
     invariant @alarms.has_seen_loss()
       == ((old @alarms).has_seen_loss() or any done in events[..at] { done is :lost(_, _) })
@@ -216,13 +222,4 @@ fn Take.check_locks(edit self, folder: LockFolder, edit gear: Kit) {
 
   @alarms.remind(gear)
   @command.flush_messages()
-}
-
-fn relocked_pieces(events: [Event]) -> Set<Piece> {
-  var relocked = Set<Piece>()
-  for event in events {
-    if event is :reclaimed(piece, _) | :regained(piece) { relocked.add(piece) }
-  }
-
-  relocked
 }
