@@ -30,31 +30,85 @@ pub fn try_claim(folder: LockFolder, wanted: [Piece], note: Note) -> Attempt {
     }
   }
 
+  // None of those locks has been let go, and each was seen in place.
+  claim if succeeds and result is :claimed(_) {
+    every piece in wanted {
+      any LockFolder.placement(_, lock) returned :in_place { lock.name == pieces.file_name(piece) }
+    }
+  }
+
+  claim if succeeds and result is :claimed(_) { Disk.lock(_, _, _, :unlock) never called }
+
   // Only a live lock or a vanished file stops an attempt, and never a note or an age.
   claim if succeeds and result is :blocked(piece) {
     LockFolder.try_lock(_, pieces.file_name(piece)) returned none
       or LockFolder.placement returned :deleted | :replaced
   }
 
+  // An attempt that's blocked, or fails, has put back every lock that it took.
+  claim if succeeds and result is :blocked(_) { locks.are_all_put_back() }
+  claim if fails { locks.are_all_put_back() }
+
   claim never uses Clock
   claim never uses tasks
 
   var held = List<Lock>()
-  for piece in wanted {
-    held.push(folder.try_lock(pieces.file_name(piece)) else return :blocked(piece))
-  }
+  blocker = lock_each(folder, wanted, edit held) else sign_and_verify(folder, wanted, held, note)
+  if blocker is some(piece) {
+    spec files = held.map(lock => lock.file_id)
+    prove every LockFolder.try_lock returned found {
+      if found is some(lock) { files.has(lock.file_id) }
+    }
 
-  // Notes come last, so that nobody is named for a piece that they're about to put back.
-  for lock in held { lock.sign(note) }
+    _ = take held
+    prove every file in files { Disk.lock(file, 0, 2, :unlock) called }
+    return :blocked(piece)
+  }
 
   var claimed = List<Hold>()
-  for at, lock in take held {
-    // A lock on a file that has been deleted since it was opened keeps nobody out.
-    if folder.placement(lock) is not :in_place { return :blocked(wanted[at]) }
-    claimed.push(Hold.new(wanted[at], lock))
+  for at, lock in take held { claimed.push(Hold.new(wanted[at], lock)) }
+  :claimed(Kit { holds: claimed, note })
+}
+
+// Whether every lock that has been taken is in this list.
+spec fn has_every_lock(held: [Lock]) -> Bool {
+  every LockFolder.try_lock returned found {
+    if found is some(lock) {
+      any kept in held { kept.file_id == lock.file_id }
+    }
+  }
+}
+
+// Locks the pieces in turn, and returns the first that's taken.
+fn lock_each(folder: LockFolder, wanted: [Piece], edit held: List<Lock>) -> Piece? {
+  proved require held.is_empty()
+  claim if succeeds { Disk.lock(_, _, _, :unlock) never called }
+
+  for at, piece in wanted {
+    invariant held.size == at
+      and every done in 0..at { held[done].name == pieces.file_name(wanted[done]) }
+    invariant has_every_lock(held)
+
+    held.push(folder.try_lock(pieces.file_name(piece)) else return piece)
   }
 
-  :claimed(Kit { holds: claimed, note })
+  none
+}
+
+// Returns a piece whose lock is on a file that has been deleted since it was opened, and so keeps
+// nobody out.
+fn sign_and_verify(folder: LockFolder, wanted: [Piece], held: [Lock], note: Note) -> Piece? {
+  // Notes come last, so that nobody is named for a piece that they're about to put back.
+  for lock in held { lock.sign(note) }
+  for at, lock in held {
+    invariant every done in 0..at {
+      any LockFolder.placement(_, seen) returned :in_place { seen.name == held[done].name }
+    }
+
+    if folder.placement(lock) is not :in_place { return wanted[at] }
+  }
+
+  none
 }
 
 // Checks every lock, reclaims those that have vanished, and returns what has to be reported.

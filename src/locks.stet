@@ -30,6 +30,13 @@ pub unique type Lock {
   identity: io.Stat,
 } cleanup Disk.lock(file_id, taken_byte, signed_byte + 1, :unlock)
 
+// Whether the system has been told to release each lock that has been taken.
+pub spec fn are_all_put_back() -> Bool {
+  not any LockFolder.try_lock returned some(lock) {
+    Disk.lock(lock.file_id, 0, 2, :unlock) never called
+  }
+}
+
 // What a lock's name leads to now. A lock keeps others out only while that's the locked file.
 pub type Placement = in_place | deleted | replaced
 

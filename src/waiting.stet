@@ -30,6 +30,9 @@ pub fn claim_gear(
     every kit.try_claim(_, _, _) returned attempt { attempt is :blocked(_) }
   }
 
+  // Apart from its attempts, the only lock that it takes is its seat.
+  claim never uses LockFolder.try_lock except [kit.try_claim, seats.sit]
+
   began = Clock.monotonic()
   waiting_note = Note { session, since: Clock.now(), wants: copy wanted }
   var backoff = Backoff.new(), announced = Holders(), listing = Listing.unlisted
