@@ -47,9 +47,27 @@ claim before recording.start(_, _) {
   any kit.try_claim(_, _, _) returned attempt { attempt is :claimed(_) }
 }
 
+// That gear has every piece that the command line names.
+claim before recording.start(_, gear) {
+  any cli.read<Options>(_, _, _, _, _) returned options {
+    options.action is :run(words, _) and has_named_pieces(gear.holds.map(hold => hold.piece), words)
+  }
+}
+
+// Whether `gear` has a piece for each word before the `--`.
+spec fn has_named_pieces(gear: [Piece], words: [Word]) -> Bool {
+  every at in 0..words.size {
+    if words[at] is :word(name) and every earlier in 0..at { words[earlier] is not :separator } {
+      any piece in gear { piece == pieces.spelling(name) }
+    }
+  }
+}
+
 data Request { gear: List<Piece>, command: CommandLine }
 
 fn parse_request(words: [Word]) -> Request {
+  claim if succeeds { has_named_pieces(result.gear, words) }
+
   separator = words.find_where(word => word is :separator) else words.size
   gear = pieces.parse_all(texts(words[..separator])) catch pieces.BadName { name } {
     rule: LogLine = "begin with a letter or a digit, and have only those (in ASCII), - _ and ."
@@ -63,6 +81,10 @@ fn parse_request(words: [Word]) -> Request {
 }
 
 fn texts(words: [Word]) -> List<Text> {
+  claim every word in words {
+    if word is :word(text) { result.has(text) }
+  }
+
   words.filter_map(word => if word is :word(text) { copy text } else { none })
 }
 

@@ -12,13 +12,36 @@ fn is_piece_name(name: Str) -> Bool {
     and name.bytes.all(byte => byte is 'a'..='z' | '0'..='9' | '-' | '.')
 }
 
+// Brings a name as a person typed it to the form that its piece has.
+pub fn spelling(name: Str) -> Text {
+  name.lower_ascii().replace("_", " ").words().list().join("-")
+}
+
 // Reads names as a person typed them, and returns each piece once. They're sorted, so that two
 // sessions that start together meet at their first common piece, and one of them gets through.
 pub fn parse_all(names: [Text]) -> List<Piece> {
+  claim if succeeds {
+    every name in names {
+      any piece in result { piece == spelling(name) }
+    }
+  }
+
+  claim if succeeds {
+    every piece in result {
+      any name in names { piece == spelling(name) }
+    }
+  }
+
+  // A session that listed a piece twice would wait for itself for ever.
+  claim if succeeds {
+    every at in 1..result.size { result[at - 1] < result[at] }
+  }
+
   var pieces = List<Piece>()
-  for name in names {
-    spelling = name.lower_ascii().replace("_", " ").words().list().join("-")
-    pieces.push(Piece.of(spelling) else fail BadName { name })
+  for at, name in names {
+    invariant pieces.size == at and every done in 0..at { pieces[done] == spelling(names[done]) }
+
+    pieces.push(Piece.of(spelling(name)) else fail BadName { name })
   }
 
   pieces.sort()
@@ -26,7 +49,11 @@ pub fn parse_all(names: [Text]) -> List<Piece> {
   pieces
 }
 
-pub fn file_name(piece: Piece) -> Text { "{piece}{lock_suffix}" }
+pub fn file_name(piece: Piece) -> Text {
+  claim result == "{piece}.lock"
+
+  "{piece}{lock_suffix}"
+}
 
 // Returns none if the file isn't a piece's lock file.
 pub fn of_file_name(name: Str) -> Piece? { Piece.of(try name.strip_suffix(lock_suffix)) }
