@@ -4,7 +4,8 @@ import sim
 import tasks
 import unix
 import server/scenarios {
-  CommandResult, main_host, move_clock, remove_file, run_command, start_command, wait, write_file,
+  CommandResult, main_host, move_clock, read_file, remove_file, run_command, start_command, wait,
+  write_file,
 }
 
 with scenarios
@@ -99,6 +100,32 @@ test "a session gives up when its time is up, and not before" {
     expect budi.wait_for_exit(9.9s) is none and budi.wait_for_exit(200ms) == 75
     expect budi.stderr().ends_with("gear: gave up waiting for gong, and didn't run the command\n")
     expect Exec.calls == [["record"]]
+  })
+}
+
+// Returns how long it is until a waiter's next attempt, which makes the drum's lock file again.
+fn time_to_next_attempt() -> Duration {
+  began = Clock.monotonic()
+  remove_file("studio/drum.lock")
+  while read_file("studio/drum.lock") is none { wait(5ms) }
+  Clock.monotonic() - began
+}
+
+test "a waiter's pauses begin short, grow to at most a second, and vary" {
+  in_studio(() => {
+    _ = start_command("run gong -- record")
+    wait(1s)
+    _ = start_command("run drum gong -- tune")
+    wait(5ms)
+    pauses = List.filled_by(15, _ => time_to_next_attempt().ms())
+
+    // The attempts are only seen to the nearest 5 ms.
+    for at, pause in pauses {
+      ceiling = min(50 * 2.pow(at), 1000)
+      expect ceiling / 2 - 5 <= pause <= ceiling + 5
+    }
+
+    expect Set.of(pauses[5..]).size > 5
   })
 }
 

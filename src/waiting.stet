@@ -30,6 +30,15 @@ pub fn claim_gear(
     every kit.try_claim(_, _, _) returned attempt { attempt is :blocked(_) }
   }
 
+  // Each pause is a new draw from one backoff, and is only cut short to give up on time.
+  claim before pause(time) {
+    last Backoff.next_ms returned ms
+      and Backoff.next_ms.calls.size == pause.calls.size + 1
+      and Backoff.new.calls.size == 1
+      and (time == Duration.from_ms(ms)
+        or last time_left returned left and time == left and left < Duration.from_ms(ms))
+  }
+
   // Apart from its attempts, the only lock that it takes is its seat.
   claim never uses LockFolder.try_lock except [kit.try_claim, seats.sit]
 
@@ -49,15 +58,19 @@ pub fn claim_gear(
     }
 
     announced = holders
-    time_left = patience - (Clock.monotonic() - began)
-    if time_left <= 0s {
+    left = time_left(patience, began)
+    if left <= 0s {
       say("gave up waiting for {blocker}, and didn't run the command")
       return none
     }
 
     listing.renew(folder, waiting_note)
-    pause(min(Duration.from_ms(backoff.next_ms()), time_left))
+    pause(min(Duration.from_ms(backoff.next_ms()), left))
   }
+}
+
+fn time_left(patience: Duration, began: MonotonicTime) -> Duration {
+  patience - (Clock.monotonic() - began)
 }
 
 fn pause(time: Duration) { _ = tasks.sleep(time) }
