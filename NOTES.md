@@ -5,6 +5,7 @@
   Today a command that succeeds then exits with 76, so that a script can't miss it.
 - **What should happen to a take if `gear` itself is killed?** Today the command is sent SIGHUP,
   since nobody is watching its locks any more, and whatever runs on keeps the gear until it ends.
+  That goes for `nohup gear run …` too. To outlast a killed `gear`, put `nohup` after the `--`.
 - **Should the longest waiter go first?** The spec asks for random retries, so today there's no
   queue, and small sessions can keep overtaking one that needs a lot of gear.
 - **Does the shared folder have to be allowed to be sticky, like /tmp?** The runtime won't open
@@ -19,6 +20,8 @@
 5. If one of my lock files vanishes, I get the lock back or I'm loudly told that it's lost.
 6. Trouble with a lock never kills my take.
 7. A signal that I send reaches my take once, and my take's failure is never hidden.
+8. If I start my session under `nohup`, a SIGHUP or a closed terminal ends neither my wait nor my
+   take. The signal then isn't passed on.
 
 ## Other rules
 - The wait between attempts is random, between half of a ceiling and all of it. The ceiling begins

@@ -22,6 +22,30 @@ class Signals(StudioTest):
         self.assertEqual(ayu.finish(), 0)
         self.assertEqual([read(name) for name in names], ["got\n"] * len(names))
 
+    def test_a_session_under_nohup_survives_a_hangup_while_it_waits_and_while_it_records(self):
+        budi = self.start("Budi", "gong").started()
+        ayu = self.start("Ayu", "gong", "trap 'touch heard' USR1; " + TAKE, under=["nohup"])
+        ayu.says("gong is held by Budi")
+        os.killpg(ayu.pid, signal.SIGHUP)
+        budi.finish()
+
+        ayu.started()
+        os.killpg(ayu.pid, signal.SIGHUP)
+        ayu.send_signal(signal.SIGUSR1)  # Once this is heard, a SIGHUP would have been too.
+        wait_for_file("heard")
+        os.remove("studio/gong.lock")
+        ayu.says("reclaimed it")
+        self.assertEqual(ayu.finish(), 0)
+
+    def test_a_command_under_nohup_survives_a_hangup_and_keeps_its_gear(self):
+        write("recorder", "trap 'touch heard' USR1; " + TAKE)
+        ayu = self.start("Ayu", "gong", f"exec nohup {RECORDER}").started()
+        os.killpg(ayu.pid, signal.SIGHUP)
+        ayu.send_signal(signal.SIGUSR1)
+        wait_for_file("heard")
+        self.assertIn("held by Ayu", self.status())
+        self.assertEqual(ayu.finish(), 0)
+
     def test_a_paused_take_is_still_watched_and_can_be_ended(self):
         # This take doesn't fork, since a shell that's paused inside vfork doesn't show as stopped.
         ayu = self.start("Ayu", "gong", "echo $$ > pid; : > $0.started; exec sleep 100").started()

@@ -41,11 +41,11 @@ def is_stopped(pid):
 class Session(subprocess.Popen):
     """A `gear run` in the background, with no terminal. Its script gets its name as $0."""
 
-    def __init__(self, name, gear, script=TAKE, **options):
+    def __init__(self, name, gear, script=TAKE, under=(), **options):
         self.name = name
         with open(f"{name}.log", "w") as log:
             super().__init__(
-                [PROGRAM, "run", "--as", name, *gear.split(), "--", "sh", "-c", script, name],
+                [*under, PROGRAM, "run", "--as", name, *gear.split(), "--", "sh", "-c", script, name],
                 **{"stdin": subprocess.DEVNULL, "stderr": log, "start_new_session": True, **options},
             )
 

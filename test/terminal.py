@@ -48,11 +48,11 @@ class Terminal(StudioTest):
         write("recorder.py", RECORDER)
         write("heard")
         self.screen = b""
-        shell, self.terminal = pty.fork()
-        if shell == 0:
+        self.shell, self.terminal = pty.fork()
+        if self.shell == 0:
             os.environ.update(GEAR=PROGRAM, HISTFILE="/dev/null", TERM="dumb")
             os.execvp("bash", ["bash", "--norc", "-i", "-b"])
-        self.addCleanup(os.waitpid, shell, 0)
+        self.addCleanup(os.waitpid, self.shell, 0)
         self.addCleanup(os.close, self.terminal)
 
     def type(self, keys):
@@ -165,6 +165,20 @@ class Terminal(StudioTest):
         self.shows("reclaimed it")
         os.remove("Ayu.started")
         self.shows("code0")
+
+    def test_a_take_under_nohup_outlasts_its_terminal(self):
+        write("recorder", f"{TAKE}; touch finished")
+        self.type('nohup "$GEAR" run gong -- sh -c ". ./recorder" Ayu\n')
+        wait_for_file("Ayu.started")
+        with open(os.devnull) as nothing:
+            os.dup2(nothing.fileno(), self.terminal)  # This closes the terminal.
+        os.waitid(os.P_PID, self.shell, os.WEXITED | os.WNOWAIT)
+
+        os.remove("studio/gong.lock")
+        wait_until(lambda: "reclaimed it" in read("nohup.out"), "the gong to be reclaimed")
+        os.remove("Ayu.started")
+        wait_for_file("finished")
+        wait_until(lambda: self.status() == "gong: free\n", "the gong to be released")
 
     def test_a_script_gets_the_terminal_back_after_its_take(self):
         write("script", '"$GEAR" run gong -- touch recorded; read title; echo "title is $title"')
