@@ -46,6 +46,11 @@ pub fn Hold.check(edit self, folder: LockFolder, note: Note, is_last_try: Bool) 
   claim (result is some(:lost(piece, _)) and piece == @piece)
     == (@standing is :lost and old @standing is not :lost)
 
+  // A lock is only let go once its file has been seen to be deleted or replaced.
+  claim if (old self).file_id() is not none and @file_id() != (old self).file_id() {
+    LockFolder.placement returned :deleted | :replaced
+  }
+
   // It never takes a new lock without saying so.
   claim if @file_id() is not none and @file_id() != (old self).file_id() {
     result is some(event) and event.piece() == @piece

@@ -82,6 +82,18 @@ spec fn has_every_lock(held: [Lock]) -> Bool {
 // Locks the pieces in turn, and returns the first that's taken.
 fn lock_each(folder: LockFolder, wanted: [Piece], edit held: List<Lock>) -> Piece? {
   proved require held.is_empty()
+  claim has_every_lock(held)
+  claim if succeeds and result is some(piece) {
+    LockFolder.try_lock(_, pieces.file_name(piece)) returned none
+  }
+
+  claim if succeeds and result is none {
+    held.size == wanted.size and every at in 0..wanted.size {
+      held[at].name == pieces.file_name(wanted[at])
+        and LockFolder.try_lock(_, pieces.file_name(wanted[at])) returned some(_)
+    }
+  }
+
   claim if succeeds { Disk.lock(_, _, _, :unlock) never called }
 
   for at, piece in wanted {
@@ -98,6 +110,15 @@ fn lock_each(folder: LockFolder, wanted: [Piece], edit held: List<Lock>) -> Piec
 // Returns a piece whose lock is on a file that has been deleted since it was opened, and so keeps
 // nobody out.
 fn sign_and_verify(folder: LockFolder, wanted: [Piece], held: [Lock], note: Note) -> Piece? {
+  claim LockFolder.try_lock never called
+  claim if succeeds { Disk.lock(_, _, _, :unlock) never called }
+  claim if succeeds and result is not none { LockFolder.placement returned :deleted | :replaced }
+  claim if succeeds and result is none {
+    every lock in held {
+      any LockFolder.placement(_, seen) returned :in_place { seen.name == lock.name }
+    }
+  }
+
   // Notes come last, so that nobody is named for a piece that they're about to put back.
   for lock in held { lock.sign(note) }
   for at, lock in held {

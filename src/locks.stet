@@ -6,7 +6,6 @@
 import file_details
 import io
 import system
-import unix
 import ./notes { Note }
 
 // A file counts as taken while this byte is locked.
@@ -19,8 +18,11 @@ const signed_byte = 1
 // A larger file is something that was copied over a lock file, and isn't read.
 const max_note_bytes = 16 << 20
 
-// `original` has the folder's permissions, in case it has to be made again.
-pub type LockFolder { pub readonly path: Path, original: unix.Metadata }
+type Mode = Int where 0 <= it <= 0o7777
+type GroupId = Int where 0 <= it < 0xffff_ffff
+
+// The folder's permissions are kept in case it has to be made again.
+pub type LockFolder { pub readonly path: Path, mode: Mode, group: GroupId }
 
 // Closing the file wouldn't release the lock while a copy is in escrow, so it's unlocked first.
 pub unique type Lock {
@@ -55,7 +57,7 @@ pub fn State.describe(self, now: Moment) -> Text {
 pub fn LockFolder.open(path: Path) -> LockFolder {
   metadata = file_details.metadata(path, true) else fail io.error(path, :missing)
   if metadata.kind is not :folder { fail io.error(path, :not_folder) }
-  LockFolder { path, original: metadata }
+  LockFolder { path, mode: metadata.mode, group: metadata.group }
 }
 
 pub fn LockFolder.file_names(self) -> List<Text> { io.list_names(@path) }
@@ -107,11 +109,8 @@ fn LockFolder.make_again(self) {
 
   // A user who isn't in that group can't give the folder to it, and still needs the folder.
   folder = io.Folder.open_to_edit(@path)
-  file_details.set_metadata(
-    folder,
-    group: @original.group,
-  ) catch io.Error { reason: :denied, .. } {}
-  file_details.set_metadata(folder, mode: @original.mode)
+  file_details.set_metadata(folder, group: @group) catch io.Error { reason: :denied, .. } {}
+  file_details.set_metadata(folder, mode: @mode)
 }
 
 fn without_umask(open: fn() -> io.File fails io.Error) -> io.File {
@@ -127,6 +126,10 @@ fn without_umask(open: fn() -> io.File fails io.Error) -> io.File {
 
 // Says who has this lock. The note is written in place, since a new file would have no lock on it.
 pub fn Lock.sign(self, note: Note) {
+  // The note doesn't count as signed until it has been written.
+  claim before io.File.write_at(_, _, _) { Disk.lock never called }
+  claim before io.File.resize(_, _) { Disk.lock never called }
+
   contents = note.encode().into_bytes()
   if @file.size() != contents.size or @file.read_exact(0, contents.size) != contents {
     @file.write_at(0, contents)
@@ -142,6 +145,12 @@ pub fn Lock.sign(self, note: Note) {
 pub fn Lock.read_note(self) -> Note? { read_note(@file) }
 
 pub fn LockFolder.placement(self, lock: Lock) -> Placement {
+  // It's in place exactly if its name leads to the file that was locked.
+  claim if succeeds {
+    last io.stat_no_follow returned found
+      and (result is :in_place) == (found is some(file) and file.is_same_file(lock.identity))
+  }
+
   found = io.stat_no_follow("{@path}/{lock.name}") else return :deleted
 
   // The locked file is open, so its inode can't have been given to another.
@@ -150,6 +159,18 @@ pub fn LockFolder.placement(self, lock: Lock) -> Placement {
 
 // Looks at a lock without taking it or changing anything.
 pub fn LockFolder.inspect(self, name: Str) -> State {
+  // The live lock alone says whether a piece is free.
+  claim if succeeds {
+    (result is not :free) == Disk.is_locked(_, 0, 1) returned :locked
+  }
+
+  // A note is only read once a live holder has signed it, so a crashed session's is never shown.
+  claim before read_note(_) { Disk.is_locked(_, 1, 1) returned :locked }
+  claim if succeeds and result is :held(note) { read_note returned some(note) }
+
+  claim never uses Disk.lock
+  claim never uses Clock
+
   file = io.Folder.open_to_read(@path).open(name) catch io.Error { reason: :missing, .. } {
     return :free
   }

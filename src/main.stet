@@ -7,6 +7,7 @@ import settings
 import sockets
 import unix
 import ./exit_codes
+import ./jobs
 import ./kit
 import ./locks { LockFolder }
 import ./messages { say }
@@ -53,6 +54,14 @@ claim before recording.start(_, gear) {
     options.action is :run(words, _) and has_named_pieces(gear.holds.map(hold => hold.piece), words)
   }
 }
+
+// No signal is sent but those that are passed on, and the one by which gear suspends itself.
+claim never uses ProcessControl.signal except [recording.Recording.send, jobs.suspend_own_job]
+claim never uses Exec.signal
+
+// Deleting a lock file would let a second session lock a new one.
+claim never uses Fs.remove
+claim never uses Fs.rename
 
 // Whether `gear` has a piece for each word before the `--`.
 spec fn has_named_pieces(gear: [Piece], words: [Word]) -> Bool {

@@ -200,7 +200,8 @@ fn Take.check_locks(edit self, folder: LockFolder, edit gear: Kit) {
     }
   }
 
-  // Whatever it finds, it can't fail, and leaves the take alone.
+  // Whatever it finds, it can't fail or panic, and leaves the take alone.
+  claim never panics
   claim succeeds and Kit.check returned _
   claim ProcessControl.signal_group never called
   claim ProcessControl.signal never called
