@@ -128,3 +128,49 @@ test "a note that's wiped is written again" {
   io.open_to_write("studio/gong.lock").resize(0)
   expect ayu.check(folder).is_empty() and is_all_held_by(folder, "Ayu")
 }
+
+test "a blocked attempt signs nothing, so that it's never taken for a use" {
+  folder = LockFolder.open("studio")
+  _budi = claimed(folder, ["slendro"], "Budi")
+  expect try_claim(folder, gear, note_of("Ayu")) is :blocked(_)
+  expect io.read("studio/gong.lock").is_empty() and io.read("studio/recorder.lock").is_empty()
+}
+
+test "an old note that's restored from a backup isn't a loss" {
+  folder = LockFolder.open("studio")
+  var ayu = claimed(folder, gear, "Ayu")
+  io.save("studio/gong.lock", Note { ..note_of("Budi"), since: Moment.epoch() - 1s }.encode())
+  expect ayu.check(folder) == [:reclaimed("gong", :replaced)] and is_all_held_by(folder, "Ayu")
+}
+
+test "a reclaim that's refused once is tried again" {
+  folder = LockFolder.open("studio")
+  var ayu = claimed(folder, gear, "Ayu")
+  io.remove("studio/gong.lock")
+
+  // The first call unlocks the deleted file.
+  Disk.lock.answer_next(:done)
+  Disk.lock.answer_next(:failed(each(:busy, :other)))
+  expect ayu.check(folder) == [:reclaimed("gong", :deleted)] and is_all_held_by(folder, "Ayu")
+}
+
+test "a holder with no note is given about a tenth of a second to let go" {
+  folder = LockFolder.open("studio")
+  var ayu = claimed(folder, gear, "Ayu")
+  io.remove("studio/gong.lock")
+  _stranger = folder.try_lock("gong.lock")
+  began = Clock.monotonic()
+  expect ayu.check(folder) == [:lost("gong", :taken(:held_unsigned))]
+  expect 80ms <= Clock.monotonic() - began <= 120ms
+}
+
+test "a lock is reclaimed at once even if its note can't be written" {
+  folder = LockFolder.open("studio")
+  var ayu = claimed(folder, gear, "Ayu")
+  io.remove("studio/gong.lock")
+  Disk.write_at.answer_next(:failed(:full))
+  began = Clock.monotonic()
+  expect ayu.check(folder) == [:reclaimed("gong", :deleted)] and Clock.monotonic() - began < 10ms
+  expect folder.inspect("gong.lock") is :held_unsigned
+  expect ayu.check(folder).is_empty() and is_all_held_by(folder, "Ayu")
+}

@@ -76,3 +76,24 @@ test "a lock file that's deleted or replaced is out of place" {
   io.save("studio/gong.lock", "")
   expect folder.placement(lock) is :replaced
 }
+
+test "a lock that can't be looked at is never called free" {
+  folder = LockFolder.open("studio")
+  _lock = folder.try_lock("gong.lock")
+  Disk.is_locked.answer_next(:failed(:other))
+  expect folder.inspect("gong.lock") fails io.Error { reason: :other, .. }
+}
+
+test "a session goes on if another one puts the folder back first" {
+  folder = LockFolder.open("studio")
+  folder.make_again()
+  expect folder.try_lock("gong.lock") is not none
+}
+
+test "the umask is put back, even if a lock file can't be opened" {
+  folder = LockFolder.open("studio")
+  io.make_folders("studio/gong.lock")
+  _ = ProcessControl.umask(0o077)
+  expect folder.try_lock("gong.lock") fails io.Error { reason: :is_folder, .. }
+  expect ProcessControl.umask(0) == 0o077
+}

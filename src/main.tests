@@ -92,6 +92,18 @@ test "a session waits empty-handed, is told each holder once, and starts when al
   })
 }
 
+test "a hold is dated from the claim, and not from the start of the wait" {
+  in_studio(() => {
+    _ = start_command("run gong -- record")
+    wait(1s)
+    _ = start_command("run --as Budi gong -- record")
+    wait(70s)
+    status = run_command("status").stdout
+    expect status.starts_with("gong: held by Budi ")
+    expect [9, 10, 11].any(seconds => status.ends_with(" for {seconds}s\n"))
+  })
+}
+
 test "a session gives up when its time is up, and not before" {
   in_studio(() => {
     _ = start_command("run gong -- record")
