@@ -10,6 +10,9 @@
   queue, and small sessions can keep overtaking one that needs a lot of gear.
 - **Does the shared folder have to be allowed to be sticky, like /tmp?** The runtime won't open
   another user's file for writing there, so today such a folder only works for one user.
+- **Does a command need descriptors 3 to 46, as in `gear run gong -- mix 3> log`?** Today they're
+  closed for it. The runtime closes all below the one that keeps the gear locked if `gear` is killed,
+  so passing them would cost that protection. Redirect inside the command, with `sh -c`.
 
 ## Rules that must always hold
 1. My recording never starts without all of its gear.
@@ -45,6 +48,7 @@
 - Under `stty tostop`, `gear` borrows the terminal from its command for an instant to print. In the
   background, or while a leftover has the terminal, it keeps watching and prints once it can.
 - If SIGINT, SIGTERM or SIGHUP ended the command, `gear` ends by that signal too.
+- The command gets the descriptors above 47 that `gear` was given, as from bash's `<(…)`.
 - The command inherits descriptor 47, which keeps its gear locked if `gear` is killed. A program
   that closes it, as sudo does, gives that up. After a few hundred reclaims or losses in one take,
   new locks aren't covered by it, and `gear` says so.

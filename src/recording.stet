@@ -10,7 +10,8 @@ import ./kit { Kit }
 import ./leftovers { Leftover }
 import ./messages { Messages, say }
 
-// This is clear of the numbers that shells and scripts choose, and under even a tight ulimit.
+// This is clear of the numbers that shells and scripts choose, and under even a tight ulimit. The
+// runtime closes the descriptors between the standard streams and this one for the command.
 const escrow_descriptor = 47
 
 pub type Ending = exited(u8) | killed(unix.SignalNumber)

@@ -5,7 +5,7 @@ import random
 import subprocess
 import unittest
 
-from studio import PATIENCE, StudioTest, write
+from studio import PATIENCE, StudioTest, read, write
 
 
 class Claiming(StudioTest):
@@ -18,6 +18,11 @@ class Claiming(StudioTest):
         result = self.gear("run", "gong", "--", "sh", "-c", "umask", umask=0o077)
         self.assertEqual(result.stdout, b"0077\n")
         self.assertEqual(os.stat("studio/gong.lock").st_mode & 0o777, 0o666)
+
+    def test_the_command_gets_the_descriptor_of_a_process_substitution(self):
+        script = '"$PROGRAM" run gong -- cat <(echo music) > take.wav'
+        subprocess.run(["bash", "-c", script], timeout=PATIENCE, check=True)
+        self.assertEqual(read("take.wav"), "music\n")
 
     def test_a_tight_limit_on_open_files(self):
         script = 'ulimit -n 64; exec "$PROGRAM" run gong -- true'

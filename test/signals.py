@@ -9,6 +9,8 @@ from studio import PATIENCE, TAKE, StudioTest, is_stopped, read, wait_for_file, 
 # Runs the file named recorder in a process of its own.
 RECORDER = "sh -c '. ./recorder' $0"
 
+ENDING_SIGNALS = [signal.SIGINT, signal.SIGTERM, signal.SIGHUP]
+
 
 class Signals(StudioTest):
     def test_each_signal_reaches_the_take_once(self):
@@ -46,21 +48,32 @@ class Signals(StudioTest):
         self.assertIn("held by Ayu", self.status())
         self.assertEqual(ayu.finish(), 0)
 
-    def test_a_paused_take_is_still_watched_and_can_be_ended(self):
+    def paused_take(self, name):
         # This take doesn't fork, since a shell that's paused inside vfork doesn't show as stopped.
-        ayu = self.start("Ayu", "gong", "echo $$ > pid; : > $0.started; exec sleep 100").started()
-        ayu.send_signal(signal.SIGTSTP)
+        script = "ulimit -c 0; echo $$ > pid; : > $0.started; exec sleep 100"
+        session = self.start(name, "gong", script).started()
+        session.send_signal(signal.SIGTSTP)
         wait_until(lambda: is_stopped(int(read("pid"))), "the take to pause")
-        os.remove("studio/gong.lock")
-        ayu.says("reclaimed it")
-        ayu.terminate()
-        self.assertEqual(ayu.wait(PATIENCE), -signal.SIGTERM)
+        return session
+
+    def test_a_paused_take_is_still_watched_and_can_be_ended(self):
+        for kind in ENDING_SIGNALS + [signal.SIGQUIT]:
+            session = self.paused_take(kind.name)
+            os.remove("studio/gong.lock")
+            session.says("reclaimed it")
+            session.send_signal(kind)
+            self.assertEqual(session.wait(PATIENCE), 131 if kind == signal.SIGQUIT else -kind)
+
+    def test_a_paused_take_can_be_continued(self):
+        self.paused_take("Ayu").send_signal(signal.SIGCONT)
+        wait_until(lambda: not is_stopped(int(read("pid"))), "the take to go on")
 
     def test_gear_ends_by_the_signal_that_ended_the_take(self):
-        ayu = self.start("Ayu", "gong").started()
-        ayu.terminate()
-        self.assertEqual(ayu.wait(PATIENCE), -signal.SIGTERM)
-        self.assertEqual(self.status(), "gong: free\n")
+        for kind in ENDING_SIGNALS:
+            session = self.start(kind.name, "gong", ": > $0.started; exec sleep 100").started()
+            session.send_signal(kind)
+            self.assertEqual(session.wait(PATIENCE), -kind)
+            self.assertEqual(self.status(), "gong: free\n")
 
     def test_a_take_that_is_killed_gives_the_code_that_a_shell_would(self):
         self.assertEqual(self.start("Ayu", "gong", "kill -KILL $$").wait(PATIENCE), 137)
@@ -72,7 +85,10 @@ class Signals(StudioTest):
         wait_for_file("stopping")
         ayu.says("the gear is kept")
         self.assertIn("held by Ayu", self.status())
+        os.remove("studio/gong.lock")
+        ayu.says("reclaimed it")
         self.assertEqual(ayu.finish(), -signal.SIGTERM)
+        self.assertEqual(ayu.log().count("the gear is kept"), 1)
 
     def test_a_leftover_in_a_group_of_its_own_keeps_the_gear_and_gets_signals(self):
         write("recorder", TAKE)

@@ -23,11 +23,11 @@ def write(path, text=""):
         file.write(text)
 
 
-def wait_until(condition, what):
+def wait_until(condition, what, interval=0.01):
     deadline = time.monotonic() + PATIENCE
     while not condition():
         assert time.monotonic() < deadline, f"gave up waiting for {what}"
-        time.sleep(0.01)
+        time.sleep(interval)
 
 
 def wait_for_file(path):

@@ -133,6 +133,34 @@ class Terminal(StudioTest):
         self.assertEqual(read("log").count("terminated"), 1)
         self.assertEqual(self.status(), "gong: free\n")
 
+    def test_a_take_that_stops_itself_gives_the_terminal_back_to_the_shell(self):
+        recorder, _ = self.record()
+        self.type("one\n")
+        self.hears(["one"])
+        os.kill(recorder, signal.SIGSTOP)
+        self.shows("Stopped")
+        self.type("fg; echo code$?\n")
+        wait_until(lambda: not is_stopped(recorder), "the take to be continued")
+        self.type("stop\n")
+        self.shows("code0")
+
+    def test_a_recorder_that_outlives_its_script_keeps_the_keyboard(self):
+        write("script", '"$PYTHON" recorder.py < /dev/tty & until [ -e pids ]; do sleep 0.02; done')
+        self.type('"$GEAR" run gong -- sh script; echo code$?\n')
+        self.shows("the gear is kept")
+        self.type("one\n")
+        self.hears(["one"])
+        self.type("stop\n")
+        self.shows("code0")
+
+    def test_ctrl_c_reaches_a_leftover_in_a_group_of_its_own(self):
+        write("recorder", TAKE)
+        write("script", "set -m; sh -c '. ./recorder' Ayu & until [ -e Ayu.started ]; do :; done")
+        self.type('"$GEAR" run gong -- bash script; echo code$?\n')
+        self.shows("the gear is kept")
+        self.type("\x03")
+        self.shows("code0")
+
     def test_a_background_take_that_wants_the_keyboard_waits_for_fg(self):
         _, gear = self.record("&")
         self.shows("Stopped")

@@ -56,6 +56,38 @@ class Tidying(StudioTest):
         self.assertEqual(ayu.finish(), 76)
         self.assertEqual(read("studio/take.wav"), "music")
 
+    def test_a_large_file_that_is_moved_over_a_lock_file_is_reclaimed(self):
+        ayu = self.start("Ayu", "gong").started()
+        write("fresh", "x" * (17 << 20))
+        os.rename("fresh", "studio/gong.lock")
+        ayu.says("the lock file of gong was replaced; reclaimed it")
+        self.assertEqual(ayu.finish(), 0)
+
+    def test_a_named_pipe_in_place_of_a_lock_file_stalls_nothing(self):
+        ayu = self.start("Ayu", "gong").started()
+        os.mkfifo("pipe")
+        os.rename("pipe", "studio/gong.lock")
+        ayu.says("*** LOST gong ***")
+        self.assertIn("gong: unknown", self.status())
+        os.remove("studio/gong.lock")
+        ayu.says("got gong back")
+        self.assertEqual(ayu.finish(), 76)
+
+    def test_the_watch_goes_on_when_no_more_locks_fit_in_escrow(self):
+        ayu = self.start("Ayu", "gong").started()
+
+        def tidy():
+            reclaims = ayu.log().count("reclaimed it")
+            os.remove("studio/gong.lock")
+            wait_until(lambda: ayu.log().count("reclaimed it") > reclaims, "a reclaim", 0.001)
+
+        for _ in range(20_000):  # How many fit depends on the system's socket buffers.
+            tidy()
+            if "can't share the locks" in ayu.log():
+                break
+        tidy()
+        self.assertEqual((ayu.finish(), ayu.log().count("can't share the locks")), (0, 1))
+
     def test_the_watch_goes_on_while_nobody_reads_the_messages(self):
         reader, writer = os.pipe()
         size = fcntl.fcntl(writer, fcntl.F_GETPIPE_SZ)
