@@ -174,3 +174,52 @@ test "a lock is reclaimed at once even if its note can't be written" {
   expect folder.inspect("gong.lock") is :held_unsigned
   expect ayu.check(folder).is_empty() and is_all_held_by(folder, "Ayu")
 }
+
+type Instrument = gong | recorder | slendro
+
+type Step =
+  | delete(Instrument)
+  | replace(Instrument)
+  | rename(Instrument, Instrument)
+  | delete_folder
+  | budi_tries(Instrument)
+  | budi_finishes
+  | check
+
+test "however the folder is tidied, a check leaves each piece held or announced as lost" (
+  steps: List<Step>,
+) {
+  folder = LockFolder.open("studio")
+  var ayu = claimed(folder, gear, "Ayu"), budi = List<Kit>(), announced = Set<Piece>()
+  for step in steps + [:check] {
+    match step {
+      :delete(piece) => io.remove("studio/{piece.name}.lock")
+      :replace(piece) => if io.exists("studio") { io.save("studio/{piece.name}.lock", "tidied") }
+      :rename(from, to) => if io.exists("studio/{from.name}.lock") {
+        io.rename("studio/{from.name}.lock", "studio/{to.name}.lock")
+      }
+      :delete_folder => io.remove_tree("studio")
+      :budi_tries(piece) => if take try_claim(folder, [gear[Int(piece)]], note_of("Budi"))
+          is :claimed(kit) {
+        budi.push(kit)
+      }
+      :budi_finishes => budi.clear()
+      :check => {
+        for event in ayu.check(folder) {
+          if event is :lost(piece, _) { announced.add(piece) }
+          if event is :regained(piece) { _ = announced.swap_remove(piece) }
+        }
+
+        for piece in gear {
+          expect announced.has(piece) or folder.inspect("{piece}.lock") == :held(note_of("Ayu"))
+        }
+      }
+    }
+  }
+
+  // Once Budi has gone, everything comes back. One check may still have his use to report.
+  budi.clear()
+  _ = ayu.check(folder)
+  _ = ayu.check(folder)
+  expect ayu.lost_pieces().is_empty() and is_all_held_by(folder, "Ayu")
+}

@@ -24,5 +24,6 @@ test "a lock file that's removed, moved away or replaced is noticed at once" {
 }
 
 test "another session's attempt doesn't wake a lookout" {
-  expect 250ms <= wait_after(() => io.open_to_write("studio/drum.lock").write_at(0, "note")) < 260ms
+  kind: unix.ChangeKind = each(:created, :written, :closed_after_write, :metadata_changed)
+  expect 250ms <= wait_after(() => Watch.after(1ms, kind, "studio/gong.lock")) < 260ms
 }
