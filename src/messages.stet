@@ -50,22 +50,20 @@ pub Outbox is Messages {
   }
 
   fn has_unsent(self) -> Bool { not @unsent.is_empty() }
-  fn flush(edit self) { @write_what_fits() }
-}
+  fn flush(edit self) {
+    // Only the bytes that have been written leave the outbox.
+    claim (old @unsent).is_empty()
+      or Stderr.write(old @unsent) called
+      or any Net.write_some(_, bytes) returned :sent(count) {
+        bytes == old @unsent and @unsent == bytes[count..]
+      }
 
-fn Outbox.write_what_fits(edit self) {
-  // Only the bytes that have been written leave the outbox.
-  claim (old @unsent).is_empty()
-    or Stderr.write(old @unsent) called
-    or any Net.write_some(_, bytes) returned :sent(count) {
-      bytes == old @unsent and @unsent == bytes[count..]
+    if @unsent.is_empty() { return }
+    if @stream is some(stream) and Net.write_some(stream, @unsent) is :sent(count) {
+      @unsent.remove_range(0, count)
+    } else {
+      @drain()
     }
-
-  if @unsent.is_empty() { return }
-  if @stream is some(stream) and Net.write_some(stream, @unsent) is :sent(count) {
-    @unsent.remove_range(0, count)
-  } else {
-    @drain()
   }
 }
 

@@ -168,6 +168,9 @@ fn Take.resume(edit self, folder: LockFolder, edit gear: Kit, signals: SignalQue
   claim last SignalQueue.next returned none
   claim after SignalQueue.next returned some(signal) { Recording.send(_, signal) called }
   claim Recording.send(_, :cont) called
+  claim before Recording.send(_, signal) {
+    signal is :cont or SignalQueue.next returned some(signal)
+  }
 
   @check_locks(folder, edit gear)
   while signals.next(wait: 0s) is some(signal) {
