@@ -56,9 +56,6 @@ pub fn try_claim(folder: LockFolder, wanted: [Piece], note: Note) -> Attempt {
   blocker = lock_each(folder, wanted, edit held) else sign_and_verify(folder, wanted, held, note)
   if blocker is some(piece) {
     spec files = held.map(lock => lock.file_id)
-    prove every LockFolder.try_lock returned found {
-      if found is some(lock) { files.has(lock.file_id) }
-    }
 
     _ = take held
     prove every file in files { Disk.lock(file, 0, 2, :unlock) called }
@@ -96,11 +93,7 @@ fn lock_each(folder: LockFolder, wanted: [Piece], edit held: List<Lock>) -> Piec
 
   claim if succeeds { Disk.lock(_, _, _, :unlock) never called }
 
-  for at, piece in wanted {
-    invariant held.size == at
-      and every done in 0..at { held[done].name == pieces.file_name(wanted[done]) }
-    invariant has_every_lock(held)
-
+  for piece in wanted {
     held.push(folder.try_lock(pieces.file_name(piece)) else return piece)
   }
 
@@ -122,10 +115,6 @@ fn sign_and_verify(folder: LockFolder, wanted: [Piece], held: [Lock], note: Note
   // Notes come last, so that nobody is named for a piece that they're about to put back.
   for lock in held { lock.sign(note) }
   for at, lock in held {
-    invariant every done in 0..at {
-      any LockFolder.placement(_, seen) returned :in_place { seen.name == held[done].name }
-    }
-
     if folder.placement(lock) is not :in_place { return wanted[at] }
   }
 

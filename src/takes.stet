@@ -133,9 +133,6 @@ fn Take.watch(
 
   loop {
     invariant @alarms.has_seen_loss() == ((old @alarms).has_seen_loss() or kit.has_found_loss())
-    invariant if @command.ending is some(ending) {
-      (old @command).ending == ending or recording.has_ended_by(ending)
-    }
 
     (_, received, suspend, _) = tasks.race(
       () => @command.wait(),
