@@ -55,8 +55,8 @@ pub fn try_claim(folder: LockFolder, wanted: [Piece], note: Note) -> Attempt {
   var held = List<Lock>()
   blocker = lock_each(folder, wanted, edit held) else sign_and_verify(folder, wanted, held, note)
   if blocker is some(piece) {
+    // Dropping the list releases each lock in it.
     spec files = held.map(lock => lock.file_id)
-
     _ = take held
     prove every file in files { Disk.lock(file, 0, 2, :unlock) called }
     return :blocked(piece)
@@ -137,6 +137,11 @@ pub fn Kit.check(edit self, folder: LockFolder) -> List<Event> {
     if @holds[at].file_id() is not none and @holds[at].file_id() != (old @holds)[at].file_id() {
       any event in result { event.piece() == @holds[at].piece }
     }
+  }
+
+  // No piece is skipped.
+  claim every hold in @holds {
+    any Hold.check(checked) returned _ { checked.piece == hold.piece }
   }
 
   var events = List<Event>()

@@ -204,6 +204,10 @@ pub fn Recording.outcome(edit self) -> Ending? {
     last leftovers.are_gone returned false and Recording.look_after returned _
   }
 
+  claim before Recording.look_after(_, remaining) {
+    last leftovers.find returned found and found == remaining
+  }
+
   _ = leftovers.reap()
   ending = try @ending
   if leftovers.are_gone() {

@@ -44,12 +44,18 @@ pub fn run(line: CommandLine, folder: LockFolder, take gear: Kit) -> Outcome {
     after supervise returned _ { Outbox.drain returned _ }
   }
 
+  // The claims on these functions cover every signal and every check.
+  claim never uses SignalQueue.next except [Take.watch, Take.resume]
+  claim never uses Recording.send except [Take.watch, Take.resume]
+  claim never uses Kit.check except [Take.check_locks]
+
   var outbox = Outbox.open()
   outcome = with Messages = edit outbox {
     // Signals are caught before the command starts, so that none can end gear and leave it running.
     sockets.receive_signals(passed_on, signals => supervise(line, folder, edit gear, signals))
   }
 
+  // The prover needs these two to carry the claim of `supervise` out of the `with`.
   prove Exec.wait called
   prove if outcome.has_lost_gear { Kit.check called }
 
