@@ -11,8 +11,8 @@
 - **Does the shared folder have to be allowed to be sticky, like /tmp?** The runtime won't open
   another user's file for writing there, so today such a folder only works for one user.
 - **Does a command need descriptors 3 to 46, as in `gear run gong -- mix 3> log`?** Today they're
-  closed for it. The runtime closes all below the one that keeps the gear locked if `gear` is killed,
-  so passing them would cost that protection. Redirect inside the command, with `sh -c`.
+  closed for it. The runtime closes all below the one that keeps the gear locked if `gear` is
+  killed, so passing them would cost that protection. Redirect inside the command, with `sh -c`.
 
 ## Rules that must always hold
 1. My recording never starts without all of its gear.

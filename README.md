@@ -37,8 +37,10 @@ one piece, whose lock is `big-gong.lock`. It's an fcntl lock, which flock(1) doe
   trying. The take goes on.
 - The signals INT, TERM, HUP, QUIT, USR1, USR2, ALRM, WINCH, TSTP and CONT are passed on. The
   keyboard, Ctrl-C, Ctrl-Z and `fg` work.
+- Under `nohup gear run …`, SIGHUP is ignored instead, so the take outlasts its terminal.
 - The gear is held until the command and whatever it started have ended, apart from daemons.
 - If `gear` itself is killed, the command gets SIGHUP. The gear is free as soon as it has stopped.
+- The command doesn't get descriptors 3 to 47 from `gear`'s caller, so put a `3> file` inside it.
 
 | Exit code | Meaning |
 |-|-|
@@ -51,24 +53,50 @@ one piece, whose lock is `big-gong.lock`. It's an fcntl lock, which flock(1) doe
 
 ## How sure it is
 
-Proved:
-- The command starts only after an attempt in which the system granted a lock for every piece
-  requested. Turning the command line into that list of pieces is only tested.
+The proofs are about the calls that `gear` makes and the answers that it gets. They take it on
+trust that the system's locks and signals work. Each item says where its proof stops.
+
+Proved, about getting the gear:
+- The command starts only after an attempt in which the system granted a lock for every piece named
+  before the `--`, with none of them let go and each then seen in place. Reading the options, and
+  which spellings are one piece, are only tested.
 - An attempt is only blocked by a live lock, or by a lock file that vanishes during it, though it
   can also fail with an error if the folder or a file is unusable. It never reads the clock, so age
   plays no part.
-- A session only backs off while all of its attempts have been blocked, and each backoff that it
-  draws is from 25 ms to 1 s. That a blocked attempt has put back its locks is only tested.
-- A check of the locks leaves each piece either secure or lost. It's secure only if its lock was
-  just seen in place or just taken, and each new loss is returned as a report. Comparing the files,
-  checking promptly and printing the reports are only tested.
-- A check can't fail, and sends the take no signal.
-- The exit code that's worked out for a take is 0 only if the command exited with 0 and no loss was
-  recorded, and a command's own failure code is kept.
+- An attempt that's blocked, or fails, has put back its locks. A session only backs off while all of
+  its attempts have been blocked.
+- Each pause is a new random draw, from 25 ms to 1 s, under a ceiling that doubles up to 1 s. It's
+  only cut short to what's left of `--wait`. Working that out, and the sleep, are only tested.
+- A look at a lock calls it held exactly if the system says that it's locked, and reads its note
+  only once the holder has marked it as signed. Which locks are looked at, and what's printed about
+  holders and waiters, are only tested.
 
-Only tested, on a simulated machine and with real processes: that competing sessions never share a
-piece, who's shown as holding or waiting, reclaiming, signals, the terminal, leftover processes and
-crashes. The scripts in test/ need Python 3 and bash.
+Proved, about the take:
+- A check of the locks leaves each piece either secure or lost. It's secure only if its lock was
+  just taken, or its file was just found to be the one that's locked. A lock is only let go once its
+  file is seen to be deleted or replaced. Looking at the right path, and promptly, are only tested.
+- A check can't fail or panic, and sends the take no signal.
+- The locks are checked once more after the take has ended, and before a suspended take goes on.
+- Each new loss is announced by name. A message only leaves the queue of unsent ones by being
+  handed to standard error, and the rest are handed over when the take ends. How soon one appears,
+  the reminders and the closing summary are only tested.
+- Each lock is handed to the code that keeps it if `gear` is killed, before the command starts or in
+  the check that takes it. That it's then kept is only tested.
+- Each signal that `gear` catches and reads is sent on, even one that came while it was suspended,
+  and the only one that it adds is SIGCONT. Which signals it catches, and that each reaches every
+  process of the take just once, are only tested.
+- A take only ends once its command has, and a search has found nothing left running. If it finds
+  a stopped leftover, the take is sent SIGCONT. The search itself is only tested.
+- A session exits with 0 only if the system said that its command did, and no check found a loss.
+  After a loss it's 76 in place of 0. A command's own failure code is kept, and a signal gives 128
+  plus its number. Ending by that same signal is only tested.
+
+The compiler also checks that `gear` never removes or renames a file, starts no program but the
+command, and has no other way to send a signal than passing one on or suspending itself.
+
+Only tested, on a simulated machine and with real processes: that a session gets its gear once it's
+free, that competing sessions never share a piece, that a reclaim succeeds when it can, `nohup`, the
+terminal and crashes. The scripts in test/ need Python 3 and bash.
 
 Not tested: several user accounts, and network file systems. On those, a deletion by another
 machine is only found by the check that runs four times a second.
