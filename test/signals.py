@@ -9,6 +9,9 @@ from studio import PATIENCE, TAKE, StudioTest, is_stopped, read, wait_for_file, 
 # Runs the file named recorder in a process of its own.
 RECORDER = "sh -c '. ./recorder' $0"
 
+# SIGUSR1 also kills the loop's `sleep`, whose code would otherwise be the take's if it ends just then.
+HEARS_USR1 = f"trap 'touch heard' USR1; {TAKE}; exit 0"
+
 ENDING_SIGNALS = [signal.SIGINT, signal.SIGTERM, signal.SIGHUP]
 
 
@@ -26,7 +29,7 @@ class Signals(StudioTest):
 
     def test_a_session_under_nohup_survives_a_hangup_while_it_waits_and_while_it_records(self):
         budi = self.start("Budi", "gong").started()
-        ayu = self.start("Ayu", "gong", "trap 'touch heard' USR1; " + TAKE, under=["nohup"])
+        ayu = self.start("Ayu", "gong", HEARS_USR1, under=["nohup"])
         ayu.says("gong is held by Budi")
         os.killpg(ayu.pid, signal.SIGHUP)
         budi.finish()
@@ -40,7 +43,7 @@ class Signals(StudioTest):
         self.assertEqual(ayu.finish(), 0)
 
     def test_a_command_under_nohup_survives_a_hangup_and_keeps_its_gear(self):
-        write("recorder", "trap 'touch heard' USR1; " + TAKE)
+        write("recorder", HEARS_USR1)
         ayu = self.start("Ayu", "gong", f"exec nohup {RECORDER}").started()
         os.killpg(ayu.pid, signal.SIGHUP)
         ayu.send_signal(signal.SIGUSR1)
