@@ -115,5 +115,11 @@ class Signals(StudioTest):
         self.assertEqual(ayu.wait(PATIENCE), 0)
         self.assertEqual(self.status(), "gong: free\n")
 
+    def test_a_session_whose_messages_go_to_a_process_substitution_ends_with_its_command(self):
+        under = ["bash", "-c", 'exec "$@" 2> >(tee take.log)', "bash"]
+        ayu = self.start("Ayu", "gong", under=under).started()
+        self.assertEqual(ayu.finish(), 0)
+        self.assertEqual(self.status(), "gong: free\n")
+
 
 unittest.main()
