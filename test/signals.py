@@ -12,6 +12,14 @@ RECORDER = "sh -c '. ./recorder' $0"
 # SIGUSR1 also kills the loop's `sleep`, whose code would otherwise be the take's if it ends just then.
 HEARS_USR1 = f"trap 'touch heard' USR1; {TAKE}; exit 0"
 
+# Each of these leaves gear with a child that isn't its command's, if the shell then execs gear.
+WAYS_TO_START_A_BYSTANDER = [
+    "exec > >({})",
+    "{} &",
+    "set -m; {} &",  # It has a group of its own.
+    "(until [ -e $0.go ]; do sleep 0.02; done; {} &) &",  # It's orphaned during the take.
+]
+
 ENDING_SIGNALS = [signal.SIGINT, signal.SIGTERM, signal.SIGHUP]
 
 
@@ -120,6 +128,24 @@ class Signals(StudioTest):
         ayu = self.start("Ayu", "gong", under=under).started()
         self.assertEqual(ayu.finish(), 0)
         self.assertEqual(self.status(), "gong: free\n")
+
+    def test_only_what_the_command_started_keeps_the_gear_or_gets_its_signals(self):
+        write("recorder", f"trap 'echo got >> $0.heard' USR1; {TAKE}; exit 0")
+        for at, way in enumerate(WAYS_TO_START_A_BYSTANDER):
+            with self.subTest(way):
+                name, bystander = f"Ayu{at}", f"bystander{at}"
+                script = way.format(RECORDER) + '\nexec "$@"'
+                ayu = self.start(name, f"gong{at}", f"{RECORDER} &", ["bash", "-c", script, bystander])
+                ayu.started().says("the gear is kept")
+                write(f"{bystander}.go")
+                wait_for_file(f"{bystander}.started")
+
+                ayu.send_signal(signal.SIGUSR1)
+                wait_for_file(f"{name}.heard")
+                self.assertIn(f"gong{at}: held", self.status())
+                self.assertEqual(ayu.finish(), 0)
+                self.assertEqual(read(f"{name}.heard"), "got\n")
+                self.assertFalse(os.path.exists(f"{bystander}.heard"))
 
 
 unittest.main()
