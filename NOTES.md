@@ -42,6 +42,7 @@
 - A piece counts as lost if another session used it between the deletion and the reclaim, or while
   its lock file can't be looked at.
 - A suspended session keeps its gear. It checks its locks again before the recording resumes.
+- A process that `gear`'s caller started, like the tee in `2> >(tee log)`, isn't part of the take.
 - A process that the command leaves behind is continued if it's stopped, since no shell knows of it.
 - On a terminal the command has the keyboard, so Ctrl-C ends the take and not a script that called
   `gear`. In a pipeline the command gets the terminal only when it first uses it.

@@ -7,7 +7,7 @@ import ./escrow { Escrow }
 import ./holds { Event }
 import ./jobs { Tty }
 import ./kit { Kit }
-import ./leftovers { Leftover }
+import ./leftovers { Leftover, Orphans }
 import ./messages { Messages, say }
 
 // This is clear of the numbers that shells and scripts choose, and under even a tight ulimit. The
@@ -21,6 +21,7 @@ pub unique type Recording {
   child: exec.Child,
   group: Int,
   escrow: Escrow,
+  orphans: Orphans,
   tty: Tty,
   stopped_by: unix.SignalKind? = none,
   pub readonly ending: Ending? = none,
@@ -65,14 +66,21 @@ pub fn start(line: CommandLine, gear: Kit) -> Recording {
     first_extra_fd: escrow_descriptor,
   }
 
-  leftovers.start_adopting()
+  orphans = Orphans.adopt()
   child = match exec.start(command_of(line), options) {
     :started(started) => started
     :not_runnable => fail CannotStart { reason: :invalid }
     :failed(reason) => fail CannotStart { reason }
   }
 
-  recording = Recording { group: Exec.pid(child), child, escrow: deposits, tty: Tty.open() }
+  recording = Recording {
+    group: Exec.pid(child),
+    child,
+    escrow: deposits,
+    orphans,
+    tty: Tty.open(),
+  }
+
   recording.offer_terminal()
   recording
 }
@@ -182,7 +190,7 @@ fn Recording.send(self, signal: unix.SignalKind) {
   }
 
   // Once a group is empty its number may be reused, so only those with a known member get it.
-  var groups = leftovers.find().filter_map(leftover => leftover.group)
+  var groups = @orphans.find().filter_map(leftover => leftover.group)
   if @ending is none { groups.push(@group) }
   groups.sort()
   groups.dedup()
@@ -197,25 +205,25 @@ fn Recording.send(self, signal: unix.SignalKind) {
 
 // Returns the command's ending once the whole take is over, which is when the gear can be released.
 pub fn Recording.outcome(edit self) -> Ending? {
-  claim if result is not none { result == @ending and last leftovers.are_gone returned true }
+  claim if result is not none { result == @ending and last Orphans.are_gone returned true }
 
   // Until then, whatever an ended command has left is looked after.
   claim if result is none and @ending is not none {
-    last leftovers.are_gone returned false and Recording.look_after returned _
+    last Orphans.are_gone returned false and Recording.look_after returned _
   }
 
   claim before Recording.look_after(_, remaining) {
-    last leftovers.find returned found and found == remaining
+    last Orphans.find returned found and found == remaining
   }
 
-  _ = leftovers.reap()
+  _ = @orphans.reap()
   ending = try @ending
-  if leftovers.are_gone() {
+  if @orphans.are_gone() {
     @take_terminal_back()
     return ending
   }
 
-  @look_after(leftovers.find())
+  @look_after(@orphans.find())
   none
 }
 
