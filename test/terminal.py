@@ -69,9 +69,9 @@ class Terminal(StudioTest):
     def hears(self, lines):
         wait_until(lambda: read("heard").split() == lines, f"the recorder to hear {lines}")
 
-    def record(self, rest_of_line=""):
-        """Starts a take, and returns the process IDs of the recorder and of gear."""
-        self.type(f'"$GEAR" run gong -- "$PYTHON" recorder.py {rest_of_line}\n')
+    def record(self, rest_of_line="", wrapper=""):
+        """Starts a take, and returns the process IDs of the recorder and of its parent."""
+        self.type(f'"$GEAR" run gong -- {wrapper} "$PYTHON" recorder.py {rest_of_line}\n')
         wait_for_file("pids")
         return [int(pid) for pid in read("pids").split()]
 
@@ -169,6 +169,12 @@ class Terminal(StudioTest):
         self.type("one\nstop\n")
         self.shows("code0")
         self.hears(["one"])
+
+    def test_a_recorder_under_timeout_gets_the_keyboard_though_its_output_is_a_file(self):
+        self.record("> take.wav; echo code$?", "timeout 100")
+        self.type("one\nstop\n")
+        self.hears(["one"])
+        self.shows("code0")
 
     def test_a_report_does_not_suspend_a_session_under_stty_tostop(self):
         self.type("stty tostop\n")
