@@ -1,6 +1,7 @@
 #!/usr/bin/env python3
 """Sessions that are typed into a real shell, on a terminal."""
 import fcntl
+import itertools
 import os
 import pty
 import select
@@ -40,6 +41,16 @@ while signal.sigwait(awaited) == signal.SIGCONT:
     os.write(2, b"continued\\n")
 os.write(2, b"terminated\\n")
 """
+
+# Ways to run a recorder. timeout isn't stopped when its child wants the terminal.
+WRAPPERS = [
+    "",
+    "timeout 100",
+    """timeout 100 sh -c '"$@"; exit' sh""",  # The recorder is further down.
+    """timeout 100 sh -c 'stty sane; exec "$@"' sh""",  # It begins by setting the terminal's modes.
+]
+
+OUTPUTS = ["", "> take.wav", "| cat"]
 
 
 class Terminal(StudioTest):
@@ -174,6 +185,38 @@ class Terminal(StudioTest):
         self.record("> take.wav; echo code$?", "timeout 100")
         self.type("one\nstop\n")
         self.hears(["one"])
+        self.shows("code0")
+
+    def test_the_recorder_gets_the_terminal_whatever_wraps_it_and_wherever_its_output_goes(self):
+        for wrapper, output, is_background in itertools.product(WRAPPERS, OUTPUTS, [False, True]):
+            print(f"trying {wrapper=} {output=} {is_background=}")
+            write("heard")
+            self.screen = b""
+            self.type(f'"$GEAR" run gong -- {wrapper} "$PYTHON" recorder.py {output}')
+            if is_background:
+                self.type(" &\n")
+                self.shows("Stopped")
+                self.type("fg")
+            self.type("; echo code$?\n")
+            wait_for_file("pids")
+            self.type("one\nstop\n")
+            self.hears(["one"])
+            self.shows("code0")
+            os.remove("pids")
+
+    def test_a_recorder_under_timeout_that_is_paused_on_purpose_stays_paused(self):
+        recorder, _ = self.record("> take.wav; echo code$?", "timeout 100")
+        self.type("one\n")
+        self.hears(["one"])
+        os.kill(recorder, signal.SIGSTOP)
+        wait_until(lambda: is_stopped(recorder), "the recorder to pause")
+        for _ in range(2):  # The second report shows that a whole round has gone by.
+            self.screen = b""
+            os.remove("studio/gong.lock")
+            self.shows("reclaimed it")
+        self.assertTrue(is_stopped(recorder))
+        os.kill(recorder, signal.SIGCONT)
+        self.type("stop\n")
         self.shows("code0")
 
     def test_a_report_does_not_suspend_a_session_under_stty_tostop(self):
