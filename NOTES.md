@@ -45,7 +45,9 @@
 - A process that `gear`'s caller started, like the tee in `2> >(tee log)`, isn't part of the take.
 - A process that the command leaves behind is continued if it's stopped, since no shell knows of it.
 - On a terminal the command has the keyboard, so Ctrl-C ends the take and not a script that called
-  `gear`. In a pipeline the command gets the terminal only when it first uses it.
+  `gear`. If its input or output is redirected, it gets the terminal only when it first uses it.
+  Under a wrapper such as `timeout`, that can take a quarter of a second, and relies on /proc to say
+  which signal stopped the recorder. It doesn't for another user's process, or on an old kernel.
 - Under `stty tostop`, `gear` borrows the terminal from its command for an instant to print. In the
   background, or while a leftover has the terminal, it keeps watching and prints once it can.
 - If SIGINT, SIGTERM or SIGHUP ended the command, `gear` ends by that signal too.

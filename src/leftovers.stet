@@ -2,14 +2,12 @@
 // writing the file. They're part of the take. A daemon isn't, and is known by having a session of
 // its own.
 import exec
-import io
 import unix
 import ./messages { say }
+import ./processes { ProcessStat }
 
 // `group` is none if the system hides it, as it may for a process under sudo.
 pub data Leftover { pid: Int, group: Int?, is_stopped: Bool }
-
-data ProcessStat { is_stopped: Bool, group: Int, session: Int }
 
 // `bystanders` are the children that gear had before its command, such as the tee that a shell
 // starts for `2> >(tee log)`.
@@ -42,7 +40,7 @@ pub fn Orphans.find(self) -> List<Leftover> {
   var found = List<Leftover>()
   for pid in pids {
     if @bystanders.has(pid) { continue }
-    stat = parse_stat(io.read("/proc/{pid}/stat")) catch _ { none }
+    stat = processes.stat(pid)
     if stat is some(known) and @is_outside_take(known) { continue }
     found.push(Leftover { pid, group: stat?.group, is_stopped: stat?.is_stopped == true })
   }
@@ -67,15 +65,3 @@ pub fn Orphans.are_gone(edit self) -> Bool {
     if not @reap() { return is_empty }
   }
 }
-
-// The line begins "PID (NAME) STATE PARENT GROUP SESSION", and the name may hold any bytes.
-fn parse_stat(stat: [u8]) -> ProcessStat? {
-  [state, _, group, session, ..] = (try stat.cut_last(')').1).words().list() else return none
-  ProcessStat { is_stopped: state == "T", group: try group.to_int(), session: try session.to_int() }
-}
-
-expect parse_stat("77 (a) R 1 2 (b) S 40 41 42 0 -1")
-  == ProcessStat { is_stopped: false, group: 41, session: 42 }
-
-expect parse_stat("77 (rec) T 40 41 42") is some(ProcessStat { is_stopped: true, .. })
-expect parse_stat("77 (rec) S") is none

@@ -9,6 +9,7 @@ import ./jobs { Tty }
 import ./kit { Kit }
 import ./leftovers { Leftover, Orphans }
 import ./messages { Messages, say }
+import ./processes
 
 // This is clear of the numbers that shells and scripts choose, and under even a tight ulimit. The
 // runtime closes the descriptors between the standard streams and this one for the command.
@@ -148,7 +149,7 @@ pub fn Recording.wait(edit self) {
 // Deals with a command that has been stopped. Returns true if gear has to suspend itself too.
 pub fn Recording.handle_stop(edit self) -> Bool {
   if @ending is not none { return false }
-  signal = @stopped_by else return false
+  signal = @stopped_by else @find_stop_for_terminal() else return false
   match jobs.reaction(signal, @tty.foreground(@group)) {
     :lend_terminal => {
       @tty.lend(@child)
@@ -161,6 +162,18 @@ pub fn Recording.handle_stop(edit self) -> Bool {
     }
     :keep_watching => false
   }
+}
+
+// Returns the signal by which the terminal has stopped a process in the command's group. Only the
+// command's own stops are reported to gear, and a wrapper such as timeout ignores these signals.
+fn Recording.find_stop_for_terminal(self) -> unix.SignalKind? {
+  if @tty.foreground(@group) is :nobody { return none }
+  for pid in processes.descendants(Process.pid()) {
+    stat = processes.stat(pid) else continue
+    if stat.group == @group and stat.stopped_by is some(:ttin | :ttou) { return stat.stopped_by }
+  }
+
+  none
 }
 
 // Passes on a signal that gear has received.

@@ -1,0 +1,64 @@
+// What /proc says about other processes. Any of them may end while it's being looked at.
+import io
+import unix
+
+// `stopped_by` is none if the system doesn't say, as for a process under sudo.
+pub data ProcessStat { is_stopped: Bool, stopped_by: unix.SignalKind?, group: Int, session: Int }
+
+// Returns none if the process has gone, or is hidden.
+pub fn stat(pid: Int) -> ProcessStat? {
+  parse_stat(io.read("/proc/{pid}/stat")) catch _ { none }
+}
+
+// Returns the children of a process, their children and so on.
+pub fn descendants(pid: Int) -> List<Int> {
+  var found = List<Int>(), unvisited = children(pid)
+  while unvisited.pop() is some(next) {
+    found.push(next)
+    unvisited.append(children(next))
+  }
+
+  found
+}
+
+// Each thread has children of its own.
+fn children(pid: Int) -> List<Int> {
+  threads = io.list_names("/proc/{pid}/task") catch _ { return [] }
+  var found = List<Int>()
+  for thread in threads {
+    pids = io.read("/proc/{pid}/task/{thread}/children") catch _ { continue }
+    found.append(pids.words().filter_map(word => word.to_int()))
+  }
+
+  found
+}
+
+// The line begins "PID (NAME) STATE PARENT GROUP SESSION", and the name may hold any bytes. Its
+// 52nd field has the signal that stopped the process.
+fn parse_stat(line: [u8]) -> ProcessStat? {
+  fields = (try line.cut_last(')').1).words().list()
+  [state, _, group, session, ..] = fields else return none
+  is_stopped = state == "T"
+  signal = if is_stopped { fields.get(52 - 3)?.to_int() } else { none }
+  ProcessStat {
+    is_stopped,
+    stopped_by: if signal is some(number) { unix.SignalKind.of_number(number) } else { none },
+    group: try group.to_int(),
+    session: try session.to_int(),
+  }
+}
+
+expect parse_stat("77 (a) R 1 2 (b) S 40 41 42 0 -1")
+  == ProcessStat { is_stopped: false, stopped_by: none, group: 41, session: 42 }
+
+expect parse_stat("77 (rec) T 40 41 42") is some(ProcessStat { is_stopped: true, .. })
+expect parse_stat("77 (rec) S") is none
+
+test "a real line says which signal stopped its process" {
+  line = "10829 (python3) T 10828 10828 10825 34817 10826 4194304 1969 0 1 0 3 0 0 0 20 0 2 0 "
+    + "30925 92475392 3370 18446744073709551615 94057157812224 94057157812565 140733498222976 "
+    + "0 0 0 2 16781312 2 0 0 0 17 0 0 0 0 0 0 94057157823920 94057157824536 94057746546688 "
+    + "140733498226607 140733498226660 140733498226660 140733498228687 21\n"
+  expect parse_stat(line)
+    == ProcessStat { is_stopped: true, stopped_by: :ttin, group: 10828, session: 10825 }
+}
