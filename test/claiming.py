@@ -1,11 +1,21 @@
 #!/usr/bin/env python3
 """Getting the gear, and running the command."""
+import fcntl
 import os
 import random
+import signal
+import struct
 import subprocess
 import unittest
 
-from studio import PATIENCE, StudioTest, read, write
+from studio import PATIENCE, StudioTest, is_stopped, read, wait_until, write
+
+
+def is_locked(path):
+    """Looks at a lock without taking it, far sooner than `gear status` could."""
+    with open(path) as file:
+        question = struct.pack("hhqqi4x", fcntl.F_WRLCK, os.SEEK_SET, 0, 1, 0)
+        return struct.unpack_from("h", fcntl.fcntl(file, fcntl.F_GETLK, question))[0] != fcntl.F_UNLCK
 
 
 class Claiming(StudioTest):
@@ -49,6 +59,21 @@ class Claiming(StudioTest):
         ayu = self.start("Ayu", gear).started()
         self.assertEqual(self.status().count("held by Ayu"), 2000)
         self.assertEqual((ayu.finish(), ayu.log()), (0, ""))
+
+    def test_a_waiter_that_is_suspended_during_an_attempt_holds_nothing(self):
+        budi = self.start("Budi", "zither").started()
+        gear = " ".join(f"key-{n}" for n in range(2000))  # These make an attempt long enough to hit.
+
+        # SIGTSTP only stops a job whose parent is in the same session, as a shell is.
+        ayu = self.start("Ayu", f"{gear} zither", "true", start_new_session=False, preexec_fn=os.setpgrp)
+        ayu.says("zither is held by Budi")
+        for _ in range(3):
+            wait_until(lambda: is_locked("studio/key-0.lock"), "an attempt", 0.0001)
+            ayu.send_signal(signal.SIGTSTP)
+            wait_until(lambda: is_stopped(ayu.pid), "Ayu to be suspended")
+            self.assertEqual(self.status().count(": free"), 2000)
+            ayu.send_signal(signal.SIGCONT)
+        self.assertEqual((budi.finish(), ayu.wait(PATIENCE)), (0, 0))
 
     def test_a_crowd_never_shares_a_piece(self):
         def take(gear):  # mkdir fails if another take has marked the same piece.
