@@ -1,4 +1,5 @@
 // Tries for a session's gear until it's all free at once.
+import sockets
 import tasks
 import ./delays { Backoff }
 import ./kit { Kit }
@@ -28,6 +29,12 @@ pub fn claim_gear(
   // It only waits while no attempt has kept anything.
   claim before pause(_) {
     every kit.try_claim(_, _, _) returned attempt { attempt is :blocked(_) }
+  }
+
+  // Ctrl-Z can't stop it partway through an attempt, since SIGTSTP is being caught then.
+  claim before kit.try_claim(_, _, _) {
+    any Signals.open_queue(caught) returned some(_) { caught.has(:tstp) }
+      and Signals.open_queue.calls.size > Signals.release.calls.size
   }
 
   // Each pause is a new draw from one backoff, and is only cut short to give up on time.
