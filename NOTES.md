@@ -41,7 +41,9 @@
 - A holder with no note, or a failure, is retried for about 100 ms before a piece is called lost.
 - A piece counts as lost if another session used it between the deletion and the reclaim, or while
   its lock file can't be looked at.
-- A suspended session keeps its gear. It checks its locks again before the recording resumes.
+- A suspended take keeps its gear. It checks its locks again before the recording resumes.
+- Ctrl-Z during an attempt only suspends a waiter once it has put back its locks. SIGSTOP can't be
+  put off like that.
 - A process that `gear`'s caller started, like the tee in `2> >(tee log)`, isn't part of the take.
 - A process that the command leaves behind is continued if it's stopped, since no shell knows of it.
 - On a terminal the command has the keyboard, so Ctrl-C ends the take and not a script that called

@@ -63,8 +63,8 @@ Proved, about getting the gear:
 - An attempt is only blocked by a live lock, or by a lock file that vanishes during it, though it
   can also fail with an error if the folder or a file is unusable. It never reads the clock, so age
   plays no part.
-- An attempt that's blocked, or fails, has put back its locks. A session only backs off while all of
-  its attempts have been blocked.
+- An attempt that's blocked, or fails, has put back its locks, and a session only backs off with all
+  of them put back. Ctrl-Z is caught during an attempt, and they're put back before it takes effect.
 - Each pause is a new random draw, from 25 ms to 1 s, under a ceiling that doubles up to 1 s. It's
   only cut short to what's left of `--wait`. Working that out, and the sleep, are only tested.
 - A look at a lock calls it held exactly if the system says that it's locked, and reads its note

@@ -59,7 +59,15 @@ pub fn is_interactive() -> Bool {
 pub fn suspend_own_job() {
   group = Process.identity().process_group
   if group > 1 { _ = ProcessControl.signal_group(group, :tstp) }
-
-  // The signal may be handled by another thread, a moment later.
-  _ = tasks.sleep(50ms)
+  wait_for_stop()
 }
+
+// Lets a SIGTSTP that was caught have its usual effect after all.
+pub fn suspend_self() {
+  pid = Process.pid()
+  if pid > 1 { _ = ProcessControl.signal(pid, :tstp) }
+  wait_for_stop()
+}
+
+// The signal may be handled by another thread, a moment later.
+fn wait_for_stop() { _ = tasks.sleep(50ms) }

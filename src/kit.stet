@@ -49,6 +49,15 @@ pub fn try_claim(folder: LockFolder, wanted: [Piece], note: Note) -> Attempt {
   claim if succeeds and result is :blocked(_) { locks.are_all_put_back() }
   claim if fails { locks.are_all_put_back() }
 
+  // One that succeeds has each of them in its Kit.
+  claim if succeeds and result is :claimed(kit) {
+    every LockFolder.try_lock returned found {
+      if found is some(lock) {
+        any hold in kit.holds { hold.file_id() == lock.file_id }
+      }
+    }
+  }
+
   claim never uses Clock
   claim never uses tasks
 
@@ -119,6 +128,15 @@ fn sign_and_verify(folder: LockFolder, wanted: [Piece], held: [Lock], note: Note
   }
 
   none
+}
+
+// Puts back all of the gear.
+pub fn Kit.release(take self) {
+  claim every hold in @holds {
+    if hold.file_id() is some(file) { Disk.lock(file, 0, 2, :unlock) called }
+  }
+
+  _ = take self
 }
 
 // Checks every lock, reclaims those that have vanished, and returns what has to be reported.

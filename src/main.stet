@@ -56,7 +56,12 @@ claim before recording.start(_, gear) {
 }
 
 // No signal is sent but those that are passed on, and the one by which gear suspends itself.
-claim never uses ProcessControl.signal except [recording.Recording.send, jobs.suspend_own_job]
+claim never uses ProcessControl.signal except [
+  recording.Recording.send,
+  jobs.suspend_own_job,
+  jobs.suspend_self,
+]
+
 claim never uses Exec.signal
 
 // Deleting a lock file would let a second session lock a new one.

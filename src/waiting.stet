@@ -2,7 +2,8 @@
 import sockets
 import tasks
 import ./delays { Backoff }
-import ./kit { Kit }
+import ./jobs
+import ./kit { Attempt, Kit }
 import ./locks { Lock, LockFolder, State }
 import ./messages { say }
 import ./notes { Note, Session }
@@ -28,13 +29,7 @@ pub fn claim_gear(
 
   // It only waits while no attempt has kept anything.
   claim before pause(_) {
-    every kit.try_claim(_, _, _) returned attempt { attempt is :blocked(_) }
-  }
-
-  // Ctrl-Z can't stop it partway through an attempt, since SIGTSTP is being caught then.
-  claim before kit.try_claim(_, _, _) {
-    any Signals.open_queue(caught) returned some(_) { caught.has(:tstp) }
-      and Signals.open_queue.calls.size > Signals.release.calls.size
+    every make_attempt returned attempt { attempt is :blocked(_) }
   }
 
   // Each pause is a new draw from one backoff, and is only cut short to give up on time.
@@ -48,12 +43,13 @@ pub fn claim_gear(
 
   // Apart from its attempts, the only lock that it takes is its seat.
   claim never uses LockFolder.try_lock except [kit.try_claim, seats.sit]
+  claim never uses kit.try_claim except [make_attempt]
 
   began = Clock.monotonic()
   waiting_note = Note { session, since: Clock.now(), wants: copy wanted }
   var backoff = Backoff.new(), announced = Holders(), listing = Listing.unlisted
   loop {
-    blocker = match kit.try_claim(folder, wanted, Note { session, since: Clock.now() }) {
+    blocker = match make_attempt(folder, wanted, session) {
       :claimed(gear) => return gear
       :blocked(piece) => piece
     }
@@ -73,6 +69,30 @@ pub fn claim_gear(
 
     listing.renew(folder, waiting_note)
     pause(min(Duration.from_ms(backoff.next_ms()), left))
+  }
+}
+
+// Tries for the gear. If Ctrl-Z comes meanwhile, the session puts everything back before it's
+// suspended, and tries afresh when it's continued.
+fn make_attempt(folder: LockFolder, wanted: [Piece], session: Session) -> Attempt {
+  claim if succeeds and result is :blocked(_) { locks.are_all_put_back() }
+
+  // Ctrl-Z can't stop it partway through an attempt, since SIGTSTP is being caught then.
+  claim before kit.try_claim(_, _, _) {
+    any Signals.open_queue(caught) returned some(_) { caught.has(:tstp) }
+      and Signals.open_queue.calls.size > Signals.release.calls.size
+  }
+
+  claim before jobs.suspend_self() { locks.are_all_put_back() }
+
+  loop {
+    (attempt, suspend) = sockets.receive_signals([:tstp], suspends => {
+      (kit.try_claim(folder, wanted, Note { session, since: Clock.now() }), suspends.next(wait: 0s))
+    })
+
+    if suspend is none { return attempt }
+    if take attempt is :claimed(gear) { gear.release() }
+    jobs.suspend_self()
   }
 }
 
