@@ -80,6 +80,11 @@ class Terminal(StudioTest):
     def hears(self, lines):
         wait_until(lambda: read("heard").split() == lines, f"the recorder to hear {lines}")
 
+    def hang_up(self):
+        with open(os.devnull) as nothing:
+            os.dup2(nothing.fileno(), self.terminal)  # This closes the terminal.
+        os.waitid(os.P_PID, self.shell, os.WEXITED | os.WNOWAIT)
+
     def record(self, rest_of_line="", wrapper=""):
         """Starts a take, and returns the process IDs of the recorder and of its parent."""
         self.type(f'"$GEAR" run gong -- {wrapper} "$PYTHON" recorder.py {rest_of_line}\n')
@@ -247,15 +252,21 @@ class Terminal(StudioTest):
         write("recorder", f"{TAKE}; touch finished")
         self.type('nohup "$GEAR" run gong -- sh -c ". ./recorder" Ayu\n')
         wait_for_file("Ayu.started")
-        with open(os.devnull) as nothing:
-            os.dup2(nothing.fileno(), self.terminal)  # This closes the terminal.
-        os.waitid(os.P_PID, self.shell, os.WEXITED | os.WNOWAIT)
+        self.hang_up()
 
         os.remove("studio/gong.lock")
         wait_until(lambda: "reclaimed it" in read("nohup.out"), "the gong to be reclaimed")
         os.remove("Ayu.started")
         wait_for_file("finished")
         wait_until(lambda: self.status() == "gong: free\n", "the gong to be released")
+
+    def test_a_take_under_nohup_outlasts_a_terminal_that_it_has_asked_a_question_on(self):
+        write("recorder", f"read password < /dev/tty; {TAKE}; touch finished")
+        self.type('nohup "$GEAR" run gong -- sh -c ". ./recorder" Ayu\nsecret\n')
+        wait_for_file("Ayu.started")
+        self.hang_up()
+        os.remove("Ayu.started")
+        wait_for_file("finished")
 
     def test_a_script_gets_the_terminal_back_after_its_take(self):
         write("script", '"$GEAR" run gong -- touch recorded; read title; echo "title is $title"')
