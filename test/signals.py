@@ -50,6 +50,21 @@ class Signals(StudioTest):
         ayu.says("reclaimed it")
         self.assertEqual(ayu.finish(), 0)
 
+    def test_a_take_under_nohup_survives_a_hangup_whichever_way_it_comes(self):
+        ways = {
+            "gear": lambda session, _: os.killpg(session.pid, signal.SIGHUP),
+            "group": lambda _, command: os.killpg(command, signal.SIGHUP),
+            "crash": lambda session, _: (session.kill(), session.wait()),
+        }
+        for name, hang_up in ways.items():
+            with self.subTest(name):
+                script = f"echo $$ > pid; {TAKE}; touch $0.finished"
+                session = self.start(name, name, script, under=["nohup"]).started()
+                hang_up(session, int(read("pid")))
+                self.assertIn(f"{name}: held", self.status())
+                os.remove(f"{name}.started")
+                wait_for_file(f"{name}.finished")
+
     def test_a_command_under_nohup_survives_a_hangup_and_keeps_its_gear(self):
         write("recorder", HEARS_USR1)
         ayu = self.start("Ayu", "gong", f"exec nohup {RECORDER}").started()
