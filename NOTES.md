@@ -5,7 +5,7 @@
   Today a command that succeeds then exits with 76, so that a script can't miss it.
 - **What should happen to a take if `gear` itself is killed?** Today the command is sent SIGHUP,
   since nobody is watching its locks any more, and whatever runs on keeps the gear until it ends.
-  That goes for `nohup gear run …` too. To outlast a killed `gear`, put `nohup` after the `--`.
+  Under `nohup` the command ignores that, so the take goes on unwatched.
 - **Should the longest waiter go first?** The spec asks for random retries, so today there's no
   queue, and small sessions can keep overtaking one that needs a lot of gear.
 - **Does the shared folder have to be allowed to be sticky, like /tmp?** The runtime won't open
@@ -52,6 +52,8 @@
   which signal stopped the recorder. It doesn't for another user's process, or on an old kernel.
 - Under `stty tostop`, `gear` borrows the terminal from its command for an instant to print. In the
   background, or while a leftover has the terminal, it keeps watching and prints once it can.
+- Under `nohup`, the command is started by way of the `nohup` on PATH. If there's none, or SIGHUP was
+  ignored in some other way and a standard stream is still a terminal, only `gear` ignores SIGHUP.
 - If SIGINT, SIGTERM or SIGHUP ended the command, `gear` ends by that signal too.
 - The command gets the descriptors above 47 that `gear` was given, as from bash's `<(…)`.
 - The command inherits descriptor 47, which keeps its gear locked if `gear` is killed. A program

@@ -92,7 +92,7 @@ Proved, about the take:
   plus its number. Ending by that same signal is only tested.
 
 The compiler also checks that `gear` never removes or renames a file, starts no program but the
-command, and has no other way to send a signal than passing one on or suspending itself.
+command (by way of `nohup`, under `nohup`), and has no other way to send a signal than passing one on or suspending itself.
 
 Only tested, on a simulated machine and with real processes: that a session gets its gear once it's
 free, that competing sessions never share a piece, that a reclaim succeeds when it can, `nohup`, the

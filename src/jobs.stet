@@ -54,6 +54,10 @@ pub fn is_interactive() -> Bool {
   Terminal.is_terminal(:input) and Terminal.is_terminal(:output)
 }
 
+pub fn has_terminal_stream() -> Bool {
+  Terminal.is_terminal(:input) or Terminal.is_terminal(:output) or Terminal.is_terminal(:error)
+}
+
 // Stops gear's own job until the shell continues it. SIGTSTP mustn't be caught meanwhile. Unlike
 // SIGSTOP, it does nothing if there's no shell that could continue the job.
 pub fn suspend_own_job() {

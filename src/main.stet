@@ -41,7 +41,7 @@ Options is cli.Cli { dir as "-d --dir FOLDER", action as "COMMAND" }
 Word is cli.Cli { word as "GEAR", separator as "--" }
 Run is cli.Cli { name as "--as NAME", wait as "-w --wait DURATION" }
 
-// No program is started but the take's command, and that only after a claim of its gear.
+// Only the take's command is started, perhaps by way of nohup, and only after a claim of its gear.
 claim never uses exec.start except [recording.start]
 
 claim before recording.start(_, _) {

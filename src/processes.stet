@@ -1,4 +1,4 @@
-// What /proc says about other processes. Any of them may end while it's being looked at.
+// What /proc says about processes. Any of them may end while it's being looked at.
 import io
 import unix
 
@@ -8,6 +8,18 @@ pub data ProcessStat { is_stopped: Bool, stopped_by: unix.SignalKind?, group: In
 // Returns none if the process has gone, or is hidden.
 pub fn stat(pid: Int) -> ProcessStat? {
   parse_stat(io.read("/proc/{pid}/stat")) catch _ { none }
+}
+
+// Whether a process ignores SIGHUP, as it does under nohup.
+pub fn ignores_hangups(pid: Int) -> Bool {
+  status = io.read("/proc/{pid}/status") catch _ { return false }
+  for line in status.split('\n') {
+    // This is a mask in hex, whose lowest bit is SIGHUP's.
+    mask = line.strip_prefix("SigIgn:") else continue
+    return mask.last()?.to_digit(16) is some(digit) and digit % 2 == 1
+  }
+
+  false
 }
 
 // Returns the children of a process, their children and so on.

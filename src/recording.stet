@@ -40,6 +40,19 @@ pub fn check_command(line: CommandLine) {
   exec.check_exists(command_of(line)) catch reason { fail CannotStart { reason } }
 }
 
+// The runtime doesn't let a child in a new group inherit an ignored SIGHUP, so a session under
+// nohup starts its command by way of nohup too. That changes nothing else unless a stream is a
+// terminal.
+fn keeping_nohup(line: CommandLine) -> Command {
+  by_nohup = exec.any_program("nohup", line)
+  if not processes.ignores_hangups(Process.pid()) or jobs.has_terminal_stream() {
+    return command_of(line)
+  }
+
+  exec.check_exists(by_nohup) catch _ { return command_of(line) }
+  by_nohup
+}
+
 // Only a session that has all of its gear has a Kit to pass.
 pub fn start(line: CommandLine, gear: Kit) -> Recording {
   // The locks are in escrow before the command runs.
@@ -68,7 +81,7 @@ pub fn start(line: CommandLine, gear: Kit) -> Recording {
   }
 
   orphans = Orphans.adopt()
-  child = match exec.start(command_of(line), options) {
+  child = match exec.start(keeping_nohup(line), options) {
     :started(started) => started
     :not_runnable => fail CannotStart { reason: :invalid }
     :failed(reason) => fail CannotStart { reason }
