@@ -43,6 +43,7 @@ Run is cli.Cli { name as "--as NAME", wait as "-w --wait DURATION" }
 
 // Only the take's command is started, perhaps by way of nohup, and only after a claim of its gear.
 claim never uses exec.start except [recording.start]
+claim never uses Exec.replace
 
 claim before recording.start(_, _) {
   any kit.try_claim(_, _, _) returned attempt { attempt is :claimed(_) }
@@ -63,6 +64,7 @@ claim never uses ProcessControl.signal except [
 ]
 
 claim never uses Exec.signal
+claim never uses Exec.signal_adopted
 
 // Deleting a lock file would let a second session lock a new one.
 claim never uses Fs.remove
