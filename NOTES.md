@@ -6,6 +6,23 @@
 - **What should happen to a take if `gear` itself is killed?** Today the command is sent SIGHUP,
   since nobody is watching its locks any more, and whatever runs on keeps the gear until it ends.
   Under `nohup` the command ignores that, so the take goes on unwatched.
+- **May a daemon keep the gear of a `gear` that was killed?** A daemon that the command started
+  inherits descriptor 47. If it doesn't close it, the dead session is shown as the holder until the
+  daemon ends or the lock file is deleted, against rule 4. The alternative is to free the gear the
+  moment that `gear` is killed, under a take that may still be recording.
+- **Should a signal also go to a process group that the command makes?** In a script that runs
+  `timeout 1h arecord`, SIGTERM ends the script and misses the recorder, as a shell's `kill %1`
+  would. `gear` keeps the gear and says why, and a second signal reaches it. Ctrl-Z misses it too.
+  If every group were signaled, a recorder whose wrapper passes signals on would get them twice.
+- **Is it acceptable that a neighbor in a pipeline can stop the watch?** If the pager in
+  `gear run … | less` wants the terminal while the command has it, or in the background, the system
+  stops `gear` with it, by a signal that the runtime can't catch. The shell says "Stopped", but the
+  take records on, and a vanished lock is only reclaimed or reported after `fg`. The alternative is
+  to watch from a second process.
+- **Should a session be told that it got a piece from under a running take?** One that tries between
+  a deletion and the reclaim starts, and can exit with 0. Only the first session reports the loss.
+  That's an instant, unless the first is suspended or its `gear` was killed. To tell would take a
+  second record of each hold, outside the folder.
 - **Should the longest waiter go first?** The spec asks for random retries, so today there's no
   queue, and small sessions can keep overtaking one that needs a lot of gear.
 - **Does the shared folder have to be allowed to be sticky, like /tmp?** The runtime won't open
@@ -30,17 +47,18 @@
 - The wait between attempts is random, between half of a ceiling and all of it. The ceiling begins
   at 50 ms and doubles up to 1 s.
 - A waiter names each holder once, and again only when that changes.
-- A missing command is reported before any waiting.
+- A missing command is reported before any waiting. A script with no `#!` line is refused with 126,
+  but only once the gear is free.
 - Lock files stay when a session ends, with its note in them. `gear` never removes a file.
 - Lock files have mode 666, so the folder's permissions alone decide who may use them.
-- A link, a folder or a file with a second hard link in place of a lock file is refused.
+- A link, a folder or a file with a second hard link in place of a lock file is refused. So a backup
+  by `cp -al` makes each piece unusable until its lock file is deleted.
 - A folder that's removed under a running or waiting session is put back with its mode and group.
-  So `rm -r` on it may complain that it isn't empty.
-- A waiter that tries in the instant between a deletion and the reclaim gets the piece, and starts.
-  The first session then reports the loss, and the second isn't told.
+  So `rm -r` on it may complain that it isn't empty. One that's named by a link isn't put back.
 - A holder with no note, or a failure, is retried for about 100 ms before a piece is called lost.
 - A piece counts as lost if another session used it between the deletion and the reclaim, or while
-  its lock file can't be looked at.
+  its lock file can't be looked at. A use goes unnoticed if, while `gear` is stopped, that session's
+  lock file is deleted too, or the first one is moved back.
 - A suspended take keeps its gear. It checks its locks again before the recording resumes.
 - Ctrl-Z during an attempt only suspends a waiter once it has put back its locks. SIGSTOP can't be
   put off like that.

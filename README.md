@@ -35,11 +35,14 @@ one piece, whose lock is `big-gong.lock`. It's an fcntl lock, which flock(1) doe
 - If a lock file is deleted or replaced, `gear` locks the new one at once and says so.
 - If it can't, it prints `*** LOST big-gong ***` and why, reminds you every 30 seconds, and keeps
   trying. The take goes on.
-- The signals INT, TERM, HUP, QUIT, USR1, USR2, ALRM, WINCH, TSTP and CONT are passed on. The
-  keyboard, Ctrl-C, Ctrl-Z and `fg` work.
+- The signals INT, TERM, HUP, QUIT, USR1, USR2, ALRM, WINCH, TSTP and CONT are passed on, to the
+  command's process group and to what it has left running. The keyboard, Ctrl-C, Ctrl-Z and `fg`
+  work.
 - Under `nohup gear run …`, SIGHUP is ignored instead, so the take outlasts its terminal.
 - The gear is held until the command and whatever it started have ended, apart from daemons.
-- If `gear` itself is killed, the command gets SIGHUP. The gear is free as soon as it has stopped.
+- If `gear` itself is killed, the command gets SIGHUP. The gear is free once it and whatever it
+  started have ended, and this time that includes daemons, unless they close what they inherit.
+- While `gear` is stopped, the locks aren't watched. A pager in its pipeline can cause that.
 - The command doesn't get descriptors 3 to 47 from `gear`'s caller, so put a `3> file` inside it.
 
 | Exit code | Meaning |
@@ -83,16 +86,18 @@ Proved, about the take:
 - Each lock is handed to the code that keeps it if `gear` is killed, before the command starts or in
   the check that takes it. That it's then kept is only tested.
 - Each signal that `gear` catches and reads is sent on, even one that came while it was suspended,
-  and the only one that it adds is SIGCONT. Which signals it catches, and that each reaches every
-  process of the take just once, are only tested.
+  and the only one that it adds is SIGCONT. Which signals it catches, and that each reaches the
+  take just once, are only tested.
 - A take only ends once its command has, and a search has found nothing left running. If it finds
-  a stopped leftover, the take is sent SIGCONT. The search itself is only tested.
+  a stopped leftover, the take is sent SIGCONT. The search, and which processes count, are only
+  tested.
 - A session exits with 0 only if the system said that its command did, and no check found a loss.
   After a loss it's 76 in place of 0. A command's own failure code is kept, and a signal gives 128
   plus its number. Ending by that same signal is only tested.
 
-The compiler also checks that `gear` never removes or renames a file, starts no program but the
-command (by way of `nohup`, under `nohup`), and has no other way to send a signal than passing one on or suspending itself.
+The compiler also checks that `gear` never removes or renames a file, starts a program in just one
+place, and only sends a signal to pass one on or to suspend itself. Apart from that, the command gets
+SIGHUP if `gear` is killed, and would be killed if `gear` panicked.
 
 Only tested, on a simulated machine and with real processes: that a session gets its gear once it's
 free, that competing sessions never share a piece, that a reclaim succeeds when it can, `nohup`, the
