@@ -67,11 +67,12 @@
 - On a terminal the command has the keyboard, so Ctrl-C ends the take and not a script that called
   `gear`. If its input or output is redirected, it gets the terminal only when it first uses it.
   Under a wrapper such as `timeout`, that can take a quarter of a second, and relies on /proc to say
-  which signal stopped the recorder. It doesn't for another user's process, or on an old kernel.
+  which signal stopped the recorder. It may not for another user's process, or on an old kernel.
 - Under `stty tostop`, `gear` borrows the terminal from its command for an instant to print. In the
   background, or while a leftover has the terminal, it keeps watching and prints once it can.
-- Under `nohup`, the command is started by way of the `nohup` on PATH. If there's none, or SIGHUP was
-  ignored in some other way and a standard stream is still a terminal, only `gear` ignores SIGHUP.
+- Under `nohup`, the command is started by way of the `nohup` on PATH. If there's none, or SIGHUP
+  was ignored in some other way and a standard stream is still a terminal, only `gear` ignores
+  SIGHUP.
 - If SIGINT, SIGTERM or SIGHUP ended the command, `gear` ends by that signal too.
 - The command gets the descriptors above 47 that `gear` was given, as from bash's `<(…)`.
 - The command inherits descriptor 47, which keeps its gear locked if `gear` is killed. A program

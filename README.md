@@ -96,8 +96,8 @@ Proved, about the take:
   plus its number. Ending by that same signal is only tested.
 
 The compiler also checks that `gear` never removes or renames a file, starts a program in just one
-place, and only sends a signal to pass one on or to suspend itself. Apart from that, the command gets
-SIGHUP if `gear` is killed, and would be killed if `gear` panicked.
+place, and only sends a signal to pass one on or to suspend itself. Apart from that, the command
+gets SIGHUP if `gear` is killed, and would be killed if `gear` panicked.
 
 Only tested, on a simulated machine and with real processes: that a session gets its gear once it's
 free, that competing sessions never share a piece, that a reclaim succeeds when it can, `nohup`, the
