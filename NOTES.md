@@ -1,11 +1,6 @@
 # Notes
 
 ## Open questions
-- **Should a take that lost a piece count as a failure?** The spec only says to report it loudly.
-  Today a command that succeeds then exits with 76, so that a script can't miss it.
-- **What should happen to a take if `gear` itself is killed?** Today the command is sent SIGHUP,
-  since nobody is watching its locks any more, and whatever runs on keeps the gear until it ends.
-  Under `nohup` the command ignores that, so the take goes on unwatched.
 - **May a daemon keep the gear of a `gear` that was killed?** A daemon that the command started
   inherits descriptor 47. If it doesn't close it, the dead session is shown as the holder until the
   daemon ends or the lock file is deleted, against rule 4. The alternative is to free the gear the
@@ -14,22 +9,6 @@
   `timeout 1h arecord`, SIGTERM ends the script and misses the recorder, as a shell's `kill %1`
   would. `gear` keeps the gear and says why, and a second signal reaches it. Ctrl-Z misses it too.
   If every group were signaled, a recorder whose wrapper passes signals on would get them twice.
-- **Is it acceptable that a neighbor in a pipeline can stop the watch?** If the pager in
-  `gear run … | less` wants the terminal while the command has it, or in the background, the system
-  stops `gear` with it, by a signal that the runtime can't catch. The shell says "Stopped", but the
-  take records on, and a vanished lock is only reclaimed or reported after `fg`. The alternative is
-  to watch from a second process.
-- **Should a session be told that it got a piece from under a running take?** One that tries between
-  a deletion and the reclaim starts, and can exit with 0. Only the first session reports the loss.
-  That's an instant, unless the first is suspended or its `gear` was killed. To tell would take a
-  second record of each hold, outside the folder.
-- **Should the longest waiter go first?** The spec asks for random retries, so today there's no
-  queue, and small sessions can keep overtaking one that needs a lot of gear.
-- **Does the shared folder have to be allowed to be sticky, like /tmp?** The runtime won't open
-  another user's file for writing there, so today such a folder only works for one user.
-- **Does a command need descriptors 3 to 46, as in `gear run gong -- mix 3> log`?** Today they're
-  closed for it. The runtime closes all below the one that keeps the gear locked if `gear` is
-  killed, so passing them would cost that protection. Redirect inside the command, with `sh -c`.
 
 ## Rules that must always hold
 1. My recording never starts without all of its gear.
@@ -46,6 +25,7 @@
 ## Other rules
 - The wait between attempts is random, between half of a ceiling and all of it. The ceiling begins
   at 50 ms and doubles up to 1 s.
+- Waiters have no order, for now, so small sessions can keep overtaking one that needs a lot.
 - A waiter names each holder once, and again only when that changes.
 - A missing command is reported before any waiting. A script with no `#!` line is refused with 126,
   but only once the gear is free.

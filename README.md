@@ -6,7 +6,7 @@ and notices if a lock file is deleted underneath it. It's for Linux.
 ## Running it
 
 Build it with `stet release -o out/gear`, and put `out` on your PATH. Make one folder that every
-engineer can write (not a sticky one like /tmp), and name it in `GEAR_DIR` or with `--dir`.
+engineer can write, and name it in `GEAR_DIR` or with `--dir`. A sticky one like /tmp is unsupported.
 
     mkdir -m 777 studio
     export GEAR_DIR=$PWD/studio
@@ -35,14 +35,17 @@ one piece, whose lock is `big-gong.lock`. It's an fcntl lock, which flock(1) doe
 - If a lock file is deleted or replaced, `gear` locks the new one at once and says so.
 - If it can't, it prints `*** LOST big-gong ***` and why, reminds you every 30 seconds, and keeps
   trying. The take goes on.
+- A session that gets a piece from under a running take, between the deletion and the reclaim, isn't
+  told. Only the take that lost it says so.
 - The signals INT, TERM, HUP, QUIT, USR1, USR2, ALRM, WINCH, TSTP and CONT are passed on, to the
   command's process group and to what it has left running. The keyboard, Ctrl-C, Ctrl-Z and `fg`
   work.
 - Under `nohup gear run …`, SIGHUP is ignored instead, so the take outlasts its terminal.
 - The gear is held until the command and whatever it started have ended, apart from daemons.
-- If `gear` itself is killed, the command gets SIGHUP. The gear is free once it and whatever it
-  started have ended, and this time that includes daemons, unless they close what they inherit.
-- While `gear` is stopped, the locks aren't watched. A pager in its pipeline can cause that.
+- If `gear` itself is killed, the command gets SIGHUP, which it ignores under `nohup`. Nobody then
+  watches its locks. The gear is free once the command and whatever it started have ended, and this
+  time that includes daemons, unless they close what they inherit.
+- While `gear` is stopped, the locks aren't watched. A pager in its pipeline can stop it until `fg`.
 - The command doesn't get descriptors 3 to 47 from `gear`'s caller, so put a `3> file` inside it.
 
 | Exit code | Meaning |
