@@ -65,6 +65,12 @@ class Signals(StudioTest):
                 os.remove(f"{name}.started")
                 wait_for_file(f"{name}.finished")
 
+    def test_a_take_that_a_script_starts_in_the_background_under_nohup_survives_a_hangup(self):
+        # The & makes it ignore SIGINT and SIGQUIT as well.
+        under = ["sh", "-c", 'nohup "$@" > take.log & wait $!', "sh"]
+        ayu = self.start("Ayu", "gong", "kill -HUP $$; echo still recording", under)
+        self.assertEqual((ayu.wait(PATIENCE), read("take.log")), (0, "still recording\n"))
+
     def test_a_command_under_nohup_survives_a_hangup_and_keeps_its_gear(self):
         write("recorder", HEARS_USR1)
         ayu = self.start("Ayu", "gong", f"exec nohup {RECORDER}").started()
