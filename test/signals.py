@@ -18,6 +18,8 @@ WAYS_TO_START_A_BYSTANDER = [
     "{} &",
     "set -m; {} &",  # It has a group of its own.
     "(until [ -e $0.go ]; do sleep 0.02; done; {} &) &",  # It's orphaned during the take.
+    # It's orphaned in another bystander's group.
+    "set -m; (until [ -e $0.go ]; do sleep 0.02; done; ({} &); while [ -e $0.go ]; do sleep 0.02; done) &",
 ]
 
 ENDING_SIGNALS = [signal.SIGINT, signal.SIGTERM, signal.SIGHUP]
@@ -149,6 +151,16 @@ class Signals(StudioTest):
         ayu = self.start("Ayu", "gong", under=under).started()
         self.assertEqual(ayu.finish(), 0)
         self.assertEqual(self.status(), "gong: free\n")
+
+    def test_the_gear_is_not_kept_for_an_orphan_of_the_callers_timeout(self):
+        write("recorder", TAKE)
+        write("other", f"until [ -e Ayu.started ]; do sleep 0.02; done; ({RECORDER} &); touch orphaned; "
+                       "while [ -e orphaned ]; do sleep 0.02; done")
+        under = ["sh", "-c", "timeout 100 sh -c '. ./other' orphan & exec \"$@\"", "sh"]
+        ayu = self.start("Ayu", "gong", under=under)
+        wait_for_file("orphaned")
+        wait_for_file("orphan.started")
+        self.assertEqual((ayu.finish(), ayu.log(), self.status()), (0, "", "gong: free\n"))
 
     def test_only_what_the_command_started_keeps_the_gear_or_gets_its_signals(self):
         write("recorder", f"trap 'echo got >> $0.heard' USR1; {TAKE}; exit 0")
