@@ -153,13 +153,19 @@ class Signals(StudioTest):
         self.assertEqual(self.status(), "gong: free\n")
 
     def test_the_gear_is_not_kept_for_an_orphan_of_the_callers_timeout(self):
+        self.assert_an_orphan_keeps_nothing("while [ -e orphaned ]; do sleep 0.02; done")
+
+    def test_the_gear_is_not_kept_for_an_orphan_of_the_callers_timeout_once_that_has_ended(self):
+        self.assert_an_orphan_keeps_nothing("exit", lambda: not os.path.exists(f"/proc/{int(read('pid'))}"))
+
+    def assert_an_orphan_keeps_nothing(self, last_line, is_ready=lambda: True):
         write("recorder", TAKE)
-        write("other", f"until [ -e Ayu.started ]; do sleep 0.02; done; ({RECORDER} &); touch orphaned; "
-                       "while [ -e orphaned ]; do sleep 0.02; done")
-        under = ["sh", "-c", "timeout 100 sh -c '. ./other' orphan & exec \"$@\"", "sh"]
+        write("other", f"until [ -e Ayu.started ]; do sleep 0.02; done; ({RECORDER} &); touch orphaned; {last_line}")
+        under = ["sh", "-c", "timeout 100 sh -c '. ./other' orphan & echo $! > pid; exec \"$@\"", "sh"]
         ayu = self.start("Ayu", "gong", under=under)
         wait_for_file("orphaned")
         wait_for_file("orphan.started")
+        wait_until(is_ready, "the caller's timeout")
         self.assertEqual((ayu.finish(), ayu.log(), self.status()), (0, "", "gong: free\n"))
 
     def test_only_what_the_command_started_keeps_the_gear_or_gets_its_signals(self):
