@@ -12,14 +12,12 @@ RECORDER = "sh -c '. ./recorder' $0"
 # SIGUSR1 also kills the loop's `sleep`, whose code would otherwise be the take's if it ends just then.
 HEARS_USR1 = f"trap 'touch heard' USR1; {TAKE}; exit 0"
 
-# Each of these leaves gear with a child that isn't its command's, if the shell then execs gear.
-WAYS_TO_START_A_BYSTANDER = [
-    "exec > >({})",
-    "{} &",
-    "set -m; {} &",  # It has a group of its own.
-    "(until [ -e $0.go ]; do sleep 0.02; done; {} &) &",  # It's orphaned during the take.
-    # It's orphaned in another bystander's group.
-    "set -m; (until [ -e $0.go ]; do sleep 0.02; done; ({} &); while [ -e $0.go ]; do sleep 0.02; done) &",
+# Each of these leaves gear with a child that isn't its command's, if the shell then execs gear. The
+# last ones are orphaned during the take, in each kind of group, by a parent that ends or stays.
+WAYS_TO_START_A_BYSTANDER = ["exec > >({})", "{} &", "set -m; {} &"] + [
+    f"{group}(until [ -e $0.go ]; do sleep 0.02; done; ({{}} &); {afterward}) & sleep 0.1"
+    for group in ["", "set -m; ", "set -m; true | "]  # The last group's leader has gone.
+    for afterward in ["exit", "while [ -e $0.go ]; do sleep 0.02; done"]
 ]
 
 ENDING_SIGNALS = [signal.SIGINT, signal.SIGTERM, signal.SIGHUP]
