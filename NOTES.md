@@ -43,6 +43,7 @@
 - Ctrl-Z during an attempt only suspends a waiter once it has put back its locks. SIGSTOP can't be
   put off like that.
 - A process that `gear`'s caller started, like the tee in `2> >(tee log)`, isn't part of the take.
+  Nor is its orphan, unless that's in a process group that none of `gear`'s children began in.
 - A process that the command leaves behind is continued if it's stopped, since no shell knows of it.
 - On a terminal the command has the keyboard, so Ctrl-C ends the take and not a script that called
   `gear`. If its input or output is redirected, it gets the terminal only when it first uses it.

@@ -9,8 +9,8 @@ import ./processes { ProcessStat }
 // `group` is none if the system hides it, as it may for a process under sudo.
 pub data Leftover { pid: Int, group: Int?, is_stopped: Bool }
 
-// `bystanders` are the children that gear had before its command, such as the tee that a shell
-// starts for `2> >(tee log)`.
+// `bystanders` has the numbers of the children that gear had before its command, such as the tee
+// that a shell starts for `2> >(tee log)`, and of their groups.
 pub type Orphans { bystanders: Set<Int> }
 
 // From now on, each orphan below this program becomes its child, so that none is missed. Call it
@@ -20,15 +20,23 @@ pub fn Orphans.adopt() -> Orphans {
     say("can't keep track of processes that the command leaves running: {reason}")
   }
 
-  Orphans { bystanders: if Exec.adopted() is :ok(pids) { Set.of(pids) } else { Set() } }
+  Orphans { bystanders: numbers_in_use() }
+}
+
+// Returns the numbers of the children other than the command, and of their groups.
+fn numbers_in_use() -> Set<Int> {
+  :ok(pids) = Exec.adopted() else return Set()
+  Set.of(pids + pids.filter_map(pid => processes.stat(pid)?.group))
 }
 
 // Collects the orphans that have ended, and returns whether there were any.
 pub fn Orphans.reap(edit self) -> Bool {
   var found_any = false
-  while Exec.reap() is :exited(pid, _) | :killed(pid, _) {
-    _ = @bystanders.swap_remove(pid)  // Its number may now go to a process of the take.
-    found_any = true
+  while Exec.reap() is :exited(_, _) | :killed(_, _) { found_any = true }
+
+  // A number may go to a process of the take, but only once its group is empty too.
+  if found_any and not @bystanders.is_empty() {
+    @bystanders = @bystanders.intersection(numbers_in_use())
   }
 
   found_any
