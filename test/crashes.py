@@ -1,15 +1,74 @@
 #!/usr/bin/env python3
 """gear itself is killed, and can't clean up."""
 import os
+import re
 import signal
+import socket
 import unittest
 
 from studio import PATIENCE, TAKE, StudioTest, read, wait_for_file, wait_until, write
 
 OUTLIVES_GEAR = "trap 'touch hung-up' HUP; " + TAKE
 
+# Runs the file named recorder in a process of its own.
+RECORDER = "sh -c '. ./recorder' $0"
+
+
+def where(*pids):
+    listed = f"pid {', '.join(map(str, sorted(pids)))} " if pids else ""
+    return f"({listed}on {socket.gethostname()})"
+
+
+def held_by(session):
+    return f"held by {session.name} {where(session.pid)} for AGE"
+
+
+def left_by(session, *pids):
+    return f"held by what {session.name}'s killed session left running {where(*pids)} for AGE"
+
+
+def ageless(text):
+    return re.sub(r" for (\d+m)?\d+s\b", " for AGE", text)
+
 
 class Crashes(StudioTest):
+    def start_recorder(self, script):
+        """Returns a session, and the process ID of its recorder, which starts no other process."""
+        write("recorder", "echo $$ > pid; : > $0.started; exec sleep 100")
+        ayu = self.start("Ayu", "gong", script).started()
+        return ayu, int(read("pid"))
+
+    def wait_for_status(self, expected):
+        wait_until(lambda: ageless(self.status()) == expected, f"status to be {expected!r}")
+
+    def test_status_names_the_recorder_that_a_killed_session_left_running(self):
+        ayu, recorder = self.start_recorder(f"{RECORDER}; echo normalising")
+        ayu.kill()
+        self.wait_for_status(f"gong: {left_by(ayu, recorder)}\n")
+        os.kill(recorder, signal.SIGTERM)
+        self.wait_for_status("gong: free\n")
+
+    def test_a_waiter_is_told_once_more_when_a_killed_session_leaves_a_daemon(self):
+        ayu, daemon = self.start_recorder(f"setsid {RECORDER} & exec sleep 100")
+        budi = self.start("Budi", "gong", "true")
+        wait_until(lambda: "waiting: Budi" in self.status(), "Budi to be listed")
+        budi.pause()  # So that he looks once only the daemon is left.
+        ayu.kill()
+        wait_until(lambda: left_by(ayu, daemon) in ageless(self.status()), "the command to end")
+        budi.send_signal(signal.SIGCONT)
+        budi.says("killed")
+        os.kill(daemon, signal.SIGTERM)
+        self.assertEqual(budi.wait(PATIENCE), 0)
+        self.assertEqual(ageless(budi.log()), f"gear: gong is {held_by(ayu)}\ngear: gong is {left_by(ayu, daemon)}\n")
+
+    def test_a_stopped_session_is_not_called_killed(self):
+        ayu, recorder = self.start_recorder(f"{RECORDER}; echo normalising > /dev/null")
+        ayu.pause()
+        self.assertEqual(ageless(self.status()), f"gong: {held_by(ayu)}\n")
+        ayu.send_signal(signal.SIGCONT)
+        os.kill(recorder, signal.SIGTERM)
+        self.assertEqual((ayu.wait(PATIENCE), self.status()), (0, "gong: free\n"))
+
     def test_a_crashed_sessions_note_blocks_nobody(self):
         ayu = self.start("Ayu", "gong").started()
         ayu.kill()
