@@ -1,34 +1,15 @@
 #!/usr/bin/env python3
 """gear itself is killed, and can't clean up."""
 import os
-import re
 import signal
-import socket
 import unittest
 
-from studio import PATIENCE, TAKE, StudioTest, read, wait_for_file, wait_until, write
+from studio import PATIENCE, TAKE, StudioTest, ageless, held_by, left_by, read, wait_for_file, wait_until, write
 
 OUTLIVES_GEAR = "trap 'touch hung-up' HUP; " + TAKE
 
 # Runs the file named recorder in a process of its own.
 RECORDER = "sh -c '. ./recorder' $0"
-
-
-def where(*pids):
-    listed = f"pid {', '.join(map(str, sorted(pids)))} " if pids else ""
-    return f"({listed}on {socket.gethostname()})"
-
-
-def held_by(session):
-    return f"held by {session.name} {where(session.pid)} for AGE"
-
-
-def left_by(session, *pids):
-    return f"held by what {session.name}'s killed session left running {where(*pids)} for AGE"
-
-
-def ageless(text):
-    return re.sub(r" for (\d+m)?\d+s\b", " for AGE", text)
 
 
 class Crashes(StudioTest):

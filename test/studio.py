@@ -1,6 +1,8 @@
 """What the scripts share. They run the built program, $PROGRAM, with real locks and processes."""
 import os
+import re
 import signal
+import socket
 import subprocess
 import tempfile
 import time
@@ -36,6 +38,32 @@ def wait_for_file(path):
 
 def is_stopped(pid):
     return read(f"/proc/{pid}/stat").rpartition(")")[2].split()[0] == "T"
+
+
+def is_running(pid):
+    """Whether a process has yet to end. Its other threads can outlast a zombie, with its files."""
+    try:
+        status = read(f"/proc/{pid}/status")
+    except (FileNotFoundError, ProcessLookupError):
+        return False
+    return "State:\tZ" not in status or "Threads:\t1\n" not in status
+
+
+def where(*pids):
+    listed = f"pid {', '.join(map(str, sorted(pids)))} " if pids else ""
+    return f"({listed}on {socket.gethostname()})"
+
+
+def held_by(session):
+    return f"held by {session.name} {where(session.pid)} for AGE"
+
+
+def left_by(session, *pids):
+    return f"held by what {session.name}'s killed session left running {where(*pids)} for AGE"
+
+
+def ageless(text):
+    return re.sub(r" for (\d+m)?\d+s\b", " for AGE", text)
 
 
 class Session(subprocess.Popen):
