@@ -1,10 +1,6 @@
 # Notes
 
 ## Open questions
-- **May a daemon keep the gear of a `gear` that was killed?** A daemon that the command started
-  inherits descriptor 47. If it doesn't close it, the dead session is shown as the holder until the
-  daemon ends or the lock file is deleted, against rule 4. The alternative is to free the gear the
-  moment that `gear` is killed, under a take that may still be recording.
 - **Should a signal also go to a process group that the command makes?** In a script that runs
   `timeout 1h arecord`, SIGTERM ends the script and misses the recorder, as a shell's `kill %1`
   would. `gear` keeps the gear and says why, and a second signal reaches it. Ctrl-Z misses it too.
@@ -21,12 +17,18 @@
 7. A signal that I send reaches my take once, and my take's failure is never hidden.
 8. If I start my session under `nohup`, a SIGHUP or a closed terminal ends neither my wait nor my
    take. The signal then isn't passed on.
+9. A killed session is never shown as if it were alive, nor a live one as killed.
+10. Gear stays locked while a killed session's recorder runs on.
 
 ## Other rules
 - The wait between attempts is random, between half of a ceiling and all of it. The ceiling begins
   at 50 ms and doubles up to 1 s.
 - Waiters have no order, for now, so small sessions can keep overtaking one that needs a lot.
-- A waiter names each holder once, and again only when that changes.
+- A waiter names each holder once, and again only when that changes or is killed. A change in the
+  pids that a killed session left doesn't count.
+- A killed session's pids are only shown on the host where it ran, and from Linux 5.14.
+- A session of an earlier release is always shown by its own name, even if it has been killed.
+- A session has two descriptors open for each piece, which count against its hard `ulimit -n`.
 - A missing command is reported before any waiting. A script with no `#!` line is refused with 126,
   but only once the gear is free.
 - Lock files stay when a session ends, with its note in them. `gear` never removes a file.

@@ -43,8 +43,7 @@ one piece, whose lock is `big-gong.lock`. It's an fcntl lock, which flock(1) doe
 - Under `nohup gear run …`, SIGHUP is ignored instead, so the take outlasts its terminal.
 - The gear is held until the command and whatever it started have ended, apart from daemons.
 - If `gear` itself is killed, the command gets SIGHUP, which it ignores under `nohup`. Nobody then
-  watches its locks. The gear is free once the command and whatever it started have ended, and this
-  time that includes daemons, unless they close what they inherit.
+  watches its locks.
 - While `gear` is stopped, the locks aren't watched. A pager in its pipeline can stop it until `fg`.
 - The command doesn't get descriptors 3 to 47 from `gear`'s caller, so put a `3> file` inside it.
 
@@ -56,6 +55,17 @@ one piece, whose lock is `big-gong.lock`. It's an fcntl lock, which flock(1) doe
 | 74 | The folder or a lock file can't be used |
 | 126, 127 | The command can't be run, or wasn't found |
 | 2 | The command line is wrong |
+
+## After `gear` has been killed
+
+The gear is free once the command and whatever it started have ended. This time that includes
+daemons, unless they close what they inherit. Until then, status and messages say:
+
+    gong: held by what Ayu's killed session left running (pid 7779, 7780 on booth) for 1s
+
+**Free it by ending the pids shown, and never by deleting its lock file,** which would let the next
+session start under a recorder that's still running. Processes that you can't see, such as another
+user's, are left out, and with none it says `(on booth)`. Then ask Ayu, or root, to look there.
 
 ## How sure it is
 
@@ -74,8 +84,11 @@ Proved, about getting the gear:
 - Each pause is a new random draw, from 25 ms to 1 s, under a ceiling that doubles up to 1 s. It's
   only cut short to what's left of `--wait`. Working that out, and the sleep, are only tested.
 - A look at a lock calls it held exactly if the system says that it's locked, and reads its note
-  only once the holder has marked it as signed. Which locks are looked at, and what's printed about
-  holders and waiters, are only tested.
+  only once the holder has marked it as signed.
+- Each session keeps a second lock, its pulse, which begins before its note is signed. A look only
+  calls it killed if the system says that the pulse has gone, and only calls it alive if it's there,
+  unless the note is an earlier release's. That the pulse ends with `gear` and no sooner, which
+  locks are looked at, the pids, and what's printed about holders and waiters, are only tested.
 
 Proved, about the take:
 - A check of the locks leaves each piece either secure or lost. It's secure only if its lock was

@@ -1,5 +1,6 @@
 // Tells the engineer what has happened to their locks.
 import ./holds { Cause, Event }
+import ./keepers { Keepers }
 import ./kit { Kit }
 import ./messages { say }
 import ./pieces { Piece }
@@ -19,7 +20,7 @@ pub spec fn has_announced_loss(piece: Piece) -> Bool {
   any say(message) returned _ { message.starts_with("*** LOST {piece} *** ") }
 }
 
-pub fn Alarms.report(edit self, event: Event) {
+pub fn Alarms.report(edit self, event: Event, edit keepers: Keepers) {
   claim if event is :lost(piece, _) { has_announced_loss(piece) }
   claim @has_seen_loss() == ((old self).has_seen_loss() or event is :lost(_, _))
 
@@ -29,7 +30,7 @@ pub fn Alarms.report(edit self, event: Event) {
     :regained(piece) => say("got {piece} back")
     :lost(piece, cause) => {
       @ever_lost.push_unique(piece)
-      @raise("LOST {piece}", "{describe(cause)}. The take goes on.")
+      @raise("LOST {piece}", "{describe(cause, edit keepers)}. The take goes on.")
     }
   }
 }
@@ -52,10 +53,11 @@ fn Alarms.raise(edit self, headline: Str, detail: Str) {
   @last_raised = Clock.monotonic()
 }
 
-fn describe(cause: Cause) -> Text {
+fn describe(cause: Cause, edit keepers: Keepers) -> Text {
   match cause {
     :taken(:free) => "Its lock file vanished, and others keep getting to the new one first"
-    :taken(state) => "Its lock file vanished, and it's now {state.describe(Clock.now())}"
+    :taken(state) =>
+      "Its lock file vanished, and it's now {state.describe(Clock.now(), edit keepers)}"
     :used_meanwhile(note) =>
       "Its lock file vanished, and {note.session.describe()} has used it since"
     :failed(e) => "Its lock file can't be used ({e.unquoted()})"

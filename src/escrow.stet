@@ -7,7 +7,9 @@ import net
 import sockets
 import system
 import tasks
+import unix
 import ./messages { say }
+import ./processes
 
 // Linux's limit.
 const descriptors_per_message = 253
@@ -15,12 +17,24 @@ const descriptors_per_message = 253
 // A full socket never drains, so there's no point in waiting longer.
 const send_limit = 50ms
 
+// The ends of an escrow's socket. They're made before the gear is claimed, so that the session's
+// notes can give their `inodes`, by which /proc shows who has one open.
+pub unique type SocketPair { ends: (net.Conn, net.Conn)?, pub readonly inodes: List<Int> }
+
+pub fn SocketPair.new() -> SocketPair {
+  // The runtime doesn't say which descriptors it has opened.
+  earlier = processes.sockets(Process.pid())
+  :ok(sender, receiver) = take Sockets.pair() else return SocketPair { ends: none, inodes: [] }
+  inodes = processes.sockets(Process.pid()).filter(inode => not earlier.has(inode))
+  SocketPair { ends: (sender, receiver), inodes }
+}
+
 // `sender` is none once the escrow has failed.
 pub unique type Escrow { sender: net.Conn? }
 
 // Also returns the end for the command to inherit.
-pub fn Escrow.open() -> (Escrow, net.Conn?) {
-  if take Sockets.pair() is :ok(sender, receiver) { return (Escrow { sender }, receiver) }
+pub fn Escrow.open(edit pair: SocketPair) -> (Escrow, net.Conn?) {
+  if take pair.ends.take() is some((sender, receiver)) { return (Escrow { sender }, receiver) }
   warn()
   (Escrow { sender: none }, none)
 }

@@ -80,7 +80,7 @@ fn Cause.may_pass(self, own: Note) -> Bool {
     :taken(:free | :held_unsigned) => true
     // Another of this session's lock files was given this name, and is about to be let go.
     :taken(:held(holder)) => holder.session == own.session
-    :used_meanwhile(_) => false
+    :taken(:killed(_)) | :used_meanwhile(_) => false
     // The tidying may still be under way.
     :failed(_) => true
   }

@@ -6,6 +6,7 @@
 import file_details
 import io
 import system
+import ./keepers { Keepers }
 import ./notes { Note }
 
 // A file counts as taken while this byte is locked.
@@ -14,6 +15,10 @@ const taken_byte = 0
 // The holder locks this one too once it has written its note. Until then, the note in the file is
 // an earlier session's.
 const signed_byte = 1
+
+// The holder's pulse is a lock on this byte, through a descriptor that's never put in escrow. So it
+// ends with gear itself, while the other two last as long as anything that gear left running.
+const pulse_byte = 2
 
 // A larger file is something that was copied over a lock file, and isn't read.
 const max_note_bytes = 16 << 20
@@ -29,6 +34,7 @@ pub unique type Lock {
   pub readonly name: Text,
   pub readonly file_id: system.FileId,
   file: io.File,
+  pulse_file: io.File,
   identity: io.Stat,
 } cleanup Disk.lock(file_id, taken_byte, signed_byte + 1, :unlock)
 
@@ -42,12 +48,14 @@ pub spec fn are_all_put_back() -> Bool {
 // What a lock's name leads to now. A lock keeps others out only while that's the locked file.
 pub type Placement = in_place | deleted | replaced
 
-pub type State = free | held(Note) | held_unsigned
+// A lock is `killed` if it's only kept by what the note's session left running.
+pub type State = free | held(Note) | killed(Note) | held_unsigned
 
-pub fn State.describe(self, now: Moment) -> Text {
+pub fn State.describe(self, now: Moment, edit keepers: Keepers) -> Text {
   match self {
     :free => "free"
     :held(note) => "held by {note.describe(now)}"
+    :killed(note) => "held by {note.describe_killed(keepers.find(note.session), now)}"
     :held_unsigned => "held by a process that has left no note"
   }
 }
@@ -73,15 +81,24 @@ pub fn LockFolder.try_lock(self, name: Str) -> Lock? {
     }
   }
 
-  file = @open_for_locking(name) catch io.Error { reason: :missing, .. } {
+  (file, pulse_file) = @open_twice(name) catch io.Error { reason: :missing, .. } {
     @make_again()
-    @open_for_locking(name)
+    @open_twice(name)
   }
 
   match Disk.lock(file.handle, taken_byte, 1, :exclusive) {
-    :done => Lock { name, file_id: file.handle.id(), identity: file.stat(), file }
+    :done => Lock { name, file_id: file.handle.id(), identity: file.stat(), file, pulse_file }
     :failed(:busy) => none
     :failed(reason) => fail file.error(reason)
+  }
+}
+
+// Returns two descriptors for one file, which share no locks.
+fn LockFolder.open_twice(self, name: Str) -> (io.File, io.File) {
+  loop {
+    first = @open_for_locking(name)
+    second = @open_for_locking(name)
+    if first.stat().is_same_file(second.stat()) { return (first, second) }
   }
 }
 
@@ -130,10 +147,20 @@ pub fn Lock.sign(self, note: Note) {
   claim before io.File.write_at(_, _, _) { Disk.lock never called }
   claim before io.File.resize(_, _) { Disk.lock never called }
 
+  // Nor until the pulse has begun, or a live session would look killed.
+  claim before Disk.lock(_, byte, _, _) {
+    byte == 2 or Disk.lock(@pulse_file.handle.id(), 2, 1, :shared) returned :done
+  }
+
   contents = note.encode().into_bytes()
   if @file.size() != contents.size or @file.read_exact(0, contents.size) != contents {
     @file.write_at(0, contents)
     @file.resize(contents.size)
+  }
+
+  // It's shared because the previous holder lets go of its pulse last.
+  if Disk.lock(@pulse_file.handle, pulse_byte, 1, :shared) is :failed(reason) {
+    fail @file.error(reason)
   }
 
   if Disk.lock(@file.handle, signed_byte, 1, :exclusive) is :failed(reason) {
@@ -161,12 +188,18 @@ pub fn LockFolder.placement(self, lock: Lock) -> Placement {
 pub fn LockFolder.inspect(self, name: Str) -> State {
   // The live lock alone says whether a piece is free.
   claim if succeeds {
-    (result is not :free) == Disk.is_locked(_, 0, 1) returned :locked
+    (result is not :free) == last Disk.is_locked(_, 0, 1) returned :locked
   }
 
-  // A note is only read once a live holder has signed it, so a crashed session's is never shown.
-  claim before read_note(_) { Disk.is_locked(_, 1, 1) returned :locked }
-  claim if succeeds and result is :held(note) { read_note returned some(note) }
+  // A note is only read once a holder has signed it, so one that's left over is never shown.
+  claim before read_note(_) { last Disk.is_locked(_, 1, 1) returned :locked }
+  claim if succeeds and result is :held(note) | :killed(note) { last read_note returned some(note) }
+
+  // The pulse alone says whether the session has been killed, and never its pid.
+  claim if succeeds and result is :killed(_) { last Disk.is_locked(_, 2, 1) returned :unlocked }
+  claim if succeeds and result is :held(note) and note.session.escrow is not none {
+    last Disk.is_locked(_, 2, 1) returned :locked
+  }
 
   claim never uses Disk.lock
   claim never uses Clock
@@ -175,9 +208,20 @@ pub fn LockFolder.inspect(self, name: Str) -> State {
     return :free
   }
 
-  if not is_locked(file, taken_byte) { return :free }
-  if not is_locked(file, signed_byte) { return :held_unsigned }
-  if read_note(file) is some(note) { :held(note) } else { :held_unsigned }
+  loop {
+    if not is_locked(file, taken_byte) { return :free }
+    note = signed_note(file) else return :held_unsigned
+    if note.session.escrow is none { return :held(note) }
+    has_pulse = is_locked(file, pulse_byte)
+
+    // If the session has let go meanwhile, that says nothing about it.
+    if signed_note(file) != note { continue }
+    return if has_pulse { :held(note) } else { :killed(note) }
+  }
+}
+
+fn signed_note(file: io.File) -> Note? {
+  if is_locked(file, signed_byte) { read_note(file) } else { none }
 }
 
 fn read_note(file: io.File) -> Note? {

@@ -59,6 +59,34 @@ test "a leftover note blocks nobody, and is never taken for the holder's" {
   expect folder.inspect("gong.lock") == :held(note_of("Ayu"))
 }
 
+test "a lock that has outlasted its pulse is a killed session's" {
+  folder = LockFolder.open("studio")
+  lock = folder.try_lock("gong.lock") else panic("it's free")
+  lock.sign(note_of("Ayu"))
+  expect Disk.lock(lock.pulse_file.handle, pulse_byte, 1, :unlock) is :done
+  expect folder.inspect("gong.lock") == :killed(note_of("Ayu"))
+  expect folder.try_lock("gong.lock") is none
+}
+
+test "a session that ends while it's being looked at isn't called killed" {
+  folder = LockFolder.open("studio")
+  io.save("studio/gong.lock", note_of("Ayu").encode())
+
+  // Every later look finds it released.
+  for _ in 0..each(2, 3) { Disk.is_locked.answer_next(:locked) }
+  expect folder.inspect("gong.lock") is :free
+}
+
+test "a session can sign before the previous holder's pulse has ended" {
+  folder = LockFolder.open("studio")
+  ayu = folder.try_lock("gong.lock") else panic("it's free")
+  ayu.sign(note_of("Ayu"))
+  expect Disk.lock(ayu.file.handle, taken_byte, 2, :unlock) is :done
+  budi = folder.try_lock("gong.lock") else panic("it's free")
+  budi.sign(note_of("Budi"))
+  expect folder.inspect("gong.lock") == :held(note_of("Budi"))
+}
+
 test "whatever is written over a note, the lock still counts" (scribble: List<u8>) {
   folder = LockFolder.open("studio")
   lock = folder.try_lock("gong.lock") else panic("it's free")

@@ -6,6 +6,7 @@ import io
 import settings
 import sockets
 import unix
+import ./escrow { SocketPair }
 import ./exit_codes
 import ./jobs
 import ./kit
@@ -13,6 +14,7 @@ import ./locks { LockFolder }
 import ./messages { say }
 import ./notes { Session }
 import ./pieces { Piece }
+import ./processes
 import ./recording { CommandLine }
 import ./status
 import ./takes
@@ -45,12 +47,12 @@ Run is cli.Cli { name as "--as NAME", wait as "-w --wait DURATION" }
 claim never uses exec.start except [recording.start]
 claim never uses Exec.replace
 
-claim before recording.start(_, _) {
+claim before recording.start(_, _, _) {
   any kit.try_claim(_, _, _) returned attempt { attempt is :claimed(_) }
 }
 
 // That gear has every piece that the command line names.
-claim before recording.start(_, gear) {
+claim before recording.start(_, gear, _) {
   any cli.read<Options>(_, _, _, _, _) returned options {
     options.action is :run(words, _) and has_named_pieces(gear.holds.map(hold => hold.piece), words)
   }
@@ -104,17 +106,18 @@ fn texts(words: [Word]) -> List<Text> {
   words.filter_map(word => if word is :word(text) { copy text } else { none })
 }
 
-fn this_session(name: Text?) -> Session {
+fn this_session(name: Text?, pair: SocketPair) -> Session {
   Session {
     name: name else Env.get("USER").map(user => "{user}") else "user {Process.user()}",
     pid: Process.pid(),
-    host: if Process.host_name() is :ok(host) { host } else { "an unknown host" },
+    host: processes.host_name(),
+    escrow: pair.inodes,
   }
 }
 
 fn run_session(folder: LockFolder, request: Request, options: Run) -> u8 {
   // The take gets a Kit with every piece of the request.
-  claim before takes.run(_, _, gear) {
+  claim before takes.run(_, _, gear, _) {
     gear.holds.size == request.gear.size
       and every at in 0..request.gear.size { gear.holds[at].piece == request.gear[at] }
   }
@@ -123,10 +126,11 @@ fn run_session(folder: LockFolder, request: Request, options: Run) -> u8 {
   claim if succeeds and result == 0 { Exec.wait returned :exited(0) }
 
   recording.check_command(request.command)
-  session = this_session(options.name)
+  var pair = SocketPair.new()
+  session = this_session(options.name, pair)
   gear = waiting.claim_gear(folder, request.gear, session, options.wait else forever)
     else return exit_codes.gear_is_taken
-  outcome = takes.run(request.command, folder, take gear)
+  outcome = takes.run(request.command, folder, take gear, edit pair)
 
   // A shell treats a command that a signal ended differently from one that returned the same code.
   if outcome.ending is :killed(number) and unix.SignalKind.of_number(number) is some(signal) {

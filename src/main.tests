@@ -128,7 +128,7 @@ test "a waiter's pauses begin short, grow to at most a second, and vary" {
     _ = start_command("run gong -- record")
     wait(1s)
     _ = start_command("run drum gong -- tune")
-    wait(5ms)
+    _ = time_to_next_attempt()  // The first one comes after no pause.
     pauses = List.filled_by(15, _ => time_to_next_attempt().ms())
 
     // The attempts are only seen to the nearest 5 ms.

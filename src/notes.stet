@@ -4,7 +4,9 @@ import json { Json }
 import printf
 import ./pieces { Piece }
 
-pub data Session is Json { name: Text, pid: Int, host: Text }
+// `escrow` has the inodes of the sockets that keep the session's locks if it's killed. It's none in
+// the note of an earlier release, whose sessions had no pulse either.
+pub data Session is Json { name: Text, pid: Int, host: Text, escrow: List<Int>? = none }
 
 // Only a session that's waiting lists what it `wants`.
 pub data Note is Json { session: Session, since: Moment, wants: List<Piece> = [] }
@@ -19,13 +21,18 @@ pub fn Session.describe(self) -> Text {
 }
 
 // Returns a phrase such as "Ayu (pid 41 on booth) for 1m5s".
-pub fn Note.describe(self, now: Moment) -> Text {
-  // The writer's clock may be ahead of this one.
-  age = describe_age(max((now - @since).seconds(), 0))
-  "{@session.describe()} for {age}"
+pub fn Note.describe(self, now: Moment) -> Text { "{@session.describe()} for {@age(now)}" }
+
+// Like `describe`, for a session that has been killed and has left these processes.
+pub fn Note.describe_killed(self, pids: [Int], now: Moment) -> Text {
+  listed = if pids.is_empty() { "" } else { "pid {pids.map(pid => "{pid}").join(", ")} " }
+  left = "what {@session.name}'s killed session left running ({listed}on {@session.host})"
+  "{printf.replace_control_chars(left)} for {@age(now)}"
 }
 
-fn describe_age(seconds: Int) -> Text {
+fn Note.age(self, now: Moment) -> Text {
+  // The writer's clock may be ahead of this one.
+  seconds = max((now - @since).seconds(), 0)
   if seconds < 60 { return "{seconds}s" }
   minutes = seconds / 60
   if minutes < 60 { "{minutes}m{seconds % 60}s" } else { "{minutes / 60}h{minutes % 60}m" }
@@ -42,4 +49,12 @@ test "a note is shown with its age, and can't control the terminal" {
   expect note.describe(start + 65.4s) == "Ayu� (pid 41 on booth) for 1m5s"
   expect note.describe(start + 26h + 5m).ends_with(" for 26h5m")
   expect note.describe(start - 1h).ends_with(" for 0s")
+}
+
+test "a killed session's note is shown with the pids that it left, if any" {
+  start = Moment.epoch()
+  note = Note { session: Session { name: "Ayu\n", pid: 41, host: "booth" }, since: start }
+  left = "what Ayu�'s killed session left running"
+  expect note.describe_killed([7779, 7780], start + 1s) == "{left} (pid 7779, 7780 on booth) for 1s"
+  expect note.describe_killed([], start + 1s) == "{left} (on booth) for 1s"
 }

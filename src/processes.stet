@@ -5,6 +5,49 @@ import unix
 // `stopped_by` is none if the system doesn't say, as for a process under sudo.
 pub data ProcessStat { is_stopped: Bool, stopped_by: unix.SignalKind?, group: Int, session: Int }
 
+pub fn host_name() -> Text {
+  if Process.host_name() is :ok(host) { host } else { "an unknown host" }
+}
+
+// Returns every process that can be seen.
+pub fn all() -> List<Int> { numbers_in("/proc") }
+
+// Returns the inodes of the Unix sockets that a process has open, unless it's another user's.
+pub fn sockets(pid: Int) -> List<Int> {
+  // The threads share their descriptors, but one that has ended lists none.
+  for thread in numbers_in("/proc/{pid}/task") {
+    // The runtime won't read the links in fd/.
+    folder: Path = "/proc/{pid}/task/{thread}/fdinfo"
+    descriptors = numbers_in(folder)
+    if descriptors.is_empty() { continue }
+    return descriptors.filter_map(number => parse_socket(io.read("{folder}/{number}")) catch _ {
+      none
+    })
+  }
+
+  []
+}
+
+// Only a Unix socket has scm_fds. Another kind of file may have the same inode number.
+fn parse_socket(info: [u8]) -> Int? {
+  if field(info, "scm_fds:") is none { return none }
+  field(info, "ino:")?.to_int()
+}
+
+// Returns the rest of the line that begins with `label`.
+fn field(lines: [u8], label: Str) -> [u8]? {
+  for line in lines.split('\n') {
+    if line.strip_prefix(label) is some(value) { return value.trim() }
+  }
+
+  none
+}
+
+fn numbers_in(folder: Path) -> List<Int> {
+  names = io.list_names(folder) catch _ { return [] }
+  names.filter_map(name => name.to_int())
+}
+
 // Returns none if the process has gone, or is hidden.
 pub fn stat(pid: Int) -> ProcessStat? {
   parse_stat(io.read("/proc/{pid}/stat")) catch _ { none }
@@ -35,9 +78,8 @@ pub fn descendants(pid: Int) -> List<Int> {
 
 // Each thread has children of its own.
 fn children(pid: Int) -> List<Int> {
-  threads = io.list_names("/proc/{pid}/task") catch _ { return [] }
   var found = List<Int>()
-  for thread in threads {
+  for thread in numbers_in("/proc/{pid}/task") {
     pids = io.read("/proc/{pid}/task/{thread}/children") catch _ { continue }
     found.append(pids.words().filter_map(word => word.to_int()))
   }
@@ -59,6 +101,9 @@ fn parse_stat(line: [u8]) -> ProcessStat? {
     session: try session.to_int(),
   }
 }
+
+expect parse_socket("pos:\t0\nflags:\t02\nmnt_id:\t10\nino:\t1899\nscm_fds: 1\n") == 1899
+expect parse_socket("pos:\t0\nflags:\t02\nmnt_id:\t20\nino:\t1899\n") is none
 
 expect parse_stat("77 (a) R 1 2 (b) S 40 41 42 0 -1")
   == ProcessStat { is_stopped: false, stopped_by: none, group: 41, session: 42 }

@@ -3,7 +3,7 @@ import exec
 import system
 import tasks
 import unix
-import ./escrow { Escrow }
+import ./escrow { Escrow, SocketPair }
 import ./holds { Event }
 import ./jobs { Tty }
 import ./kit { Kit }
@@ -54,7 +54,7 @@ fn keeping_nohup(line: CommandLine) -> Command {
 }
 
 // Only a session that has all of its gear has a Kit to pass.
-pub fn start(line: CommandLine, gear: Kit) -> Recording {
+pub fn start(line: CommandLine, gear: Kit, edit pair: SocketPair) -> Recording {
   // The locks are in escrow before the command runs.
   claim before exec.start(_, _) {
     every hold in gear.holds {
@@ -62,7 +62,7 @@ pub fn start(line: CommandLine, gear: Kit) -> Recording {
     }
   }
 
-  (opened, receiver) = Escrow.open()
+  (opened, receiver) = Escrow.open(edit pair)
   var deposits = opened
   deposits.deposit(gear.file_ids(_ => true))
 

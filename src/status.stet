@@ -1,14 +1,15 @@
 // What `gear status` prints.
+import ./keepers { Keepers }
 import ./locks { LockFolder }
 import ./pieces
 import ./seats
 
 // Returns a line for each piece that has a lock file, and then one for each session that's waiting.
 pub fn report(folder: LockFolder, now: Moment) -> List<Text> {
-  var lines = List<Text>()
+  var lines = List<Text>(), keepers = Keepers.new()
   for name in folder.file_names() {
     piece = pieces.of_file_name(name) else continue
-    state = folder.inspect(name).describe(now) catch e { "unknown: {e.unquoted()}" }
+    state = folder.inspect(name).describe(now, edit keepers) catch e { "unknown: {e.unquoted()}" }
     lines.push("{piece}: {state}")
   }
 

@@ -10,5 +10,5 @@ pub fn empty_studio() -> FakeDisk {
 }
 
 pub fn note_of(name: Str) -> Note {
-  Note { session: Session { name, pid: 41, host: "booth" }, since: Moment.epoch() }
+  Note { session: Session { name, pid: 41, host: "booth", escrow: [7, 8] }, since: Moment.epoch() }
 }

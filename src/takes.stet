@@ -4,8 +4,9 @@ import sockets { SignalQueue }
 import tasks
 import unix
 import ./alarms { Alarms }
-import ./escrow
+import ./escrow { SocketPair }
 import ./jobs
+import ./keepers { Keepers }
 import ./kit { Kit }
 import ./locks { LockFolder }
 import ./lookout { Lookout }
@@ -35,7 +36,12 @@ spec fn is_accurate(outcome: Outcome) -> Bool {
 type Take { command: Recording, alarms: Alarms, lookout: Lookout }
 
 // Runs the command, and releases the gear when the take is over.
-pub fn run(line: CommandLine, folder: LockFolder, take gear: Kit) -> Outcome {
+pub fn run(
+  line: CommandLine,
+  folder: LockFolder,
+  take gear: Kit,
+  edit pair: SocketPair,
+) -> Outcome {
   claim if succeeds { is_accurate(result) }
   claim if succeeds { last supervise returned outcome and result == outcome }
 
@@ -52,7 +58,10 @@ pub fn run(line: CommandLine, folder: LockFolder, take gear: Kit) -> Outcome {
   var outbox = Outbox.open()
   outcome = with Messages = edit outbox {
     // Signals are caught before the command starts, so that none can end gear and leave it running.
-    sockets.receive_signals(passed_on, signals => supervise(line, folder, edit gear, signals))
+    sockets.receive_signals(
+      passed_on,
+      signals => supervise(line, folder, edit gear, edit pair, signals),
+    )
   }
 
   // The prover needs these two to carry the claim of `supervise` out of the `with`.
@@ -69,6 +78,7 @@ fn supervise(
   line: CommandLine,
   folder: LockFolder,
   edit gear: Kit,
+  edit pair: SocketPair,
   signals: SignalQueue,
 ) -> Outcome {
   claim if succeeds { is_accurate(result) }
@@ -79,7 +89,7 @@ fn supervise(
   }
 
   (started, first_result) = sockets.receive_signals([:tstp], suspends => {
-    var fresh = Take.start(line, folder, gear)
+    var fresh = Take.start(line, folder, gear, edit pair)
     ended = fresh.watch(folder, edit gear, signals, suspends)
     (fresh, ended)
   })
@@ -103,9 +113,9 @@ fn supervise(
   }
 }
 
-fn Take.start(line: CommandLine, folder: LockFolder, gear: Kit) -> Take {
+fn Take.start(line: CommandLine, folder: LockFolder, gear: Kit, edit pair: SocketPair) -> Take {
   Take {
-    command: recording.start(line, gear),
+    command: recording.start(line, gear, edit pair),
     alarms: Alarms.new(),
     lookout: Lookout.new(folder.path),
   }
@@ -215,6 +225,7 @@ fn Take.check_locks(edit self, folder: LockFolder, edit gear: Kit) {
 
   events = gear.check(folder)
   @command.share_locks(gear, events)
+  var keepers = Keepers.new()
   for at, event in events {
     invariant @alarms.has_seen_loss()
       == ((old @alarms).has_seen_loss() or any done in events[..at] { done is :lost(_, _) })
@@ -224,7 +235,7 @@ fn Take.check_locks(edit self, folder: LockFolder, edit gear: Kit) {
       }
     }
 
-    @alarms.report(event)
+    @alarms.report(event, edit keepers)
   }
 
   @alarms.remind(gear)

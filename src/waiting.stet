@@ -3,6 +3,7 @@ import sockets
 import tasks
 import ./delays { Backoff }
 import ./jobs
+import ./keepers { Keepers }
 import ./kit { Attempt, Kit }
 import ./locks { Lock, LockFolder, State }
 import ./messages { say }
@@ -56,8 +57,11 @@ pub fn claim_gear(
 
     // Nothing is held from here on, so it doesn't matter if a message is slow to be read.
     holders = find_holders(folder, wanted)
+    var keepers = Keepers.new()
     for (piece, state) in holders {
-      if not announced.has((piece, state)) { say("{piece} is {state.describe(Clock.now())}") }
+      if not announced.has((piece, state)) {
+        say("{piece} is {state.describe(Clock.now(), edit keepers)}")
+      }
     }
 
     announced = holders

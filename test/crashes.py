@@ -64,10 +64,10 @@ class Crashes(StudioTest):
         ayu.kill()
         ayu.wait(PATIENCE)
         wait_for_file("hung-up")
-        self.assertEqual(self.status().count("held by Ayu"), 2)
+        self.assertEqual(self.status().count("held by what Ayu's killed session"), 2)
 
         budi = self.start("Budi", "gong slendro", "true")
-        budi.says("slendro is held by Ayu")
+        budi.says("slendro is held by what Ayu's killed session")
         ayu.finish()
         self.assertEqual(budi.wait(PATIENCE), 0)
 
@@ -95,7 +95,7 @@ class Crashes(StudioTest):
         ayu.kill()
         ayu.wait(PATIENCE)
         wait_for_file("hung-up")
-        self.assertIn("gong: held by Ayu", self.status())
+        self.assertIn("gong: held by what Ayu's killed session", self.status())
         ayu.finish()
         wait_until(lambda: self.status() == "gong: free\n", "the take to stop")
 
