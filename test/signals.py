@@ -122,6 +122,28 @@ class Signals(StudioTest):
         self.assertEqual(ayu.finish(), -signal.SIGTERM)
         self.assertEqual(ayu.log().count("the gear is kept"), 1)
 
+    def test_one_sigterm_ends_a_recorder_that_a_script_runs_under_timeout(self):
+        write("recorder", TAKE)
+        ayu = self.start("Ayu", "gong", f"timeout 100 {RECORDER}; echo normalising").started()
+        ayu.terminate()
+        self.assertEqual((ayu.wait(PATIENCE), self.status()), (-signal.SIGTERM, "gong: free\n"))
+
+    def test_a_signal_that_kills_a_script_reaches_each_of_its_groups_once_and_no_daemon(self):
+        write("recorder", f"trap 'echo got >> $0.heard' TERM; : > $0.heard; {TAKE}; : > $0.finished")
+        write("script", "sh -c '. ./recorder' near & setsid sh -c '. ./recorder' daemon &\n"
+                        "set -m; sh -c '. ./recorder' far & wait")
+        names = ["near", "far", "daemon"]
+        ayu = self.start("Ayu", "gong", "exec bash script")
+        for name in names:
+            wait_for_file(f"{name}.started")
+        ayu.terminate()
+        ayu.says("the gear is kept")
+        for name in names:
+            os.remove(f"{name}.started")
+            wait_for_file(f"{name}.finished")
+        self.assertEqual(ayu.wait(PATIENCE), -signal.SIGTERM)
+        self.assertEqual([read(f"{name}.heard") for name in names], ["got\n", "got\n", ""])
+
     def test_a_leftover_in_a_group_of_its_own_keeps_the_gear_and_gets_signals(self):
         write("recorder", TAKE)
         ayu = self.start("Ayu", "gong", f"timeout 100 {RECORDER} &").started()
