@@ -1,10 +1,9 @@
 # Notes
 
 ## Open questions
-- **Should a signal also go to a process group that the command makes?** In a script that runs
-  `timeout 1h arecord`, SIGTERM ends the script and misses the recorder, as a shell's `kill %1`
-  would. `gear` keeps the gear and says why, and a second signal reaches it. Ctrl-Z misses it too.
-  If every group were signaled, a recorder whose wrapper passes signals on would get them twice.
+- **Has a signal killed a command that catches it, and only ends by it later?** Today it has, however
+  much later, since that's how bash and Python end after tidying up. `gear` can't tell that from a
+  command that survives and is then ended by the same kind of signal from somewhere else.
 
 ## Rules that must always hold
 1. My recording never starts without all of its gear.
@@ -14,11 +13,13 @@
 4. A crashed session's leftover note blocks nobody, and is never shown as the holder.
 5. If one of my lock files vanishes, I get the lock back or I'm loudly told that it's lost.
 6. Trouble with a lock never kills my take.
-7. A signal that I send reaches my take once, and my take's failure is never hidden.
+7. A signal that I send reaches my take once, and my take's failure is never hidden. If it kills the
+   command, it reaches every part of the take that was running when it came.
 8. If I start my session under `nohup`, a SIGHUP or a closed terminal ends neither my wait nor my
    take. The signal then isn't passed on.
 9. A killed session is never shown as if it were alive, nor a live one as killed.
 10. Gear stays locked while a killed session's recorder runs on.
+11. `gear` never sends one signal of mine to the same process twice.
 
 ## Other rules
 - The wait between attempts is random, between half of a ceiling and all of it. The ceiling begins
@@ -46,6 +47,9 @@
   put off like that.
 - A process that `gear`'s caller started, like the tee in `2> >(tee log)`, isn't part of the take.
   Nor is its orphan, unless that's in a process group that none of `gear`'s children began in.
+- A process that starts after a signal has come, such as a trap's, isn't sent it when the command
+  dies. Nor is one that leaves the command's group in the instant that the signal is passed on.
+- If a command survives one signal and is killed by the next, only that one goes to what it missed.
 - A process that the command leaves behind is continued if it's stopped, since no shell knows of it.
 - On a terminal the command has the keyboard, so Ctrl-C ends the take and not a script that called
   `gear`. If its input or output is redirected, it gets the terminal only when it first uses it.

@@ -40,6 +40,12 @@ one piece, whose lock is `big-gong.lock`. It's an fcntl lock, which flock(1) doe
 - The signals INT, TERM, HUP, QUIT, USR1, USR2, ALRM, WINCH, TSTP and CONT are passed on, to the
   command's process group and to what it has left running. The keyboard, Ctrl-C, Ctrl-Z and `fg`
   work.
+- That misses a process that's in a group of its own, as under a script's `timeout 1h recorder`. So
+  if the signal kills the command, each part of the take that was running when it came, and that it
+  missed, then gets it once. Daemons don't. A wrapper such as `timeout` may pass on its own copy too.
+- **If the command survives the signal or exits by itself, nothing more is sent,** and the gear is
+  kept for what runs on. Nor is it for a Ctrl-C that goes straight from the terminal to the command.
+  Once the command has ended, another signal goes to the groups that it has left.
 - Under `nohup gear run …`, SIGHUP is ignored instead, so the take outlasts its terminal.
 - The gear is held until the command and whatever it started have ended, apart from daemons.
 - If `gear` itself is killed, the command gets SIGHUP, which it ignores under `nohup`. Nobody then
@@ -102,8 +108,11 @@ Proved, about the take:
 - Each lock is handed to the code that keeps it if `gear` is killed, before the command starts or in
   the check that takes it. That it's then kept is only tested.
 - Each signal that `gear` catches and reads is sent on, even one that came while it was suspended,
-  and the only one that it adds is SIGCONT. Which signals it catches, and that each reaches the
-  take just once, are only tested.
+  and the only one that it adds is SIGCONT. It goes to no process group twice. Which signals it
+  catches is only tested.
+- A signal is only sent a second way once it has killed the command. It then goes to no process
+  twice, and only to one that was found running in a group that it hadn't been sent to. Finding
+  those, and that each of them gets it, are only tested.
 - A take only ends once its command has, and a search has found nothing left running. If it finds
   a stopped leftover, the take is sent SIGCONT. The search, and which processes count, are only
   tested.

@@ -9,6 +9,9 @@ import ./processes { ProcessStat }
 // `group` is none if the system hides it, as it may for a process under sudo.
 pub data Leftover { pid: Int, group: Int?, is_stopped: Bool }
 
+// Any process of the take, whether or not its parent is still there.
+pub data Member { pid: Int, group: Int }
+
 // `bystanders` has the numbers of the children that gear had before its command, such as the tee
 // that a shell starts for `2> >(tee log)`, and of their groups.
 pub type Orphans { bystanders: Set<Int> }
@@ -54,6 +57,21 @@ pub fn Orphans.find(self) -> List<Leftover> {
   }
 
   found
+}
+
+// Returns the processes of a take whose command is still running, each after its parent.
+pub fn Orphans.whole_take(self, command: Int) -> List<Member> {
+  // The orphans come last, so that a process whose parent ends meanwhile is still found.
+  var pids = processes.descendants(command)
+  for orphan in @find() {
+    pids.push(orphan.pid)
+    pids.append(processes.descendants(orphan.pid))
+  }
+
+  pids.filter_map(pid => {
+    stat = try processes.stat(pid)
+    if @is_outside_take(stat) { none } else { Member { pid, group: stat.group } }
+  })
 }
 
 // The command begins in a group of its own, so an orphan in gear's group is a bystander's.

@@ -12,6 +12,7 @@ import ./jobs
 import ./kit
 import ./locks { LockFolder }
 import ./messages { say }
+import ./missed
 import ./notes { Session }
 import ./pieces { Piece }
 import ./processes
@@ -61,6 +62,7 @@ claim before recording.start(_, gear, _) {
 // No signal is sent but those that are passed on, and the one by which gear suspends itself.
 claim never uses ProcessControl.signal except [
   recording.Recording.send,
+  missed.Missed.send,
   jobs.suspend_own_job,
   jobs.suspend_self,
 ]

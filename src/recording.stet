@@ -9,6 +9,7 @@ import ./jobs { Tty }
 import ./kit { Kit }
 import ./leftovers { Leftover, Orphans }
 import ./messages { Messages, say }
+import ./missed { Missed }
 import ./processes
 
 // This is clear of the numbers that shells and scripts choose, and under even a tight ulimit. The
@@ -23,6 +24,7 @@ pub unique type Recording {
   group: Int,
   escrow: Escrow,
   orphans: Orphans,
+  missed: Missed,
   tty: Tty,
   stopped_by: unix.SignalKind? = none,
   pub readonly ending: Ending? = none,
@@ -92,6 +94,7 @@ pub fn start(line: CommandLine, gear: Kit, edit pair: SocketPair) -> Recording {
     child,
     escrow: deposits,
     orphans,
+    missed: Missed.new(),
     tty: Tty.open(),
   }
 
@@ -193,27 +196,60 @@ fn Recording.find_stop_for_terminal(self) -> unix.SignalKind? {
 pub fn Recording.pass_on(edit self, signal: unix.SignalKind) {
   claim Recording.send(_, signal).calls.size == 1
 
+  // A signal that may kill the command is remembered, with the groups that it has been sent to.
+  claim if @ending is none and signal is not :cont | :tstp | :winch {
+    Missed.remember(_, signal) called
+  }
+
+  claim before Missed.remember(_, kind, _, reached) {
+    old @ending is none
+      and kind == signal
+      and last Recording.send returned groups
+      and groups == reached
+  }
+
   if signal is :cont { return @resume() }
-  @send(signal)
+  if @ending is none and signal is not :tstp | :winch {
+    // Afterward would be too late to tell what was running from what the signal has set off.
+    running = @orphans.whole_take(@group)
+    @missed.remember(signal, running, @send(signal))
+  } else {
+    _ = @send(signal)
+  }
 
   // A stopped command can't act on a request to end.
   if signal is :int | :term | :hup | :quit and @stopped_by is not none { @resume() }
+}
+
+// If a signal that was passed on has killed the command, sends it to the rest of the take.
+pub fn Recording.pass_on_to_missed(edit self) {
+  // Nothing more is sent unless that very signal has killed the command.
+  claim before Missed.send(_, signal) { old @ending == :killed(signal.number) }
+  claim every signal: unix.SignalKind {
+    if @ending == :killed(signal.number) { Missed.send(_, signal) called }
+  }
+
+  if @ending is some(:killed(number)) and unix.SignalKind.of_number(number) is some(signal) {
+    @missed.send(signal)
+  }
 }
 
 // Continues the take, with the terminal if it should have it.
 pub fn Recording.resume(edit self) {
   @offer_terminal()
   @stopped_by = none
-  @send(:cont)
+  _ = @send(:cont)
 }
 
-// Sends a signal to the command and all that it started.
-fn Recording.send(self, signal: unix.SignalKind) {
+// Sends a signal to the groups of the command and of what it has left running, and returns them.
+fn Recording.send(self, signal: unix.SignalKind) -> List<Int> {
   // It goes to a running command's group, and to no group twice.
   claim if @ending is none { ProcessControl.signal_group(@group, signal) called }
   claim before ProcessControl.signal_group(group, sent) {
     sent == signal and ProcessControl.signal_group(group, _) never called
   }
+
+  claim every ProcessControl.signal_group(group, _) returned _ { result.has(group) }
 
   // Once a group is empty its number may be reused, so only those with a known member get it.
   var groups = @orphans.find().filter_map(leftover => leftover.group)
@@ -227,6 +263,8 @@ fn Recording.send(self, signal: unix.SignalKind) {
       say("couldn't pass SIG{signal.name.upper_ascii()} on to the command: {reason}")
     }
   }
+
+  groups
 }
 
 // Returns the command's ending once the whole take is over, which is when the gear can be released.
@@ -263,7 +301,7 @@ fn Recording.look_after(edit self, remaining: [Leftover]) {
   if not remaining.any(leftover => leftover.group == @group) { @take_terminal_back() }
 
   // No shell knows of these processes, so nobody else would continue one.
-  if remaining.any(leftover => leftover.is_stopped) { @send(:cont) }
+  if remaining.any(leftover => leftover.is_stopped) { _ = @send(:cont) }
 
   if not @has_announced_leftovers and not remaining.is_empty() {
     pids = remaining.map(leftover => "{leftover.pid}").join(", ")

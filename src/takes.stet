@@ -11,6 +11,7 @@ import ./kit { Kit }
 import ./locks { LockFolder }
 import ./lookout { Lookout }
 import ./messages { Messages, Outbox }
+import ./missed { Missed }
 import ./recording { CommandLine, Ending, Recording }
 
 // SIGTSTP is passed on too, but gear has to stop catching that one to suspend itself.
@@ -53,6 +54,8 @@ pub fn run(
   // The claims on these functions cover every signal and every check.
   claim never uses SignalQueue.next except [Take.watch, Take.resume]
   claim never uses Recording.send except [Take.watch, Take.resume]
+  claim never uses Missed.send except [Recording.pass_on_to_missed]
+  claim never uses Missed.remember except [Recording.pass_on]
   claim never uses Kit.check except [Take.check_locks]
 
   var outbox = Outbox.open()
@@ -147,6 +150,9 @@ fn Take.watch(
     signal is :cont or SignalQueue.next returned some(signal)
   }
 
+  // If a signal kills the command, what it missed is seen to.
+  claim after Exec.wait returned :killed(_) { Recording.pass_on_to_missed returned _ }
+
   loop {
     invariant @alarms.has_seen_loss() == ((old @alarms).has_seen_loss() or kit.has_found_loss())
 
@@ -157,6 +163,7 @@ fn Take.watch(
       () => @lookout.wait(),
     )
 
+    @command.pass_on_to_missed()
     if suspend is some(signal) { @command.pass_on(signal) }
     if received is some(signal) { @command.pass_on(signal) }
 
@@ -221,6 +228,7 @@ fn Take.check_locks(edit self, folder: LockFolder, edit gear: Kit) {
   claim succeeds and Kit.check returned _
   claim ProcessControl.signal_group never called
   claim ProcessControl.signal never called
+  claim ProcessControl.signal_exact never called
   claim Exec.signal never called
 
   events = gear.check(folder)
