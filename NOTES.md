@@ -1,9 +1,9 @@
 # Notes
 
 ## Open questions
-- **Has a signal killed a command that catches it, and only ends by it later?** Today it has, however
-  much later, since that's how bash and Python end after tidying up. `gear` can't tell that from a
-  command that survives and is then ended by the same kind of signal from somewhere else.
+- **Has a signal killed a command that catches it, and only ends by it later?** Today it has,
+  however much later, since that's how bash and Python end after tidying up. `gear` can't tell that
+  from a command that survives and is then ended by the same kind of signal from somewhere else.
 
 ## Rules that must always hold
 1. My recording never starts without all of its gear.
@@ -13,8 +13,7 @@
 4. A crashed session's leftover note blocks nobody, and is never shown as the holder.
 5. If one of my lock files vanishes, I get the lock back or I'm loudly told that it's lost.
 6. Trouble with a lock never kills my take.
-7. A signal that I send reaches my take once, and my take's failure is never hidden. If it kills the
-   command, it reaches every part of the take that was running when it came.
+7. A signal that I send reaches my take once, and my take's failure is never hidden.
 8. If I start my session under `nohup`, a SIGHUP or a closed terminal ends neither my wait nor my
    take. The signal then isn't passed on.
 9. A killed session is never shown as if it were alive, nor a live one as killed.

@@ -6,7 +6,8 @@ and notices if a lock file is deleted underneath it. It's for Linux.
 ## Running it
 
 Build it with `stet release -o out/gear`, and put `out` on your PATH. Make one folder that every
-engineer can write, and name it in `GEAR_DIR` or with `--dir`. A sticky one like /tmp is unsupported.
+engineer can write, and name it in `GEAR_DIR` or with `--dir`. A sticky one like /tmp is
+unsupported.
 
     mkdir -m 777 studio
     export GEAR_DIR=$PWD/studio
@@ -42,11 +43,12 @@ one piece, whose lock is `big-gong.lock`. It's an fcntl lock, which flock(1) doe
   work.
 - That misses a process that's in a group of its own, as under a script's `timeout 1h recorder`. So
   if the signal kills the command, each part of the take that was running when it came, and that it
-  missed, then gets it once. Daemons don't. A wrapper such as `timeout` may pass on its own copy too.
+  missed, then gets it once. Daemons don't. A wrapper such as `timeout` may pass on a copy too.
 - **If the command survives the signal or exits by itself, nothing more is sent,** and the gear is
   kept for what runs on. Nor is it for a Ctrl-C that goes straight from the terminal to the command.
   Once the command has ended, another signal goes to the groups that it has left.
-- Under `nohup gear run …`, SIGHUP is ignored instead, so the take outlasts its terminal.
+- Under `nohup gear run …`, SIGHUP is ignored and isn't passed on, so the take outlasts its
+  terminal.
 - The gear is held until the command and whatever it started have ended, apart from daemons.
 - If `gear` itself is killed, the command gets SIGHUP, which it ignores under `nohup`. Nobody then
   watches its locks.

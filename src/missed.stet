@@ -23,6 +23,10 @@ pub fn Missed.remember(edit self, signal: SignalKind, running: [Member], reached
     any member in running { member.pid == pid and not reached.has(member.group) }
   }
 
+  claim every other: SignalKind {
+    other == signal or identical(@by_signal.get(other), (old @by_signal).get(other))
+  }
+
   var targets = Targets()
   for member in running {
     if reached.has(member.group) { continue }
@@ -46,6 +50,10 @@ pub fn Missed.send(edit self, signal: SignalKind) {
     (old @by_signal).get(signal) is some(targets)
       and targets.get(pid) == time
       and (sent is :cont or sent == signal and ProcessControl.signal_exact(pid, _, _) never called)
+  }
+
+  claim every other: SignalKind {
+    other == signal or identical(@by_signal.get(other), (old @by_signal).get(other))
   }
 
   targets = @by_signal.swap_remove(signal) else return
