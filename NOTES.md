@@ -1,9 +1,10 @@
 # Notes
 
 ## Open questions
-- **Has a signal killed a command that catches it, and only ends by it later?** Today it has,
-  however much later, since that's how bash and Python end after tidying up. `gear` can't tell that
-  from a command that survives and is then ended by the same kind of signal from somewhere else.
+- **Which piece does a session name when it gives up after giving way to several waiters?** Today
+  it's the first piece on the first "giving way" line, which is the earliest waiter's.
+- **Does a session that a take started still cut in once that take has ended?** Today it does if it
+  began waiting while the take ran. One that a daemon starts after the take's end doesn't.
 
 ## Rules that must always hold
 1. My recording never starts without all of its gear.
@@ -19,11 +20,22 @@
 9. A killed session is never shown as if it were alive, nor a live one as killed.
 10. Gear stays locked while a killed session's recorder runs on.
 11. `gear` never sends one signal of mine to the same process twice.
+12. While it's my turn, no later session gets any of my gear, unless it cuts in.
+13. Waiters never just wait for each other, and a dead or suspended one holds nobody up for long.
 
 ## Other rules
 - The wait between attempts is random, between half of a ceiling and all of it. The ceiling begins
   at 50 ms and doubles up to 1 s.
-- Waiters have no order, for now, so small sessions can keep overtaking one that needs a lot.
+- Sessions that asked in the same microsecond are ordered by host name, and then by pid.
+- A session joins the line when its first attempt fails, so one with `--wait 0s` never does.
+- A waiter counts as suspended 2.5 seconds after it last ran, even if it wouldn't have the turn.
+- A waiter of an earlier release is listed by when it began waiting, and is never called suspended.
+- A "giving way" line has its pieces in the order of status's `wants`.
+- A waiter that can't get a place in the line says so once. It has no turn, but still gives way.
+- A waiter whose place can't be read is passed over, and a piece that can't be looked at counts as
+  held by an earlier session.
+- The locks of an attempt that's under way take nobody's turn, unless it stalls for 2.5 seconds.
+- A take that runs on after its `gear` was killed is still a running take, whose sessions cut in.
 - A waiter names each holder once, and again only when that changes or is killed. A change in the
   pids that a killed session left doesn't count.
 - A killed session's pids are only shown on the host where it ran, and from Linux 5.14.
@@ -43,11 +55,13 @@
   lock file is deleted too, or the first one is moved back.
 - A suspended take keeps its gear. It checks its locks again before the recording resumes.
 - Ctrl-Z during an attempt only suspends a waiter once it has put back its locks. SIGSTOP can't be
-  put off like that.
+  put off like that, so after its first attempt a waiter locks nothing until all of its gear looks
+  free. A session that's stopped just as it takes its gear keeps that, like a suspended take.
 - A process that `gear`'s caller started, like the tee in `2> >(tee log)`, isn't part of the take.
   Nor is its orphan, unless that's in a process group that none of `gear`'s children began in.
 - A process that starts after a signal has come, such as a trap's, isn't sent it when the command
   dies. Nor is one that leaves the command's group in the instant that the signal is passed on.
+- A command that catches a signal and later ends by it was killed by it, however much later.
 - If a command survives one signal and is killed by the next, only that one goes to what it missed.
 - A process that the command leaves behind is continued if it's stopped, since no shell knows of it.
 - On a terminal the command has the keyboard, so Ctrl-C ends the take and not a script that called
