@@ -108,16 +108,17 @@ fn texts(words: [Word]) -> List<Text> {
   words.filter_map(word => if word is :word(text) { copy text } else { none })
 }
 
-fn this_session(name: Text?, pair: SocketPair) -> Session {
+fn this_session(name: Text?, asked: Moment, pair: SocketPair) -> Session {
   Session {
     name: name else Env.get("USER").map(user => "{user}") else "user {Process.user()}",
     pid: Process.pid(),
     host: processes.host_name(),
     escrow: pair.inodes,
+    asked,
   }
 }
 
-fn run_session(folder: LockFolder, request: Request, options: Run) -> u8 {
+fn run_session(folder: LockFolder, request: Request, options: Run, asked: Moment) -> u8 {
   // The take gets a Kit with every piece of the request.
   claim before takes.run(_, _, gear, _) {
     gear.holds.size == request.gear.size
@@ -129,7 +130,7 @@ fn run_session(folder: LockFolder, request: Request, options: Run) -> u8 {
 
   recording.check_command(request.command)
   var pair = SocketPair.new()
-  session = this_session(options.name, pair)
+  session = this_session(options.name, asked, pair)
   gear = waiting.claim_gear(folder, request.gear, session, options.wait else forever)
     else return exit_codes.gear_is_taken
   outcome = takes.run(request.command, folder, take gear, edit pair)
@@ -142,9 +143,10 @@ fn run_session(folder: LockFolder, request: Request, options: Run) -> u8 {
   exit_codes.after_take(outcome)
 }
 
-fn run(path: Path, words: [Word], options: Run) -> u8 {
+fn run(path: Path, words: [Word], options: Run, asked: Moment) -> u8 {
   request = parse_request(words) catch e { return cli.report(e) }
-  run_session(LockFolder.open(path), request, options) catch recording.CannotStart { reason } {
+  folder = LockFolder.open(path)
+  run_session(folder, request, options, asked) catch recording.CannotStart { reason } {
     say("can't run {request.command[0]}: {reason}")
     if reason is :missing { exit_codes.not_found } else { exit_codes.cannot_run }
   }
@@ -170,13 +172,14 @@ fn main() -> u8 {
     }
   }
 
+  began = Clock.now()
   options = cli.read<Options>("gear") catch e { return cli.report(e) }
   path = options.dir?.path()
     else settings.path("GEAR_DIR")
     else return cli.report(cli.invalid("gear", "name the shared folder with --dir or GEAR_DIR"))
 
   match options.action {
-    :run(words, run_options) => run(path, words, run_options)
+    :run(words, run_options) => run(path, words, run_options, began)
     :status => show_status(path)
   } catch e {
     io.report(exit_codes.folder_error, "gear: {e}")

@@ -192,6 +192,20 @@ test "status shows who's waiting, longest first, and leaves out a waiter that cr
   })
 }
 
+test "waiters that ask at the same moment are listed in one order, whichever seats they get" {
+  in_studio(() => {
+    _ = start_command("run --as Ayu gong -- record")
+    wait(1s)
+    for name in ["Budi", "Citra", "Dewi"] { _ = start_command("run --as {name} gong -- tune") }
+    for _ in 0..5 {
+      wait(2s)
+      expect status_lines()[1..]
+        == ["Budi", "Citra", "Dewi"].map(name => "waiting: {name}, wants gong")
+      for seat in 1..=3 { remove_file("studio/{seat}.waiting") }
+    }
+  })
+}
+
 test "a session that can't be listed says so once, and still gets its turn" {
   in_studio(() => {
     write_file("studio/1.waiting/in-the-way", "")

@@ -1,15 +1,32 @@
-// The note that a session writes in a file that it has locked. A note is only ever shown to people.
-// It has no say in whether a piece is free.
+// The note that a session writes in a file that it has locked. A note is shown to people, and gives
+// the session's place in line. It has no say in whether a piece is free.
 import json { Json }
 import printf
 import ./pieces { Piece }
 
 // `escrow` has the inodes of the sockets that keep the session's locks if it's killed. It's none in
 // the note of an earlier release, whose sessions had no pulse either.
-pub data Session is Json { name: Text, pid: Int, host: Text, escrow: List<Int>? = none }
+// `asked` is when its `gear run` began. It's none in a release from before there were turns.
+pub data Session is Json {
+  name: Text,
+  pid: Int,
+  host: Text,
+  escrow: List<Int>? = none,
+  asked: Moment? = none,
+}
 
 // Only a session that's waiting lists what it `wants`.
 pub data Note is Json { session: Session, since: Moment, wants: List<Piece> = [] }
+
+// A session's place in the order of asking. The host and the pid break a tie.
+pub data Place { asked: Moment, host: Text, pid: Int }
+
+Place is Ordered
+
+// An earlier release didn't say when it asked, so the date of its note stands in for that.
+pub fn Note.place(self) -> Place {
+  Place { asked: @session.asked else @since, host: @session.host, pid: @session.pid }
+}
 
 pub fn Note.encode(self) -> Text { json.encode(self) + "\n" }
 
@@ -41,6 +58,19 @@ fn Note.age(self, now: Moment) -> Text {
 test "a note reads back" (session: Session) {
   note = Note { session, since: Moment.from_seconds(1_800_000_000) }
   expect decode(note.encode()) == note
+}
+
+test "sessions are ordered by when they asked, and a tie by host and then pid" {
+  start = Moment.epoch()
+  places = [(0us, "c", 9), (1us, "a", 5), (1us, "b", 2), (1us, "b", 10)].map(
+    ((delay, host, pid)) => {
+      session = Session { name: "Ayu", pid, host, asked: start + delay }
+      written = Note { session, since: start + 1h - delay }.encode()
+      (decode(written) else panic("it reads back")).place()
+    }
+  )
+
+  for at in 1..places.size { expect places[at - 1] < places[at] }
 }
 
 test "a note is shown with its age, and can't control the terminal" {

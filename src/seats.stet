@@ -19,7 +19,7 @@ pub fn sit(folder: LockFolder, note: Note) -> Lock {
   }
 }
 
-// Returns the notes of the sessions that are waiting now, longest first.
+// Returns the notes of the sessions that are waiting now, in order of asking.
 pub fn waiters(folder: LockFolder) -> List<Note> {
   var found = List<Note>()
   for name in folder.file_names() {
@@ -33,5 +33,5 @@ pub fn waiters(folder: LockFolder) -> List<Note> {
     if state is :held(note) { found.push(note) }
   }
 
-  found.sorted_by(note => note.since)
+  found.sorted_by(note => note.place())
 }
