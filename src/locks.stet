@@ -20,6 +20,16 @@ const signed_byte = 1
 // ends with gear itself, while the other two last as long as anything that gear left running.
 const pulse_byte = 2
 
+// A lease shows that a session is still running, and not just alive. Far past the end of the file,
+// there's a byte for each millisecond of the clock, and the session locks those around the present.
+// Unlike a time in the note, that can't be read half written, and a full disk doesn't stop it.
+const epoch_byte = 1 << 50
+const first_lease_byte = 1 << 48
+const last_lease_byte = 1 << 51
+
+// This is well over a waiter's longest pause, and under the 3 seconds in which a turn has to go.
+const lease_time = 2.5s
+
 // A larger file is something that was copied over a lock file, and isn't read.
 const max_note_bytes = 16 << 20
 
@@ -50,6 +60,9 @@ pub type Placement = in_place | deleted | replaced
 
 // A lock is `killed` if it's only kept by what the note's session left running.
 pub type State = free | held(Note) | killed(Note) | held_unsigned
+
+// What's locked in a file, besides the byte that makes it taken.
+pub data Marks { has_lease: Bool, is_signed: Bool }
 
 pub fn State.describe(self, now: Moment, edit keepers: Keepers) -> Text {
   match self {
@@ -168,6 +181,23 @@ pub fn Lock.sign(self, note: Note) {
   }
 }
 
+// Moves the lease to the present. It runs out by itself unless that's done again.
+pub fn Lock.renew_lease(self, now: Moment) {
+  first = lease_byte(now - lease_time)
+  end = lease_byte(now + lease_time)
+
+  // The new bytes come first, so that there's no gap.
+  lock_bytes(@pulse_file, first, end, :shared)
+  lock_bytes(@pulse_file, first_lease_byte, first, :unlock)
+  lock_bytes(@pulse_file, end, last_lease_byte, :unlock)
+}
+
+fn lease_byte(time: Moment) -> Int { epoch_byte + time.ms() }
+
+fn lock_bytes(file: io.File, first: Int, end: Int, mode: system.Lock) {
+  if Disk.lock(file.handle, first, end - first, mode) is :failed(reason) { fail file.error(reason) }
+}
+
 // Returns the note in the file, which is the previous holder's until this lock is signed.
 pub fn Lock.read_note(self) -> Note? { read_note(@file) }
 
@@ -220,6 +250,16 @@ pub fn LockFolder.inspect(self, name: Str) -> State {
   }
 }
 
+pub fn LockFolder.marks(self, name: Str) -> Marks {
+  file = io.Folder.open_to_read(@path).open(name) catch io.Error { reason: :missing, .. } {
+    return Marks { has_lease: false, is_signed: false }
+  }
+
+  // A holder lets go of its lease last, so in this order one that's leaving doesn't look stalled.
+  has_lease = is_locked(file, lease_byte(Clock.now()))
+  Marks { has_lease, is_signed: is_locked(file, signed_byte) }
+}
+
 fn signed_note(file: io.File) -> Note? {
   if is_locked(file, signed_byte) { read_note(file) } else { none }
 }
@@ -232,7 +272,7 @@ fn read_note(file: io.File) -> Note? {
   notes.decode(contents)
 }
 
-fn is_locked(file: io.File, byte: u8) -> Bool {
+fn is_locked(file: io.File, byte: Int) -> Bool {
   match Disk.is_locked(file.handle, byte, 1) {
     :locked => true
     :unlocked => false

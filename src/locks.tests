@@ -87,6 +87,27 @@ test "a session can sign before the previous holder's pulse has ended" {
   expect folder.inspect("gong.lock") == :held(note_of("Budi"))
 }
 
+test "a lease lasts for two and a half seconds either way, from its latest renewal alone" {
+  folder = LockFolder.open("studio")
+  lock = folder.try_lock("1.waiting") else panic("it's free")
+  expect not folder.marks("1.waiting").has_lease
+
+  for (offset, is_live) in [
+    (0s, true),
+    (-2.6s, false),
+    (2.4s, true),
+    (2.6s, false),
+    (-2.4s, true),
+  ] {
+    lock.renew_lease(Clock.now())
+    lock.renew_lease(Clock.now() + offset)
+    expect folder.marks("1.waiting").has_lease == is_live
+  }
+
+  _ = take lock
+  expect not folder.marks("1.waiting").has_lease
+}
+
 test "whatever is written over a note, the lock still counts" (scribble: List<u8>) {
   folder = LockFolder.open("studio")
   lock = folder.try_lock("gong.lock") else panic("it's free")

@@ -206,6 +206,25 @@ test "waiters that ask at the same moment are listed in one order, whichever sea
   })
 }
 
+test "a waiter is shown as suspended within 3 seconds of being stopped, and only then" {
+  in_studio(() => {
+    _ = start_command("run --as Ayu gong -- record")
+    wait(1s)
+    budi = start_command("run --as Budi gong -- tune")
+    for _ in 0..each(40, 43, 46) {
+      wait(230ms)
+      expect status_lines()[1..] == ["waiting: Budi, wants gong"]
+    }
+
+    budi.signal(:stop)
+    wait(2.9s)
+    expect status_lines()[1..] == ["waiting: Budi, wants gong (suspended)"]
+    budi.signal(:cont)
+    wait(100ms)
+    expect status_lines()[1..] == ["waiting: Budi, wants gong"]
+  })
+}
+
 test "a session that can't be listed says so once, and still gets its turn" {
   in_studio(() => {
     write_file("studio/1.waiting/in-the-way", "")

@@ -1,17 +1,20 @@
 // How a session shows that it's waiting: it holds the lock on a numbered file, its seat. So a
-// waiter that crashes leaves the list by itself, and the next one reuses the file.
+// waiter that crashes leaves the list by itself, and the next one reuses the file. One that's
+// suspended or stuck keeps its seat, but the seat's lease runs out.
 import io
 import ./locks { Lock, LockFolder }
 import ./notes { Note }
 
 const suffix = ".waiting"
 
+pub data Waiter { note: Note, is_suspended: Bool }
+
 // Takes the first free seat, which is kept until the result is dropped.
 pub fn sit(folder: LockFolder, note: Note) -> Lock {
   var number = 1
   loop {
     if take folder.try_lock("{number}{suffix}") is some(seat) {
-      seat.sign(note)
+      renew(seat, note)
       return seat
     }
 
@@ -19,19 +22,34 @@ pub fn sit(folder: LockFolder, note: Note) -> Lock {
   }
 }
 
-// Returns the notes of the sessions that are waiting now, in order of asking.
-pub fn waiters(folder: LockFolder) -> List<Note> {
-  var found = List<Note>()
+// Shows that the waiter is still running, and mends its note if that has been wiped.
+pub fn renew(seat: Lock, note: Note) {
+  seat.renew_lease(Clock.now())
+  seat.sign(note)
+}
+
+// Returns the sessions that are waiting now, in order of asking.
+pub fn waiters(folder: LockFolder) -> List<Waiter> {
+  var found = List<Waiter>()
   for name in folder.file_names() {
     if not name.ends_with(suffix) { continue }
 
     // Nobody can be sitting on something that isn't a file.
-    state = folder.inspect(name) catch io.Error { reason: :is_folder | :link | :not_file, .. } {
+    waiter = occupant(folder, name) catch io.Error { reason: :is_folder | :link | :not_file, .. } {
       continue
     }
 
-    if state is :held(note) { found.push(note) }
+    found.push(waiter else continue)
   }
 
-  found.sorted_by(note => note.place())
+  found.sorted_by(waiter => waiter.note.place())
+}
+
+fn occupant(folder: LockFolder, name: Str) -> Waiter? {
+  :held(note) = folder.inspect(name) else return none
+  marks = folder.marks(name)
+  if not marks.is_signed { return none }  // It has just left.
+
+  // An earlier release has no leases.
+  Waiter { note, is_suspended: not marks.has_lease and note.session.asked is not none }
 }

@@ -13,8 +13,9 @@ pub fn report(folder: LockFolder, now: Moment) -> List<Text> {
     lines.push("{piece}: {state}")
   }
 
-  for note in seats.waiters(folder) {
-    lines.push("waiting: {note.describe(now)}, wants {note.wants.join(", ")}")
+  for waiter in seats.waiters(folder) {
+    remark = if waiter.is_suspended { " (suspended)" } else { "" }
+    lines.push("waiting: {waiter.note.describe(now)}, wants {waiter.note.wants.join(", ")}{remark}")
   }
 
   lines

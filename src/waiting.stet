@@ -55,7 +55,12 @@ pub fn claim_gear(
       :blocked(piece) => piece
     }
 
-    // Nothing is held from here on, so it doesn't matter if a message is slow to be read.
+    // Nothing is held from here on. A message may be slow to be read, so the seat comes first. If
+    // that fails, it's tried again and reported below.
+    if time_left(patience, began) > 0s {
+      listing.keep_seat(folder, waiting_note) catch _ {}
+    }
+
     holders = find_holders(folder, wanted)
     var keepers = Keepers.new()
     for (piece, state) in holders {
@@ -67,6 +72,7 @@ pub fn claim_gear(
     announced = holders
     left = time_left(patience, began)
     if left <= 0s {
+      _ = take listing
       say("gave up waiting for {blocker}, and didn't run the command")
       return none
     }
@@ -116,13 +122,18 @@ fn find_holders(folder: LockFolder, wanted: [Piece]) -> Holders {
   holders
 }
 
-// Takes a seat, or a new one if its file was tidied away. The list is only for show, so a session
-// that can't get on it goes on waiting.
-fn Listing.renew(edit self, folder: LockFolder, note: Note) {
-  {
-    if self is :seated(seat) and folder.placement(seat) is :in_place { return }
+// Renews the seat, or takes a new one if there's none or its file was tidied away.
+fn Listing.keep_seat(edit self, folder: LockFolder, note: Note) {
+  if self is :seated(seat) and folder.placement(seat) is :in_place {
+    seats.renew(seat, note)
+  } else {
     self = :seated(seats.sit(folder, note))
-  } catch e {
+  }
+}
+
+// A session that can't get on the list says so once, and goes on waiting.
+fn Listing.renew(edit self, folder: LockFolder, note: Note) {
+  @keep_seat(folder, note) catch e {
     if self is not :failed {
       say("this session won't be listed as waiting: {e.unquoted()}")
     }
