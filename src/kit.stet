@@ -26,7 +26,7 @@ pub fn try_claim(folder: LockFolder, wanted: [Piece], note: Note) -> Attempt {
 
   claim if succeeds and result is :claimed(_) {
     every piece in wanted {
-      LockFolder.try_lock(_, pieces.file_name(piece)) returned some(_)
+      LockFolder.try_lock(_, pieces.file_name(piece), _) returned some(_)
     }
   }
 
@@ -41,7 +41,7 @@ pub fn try_claim(folder: LockFolder, wanted: [Piece], note: Note) -> Attempt {
 
   // Only a live lock or a vanished file stops an attempt, and never a note or an age.
   claim if succeeds and result is :blocked(piece) {
-    LockFolder.try_lock(_, pieces.file_name(piece)) returned none
+    LockFolder.try_lock(_, pieces.file_name(piece), _) returned none
       or LockFolder.placement returned :deleted | :replaced
   }
 
@@ -62,7 +62,8 @@ pub fn try_claim(folder: LockFolder, wanted: [Piece], note: Note) -> Attempt {
   claim never uses tasks
 
   var held = List<Lock>()
-  blocker = lock_each(folder, wanted, edit held) else sign_and_verify(folder, wanted, held, note)
+  blocker = lock_each(folder, wanted, note.since, edit held)
+    else sign_and_verify(folder, wanted, held, note)
   if blocker is some(piece) {
     // Dropping the list releases each lock in it.
     spec files = held.map(lock => lock.file_id)
@@ -86,24 +87,24 @@ spec fn has_every_lock(held: [Lock]) -> Bool {
 }
 
 // Locks the pieces in turn, and returns the first that's taken.
-fn lock_each(folder: LockFolder, wanted: [Piece], edit held: List<Lock>) -> Piece? {
+fn lock_each(folder: LockFolder, wanted: [Piece], now: Moment, edit held: List<Lock>) -> Piece? {
   proved require held.is_empty()
   claim has_every_lock(held)
   claim if succeeds and result is some(piece) {
-    LockFolder.try_lock(_, pieces.file_name(piece)) returned none
+    LockFolder.try_lock(_, pieces.file_name(piece), _) returned none
   }
 
   claim if succeeds and result is none {
     held.size == wanted.size and every at in 0..wanted.size {
       held[at].name == pieces.file_name(wanted[at])
-        and LockFolder.try_lock(_, pieces.file_name(wanted[at])) returned some(_)
+        and LockFolder.try_lock(_, pieces.file_name(wanted[at]), _) returned some(_)
     }
   }
 
   claim if succeeds { Disk.lock(_, _, _, :unlock) never called }
 
   for piece in wanted {
-    held.push(folder.try_lock(pieces.file_name(piece)) else return piece)
+    held.push(folder.try_lock(pieces.file_name(piece), now) else return piece)
   }
 
   none

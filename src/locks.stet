@@ -20,6 +20,10 @@ const signed_byte = 1
 // ends with gear itself, while the other two last as long as anything that gear left running.
 const pulse_byte = 2
 
+// No session locks this one. A program that locks the whole file does, and so seems to have signed
+// whatever note is in it.
+const foreign_byte = 3
+
 // A lease shows that a session is still running, and not just alive. Far past the end of the file,
 // there's a byte for each millisecond of the clock, and the session locks those around the present.
 // Unlike a time in the note, that can't be read half written, and a full disk doesn't stop it.
@@ -62,7 +66,7 @@ pub type Placement = in_place | deleted | replaced
 pub type State = free | held(Note) | killed(Note) | held_unsigned
 
 // What's locked in a file, besides the byte that makes it taken.
-pub data Marks { has_lease: Bool, is_signed: Bool }
+pub data Marks { has_lease: Bool, is_signed: Bool, is_foreign: Bool }
 
 pub fn State.describe(self, now: Moment, edit keepers: Keepers) -> Text {
   match self {
@@ -83,8 +87,9 @@ pub fn LockFolder.open(path: Path) -> LockFolder {
 
 pub fn LockFolder.file_names(self) -> List<Text> { io.list_names(@path) }
 
-// Returns none at once if someone else has the lock. It lasts until the result is dropped.
-pub fn LockFolder.try_lock(self, name: Str) -> Lock? {
+// Returns none at once if someone else has the lock. It lasts until the result is dropped. With
+// `leased_at` it has a lease from the start, by which an attempt is told from an unknown holder.
+pub fn LockFolder.try_lock(self, name: Str, leased_at: Moment? = none) -> Lock? {
   // The system's answer alone decides.
   claim if succeeds {
     if result is some(lock) {
@@ -97,6 +102,11 @@ pub fn LockFolder.try_lock(self, name: Str) -> Lock? {
   (file, pulse_file) = @open_twice(name) catch io.Error { reason: :missing, .. } {
     @make_again()
     @open_twice(name)
+  }
+
+  // The lease is only for the line, so the lock is tried whatever becomes of it.
+  if leased_at is some(now) {
+    extend_lease(pulse_file, now) catch _ {}
   }
 
   match Disk.lock(file.handle, taken_byte, 1, :exclusive) {
@@ -183,13 +193,14 @@ pub fn Lock.sign(self, note: Note) {
 
 // Moves the lease to the present. It runs out by itself unless that's done again.
 pub fn Lock.renew_lease(self, now: Moment) {
-  first = lease_byte(now - lease_time)
-  end = lease_byte(now + lease_time)
-
   // The new bytes come first, so that there's no gap.
-  lock_bytes(@pulse_file, first, end, :shared)
-  lock_bytes(@pulse_file, first_lease_byte, first, :unlock)
-  lock_bytes(@pulse_file, end, last_lease_byte, :unlock)
+  extend_lease(@pulse_file, now)
+  lock_bytes(@pulse_file, first_lease_byte, lease_byte(now - lease_time), :unlock)
+  lock_bytes(@pulse_file, lease_byte(now + lease_time), last_lease_byte, :unlock)
+}
+
+fn extend_lease(file: io.File, now: Moment) {
+  lock_bytes(file, lease_byte(now - lease_time), lease_byte(now + lease_time), :shared)
 }
 
 fn lease_byte(time: Moment) -> Int { epoch_byte + time.ms() }
@@ -252,12 +263,16 @@ pub fn LockFolder.inspect(self, name: Str) -> State {
 
 pub fn LockFolder.marks(self, name: Str) -> Marks {
   file = io.Folder.open_to_read(@path).open(name) catch io.Error { reason: :missing, .. } {
-    return Marks { has_lease: false, is_signed: false }
+    return Marks { has_lease: false, is_signed: false, is_foreign: false }
   }
 
   // A holder lets go of its lease last, so in this order one that's leaving doesn't look stalled.
   has_lease = is_locked(file, lease_byte(Clock.now()))
-  Marks { has_lease, is_signed: is_locked(file, signed_byte) }
+  Marks {
+    has_lease,
+    is_signed: is_locked(file, signed_byte),
+    is_foreign: is_locked(file, foreign_byte),
+  }
 }
 
 fn signed_note(file: io.File) -> Note? {

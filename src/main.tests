@@ -206,6 +206,21 @@ test "waiters that ask at the same moment are listed in one order, whichever sea
   })
 }
 
+test "a waiter is next from the moment that the last earlier holder ends" {
+  in_studio(() => {
+    ayu = start_command("run --as Ayu gong -- record")
+    wait(1s)
+    _ = start_command("run --as Budi gong recorder -- tune")
+    wait(20s)
+    _ = start_command("run --as Citra --wait 0s recorder -- record")
+    wait(1s)
+    expect status_lines()[2..] == ["waiting: Budi, wants gong, recorder"]
+    expect ayu.wait_for_exit(1m) == 0
+    expect status_lines()
+      == ["gong: free", "recorder: held by Citra", "waiting: Budi, wants gong, recorder (next)"]
+  })
+}
+
 test "a waiter is shown as suspended within 3 seconds of being stopped, and only then" {
   in_studio(() => {
     _ = start_command("run --as Ayu gong -- record")

@@ -1,5 +1,6 @@
 // What `gear status` prints.
 import ./keepers { Keepers }
+import ./line
 import ./locks { LockFolder }
 import ./pieces
 import ./seats
@@ -13,8 +14,10 @@ pub fn report(folder: LockFolder, now: Moment) -> List<Text> {
     lines.push("{piece}: {state}")
   }
 
-  for waiter in seats.waiters(folder) {
-    remark = if waiter.is_suspended { " (suspended)" } else { "" }
+  waiters = seats.waiters(folder)
+  turns = line.find_turns(folder, waiters)
+  for at, waiter in waiters {
+    remark = if turns[at] { " (next)" } else if waiter.is_suspended { " (suspended)" } else { "" }
     lines.push("waiting: {waiter.note.describe(now)}, wants {waiter.note.wants.join(", ")}{remark}")
   }
 

@@ -1,0 +1,79 @@
+import io
+import system { Disks }
+import tasks
+import unix { FakeProcess }
+import ./kit { Kit }
+import ./notes { Note }
+import ./studio { asking, empty_studio, note_of }
+
+with Fs, Disk, Disks, FileInfo, FileControl = empty_studio(),
+  Process, ProcessControl = FakeProcess.new()
+
+// Returns the names of the waiters whose turn it is.
+fn next(folder: LockFolder) -> List<Text> {
+  waiters = seats.waiters(folder)
+  var names = List<Text>()
+  for at, has_turn in find_turns(folder, waiters) {
+    if has_turn { names.push(waiters[at].note.session.name) }
+  }
+
+  names
+}
+
+fn holding(folder: LockFolder, piece: Piece, note: Note) -> Kit {
+  :claimed(gear) = kit.try_claim(folder, [piece], note) else panic("it's free")
+  gear
+}
+
+test "a holder only takes the turn of a waiter who asked later, whenever it got the piece" {
+  folder = LockFolder.open("studio")
+  second = each(1, 3)
+  _ayu = holding(folder, "gong", asking("Ayu", second))
+  _budi = seats.sit(folder, asking("Budi", 2, ["gong", "recorder"]))
+  _citra = seats.sit(folder, asking("Citra", 4, ["recorder"]))
+  expect next(folder) == if second == 1 { ["Citra"] } else { ["Budi"] }
+}
+
+test "a holder whose time of asking is unknown counts as earlier" {
+  folder = LockFolder.open("studio")
+  kind = each("earlier release", "wiped note", "unreadable")
+  _citra = holding(folder, "gong", match kind {
+    "earlier release" => Note { ..note_of("Citra"), since: Clock.now() }
+    else => asking("Citra", 3)
+  })
+
+  if kind == "wiped note" { io.open_to_write("studio/gong.lock").resize(0) }
+  if kind == "unreadable" { Fs.denied = ["studio/gong.lock"] }
+  _budi = seats.sit(folder, asking("Budi", 2, ["gong"]))
+  expect next(folder).is_empty()
+}
+
+test "so does another program's lock, even on a file that has a later session's note" {
+  folder = LockFolder.open("studio")
+  io.save("studio/gong.lock", asking("Citra", 3).encode())
+  file = io.open_to_write("studio/gong.lock")
+  expect Disk.lock(file.handle, 0, each(1, 1 << 61), :exclusive) is :done
+  _budi = seats.sit(folder, asking("Budi", 2, ["gong"]))
+  expect next(folder).is_empty()
+}
+
+test "an attempt that's under way takes nobody's turn, unless it stalls" {
+  folder = LockFolder.open("studio")
+  _attempt = folder.try_lock("gong.lock", Clock.now())
+  note = asking("Budi", 2, ["gong"])
+  seat = seats.sit(folder, note)
+  expect next(folder) == ["Budi"]
+
+  _ = tasks.sleep(3s)
+  seats.renew(seat, note)
+  expect next(folder).is_empty()
+}
+
+test "a waiter of an earlier release is listed, but never has a turn and isn't called suspended" {
+  folder = LockFolder.open("studio")
+  seat = folder.try_lock("1.waiting") else panic("it's free")
+  seat.sign(Note { ..note_of("Ayu"), wants: ["gong"] })
+  _budi = seats.sit(folder, asking("Budi", 2, ["gong"]))
+  expect seats.waiters(folder).map(waiter => waiter.is_suspended) == [false, false]
+  expect next(folder) == ["Budi"]
+}
