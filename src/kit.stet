@@ -2,6 +2,7 @@
 import system
 import tasks
 import ./holds { Event, Hold }
+import ./line
 import ./locks { Lock, LockFolder }
 import ./notes { Note }
 import ./pieces { Piece }
@@ -16,7 +17,12 @@ pub unique type Kit { pub readonly holds: List<Hold>, note: Note }
 pub type Attempt = claimed(Kit) | blocked(Piece)
 
 // Tries once for every piece, and never waits.
-pub fn try_claim(folder: LockFolder, wanted: [Piece], note: Note) -> Attempt {
+pub fn try_claim(
+  folder: LockFolder,
+  wanted: [Piece],
+  note: Note,
+  cuts_in: Bool = false,
+) -> Attempt {
   // A Kit has every piece that was wanted, and each of them was locked.
   claim if succeeds and result is :claimed(kit) {
     kit.holds.size == wanted.size and every at in 0..wanted.size {
@@ -39,10 +45,12 @@ pub fn try_claim(folder: LockFolder, wanted: [Piece], note: Note) -> Attempt {
 
   claim if succeeds and result is :claimed(_) { Disk.lock(_, _, _, :unlock) never called }
 
-  // Only a live lock or a vanished file stops an attempt, and never a note or an age.
+  // Only a live lock, a vanished file or a waiter's turn stops an attempt, and never a holder's
+  // age.
   claim if succeeds and result is :blocked(piece) {
     LockFolder.try_lock(_, pieces.file_name(piece), _) returned none
       or LockFolder.placement returned :deleted | :replaced
+      or (not cuts_in and line.first_contested returned some(piece))
   }
 
   // An attempt that's blocked, or fails, has put back every lock that it took.
@@ -58,11 +66,18 @@ pub fn try_claim(folder: LockFolder, wanted: [Piece], note: Note) -> Attempt {
     }
   }
 
-  claim never uses Clock
+  claim never uses Clock except [line.first_contested]
   claim never uses tasks
 
+  // The line is read once the locks are taken. Any sooner, and a holder could end in between, which
+  // would give a waiter the turn just as this session took its gear.
   var held = List<Lock>()
   blocker = lock_each(folder, wanted, note.since, edit held)
+    else (if cuts_in {
+      none
+    } else {
+      line.first_contested(folder, note.place(), wanted, has_locks: true)
+    })
     else sign_and_verify(folder, wanted, held, note)
   if blocker is some(piece) {
     // Dropping the list releases each lock in it.

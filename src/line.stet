@@ -1,15 +1,46 @@
 // Reads the line from the shared folder, without taking any lock.
 import ./locks { LockFolder }
+import ./notes { Place }
 import ./pieces { Piece }
 import ./seats { Waiter }
-import ./turns { Holder, Holders }
+import ./turns { Holder, Holders, Rival }
 
 // A piece may be changing hands, so it takes this many looks to call its holder unknown.
 const looks = 3
 
-// Returns whether it's the turn of each of these waiters.
-pub fn find_turns(folder: LockFolder, waiters: [Waiter]) -> List<Bool> {
-  var holders = Holders(), seen = Set<Piece>()
+// Returns the waiters that a session has to give way to, earliest first. `has_locks` says that it
+// has just locked what it wants. This can't fail, since trouble with the line mustn't stop a start.
+pub fn rivals(folder: LockFolder, place: Place, wanted: [Piece], has_locks: Bool) -> List<Rival> {
+  waiters = seats.waiters(folder, skips_unreadable: true) catch _ { return [] }
+
+  // The seats are read before the holders, so a waiter that starts meanwhile is seen as one of
+  // them.
+  earlier = waiters.filter(waiter => waiter.note.place() < place)
+  if earlier.all(waiter => turns.rival(waiter, wanted) is none) { return [] }
+  has_turn = find_turns(folder, earlier, own: if has_locks { wanted } else { [] })
+
+  var found = List<Rival>()
+  for at, waiter in earlier {
+    if has_turn[at] and turns.rival(waiter, wanted) is some(rival) { found.push(rival) }
+  }
+
+  found
+}
+
+// Returns the first piece that a session has to leave to a waiter, if there is one.
+pub fn first_contested(
+  folder: LockFolder,
+  place: Place,
+  wanted: [Piece],
+  has_locks: Bool,
+) -> Piece? {
+  copy (try rivals(folder, place, wanted, has_locks).first()).pieces[0]
+}
+
+// Returns whether it's the turn of each of these waiters. The pieces that are the caller's `own`
+// aren't looked at, since it asked later than they did.
+pub fn find_turns(folder: LockFolder, waiters: [Waiter], own: [Piece] = []) -> List<Bool> {
+  var holders = Holders(), seen = Set.of(own)
   for waiter in waiters {
     for piece in waiter.note.wants {
       if seen.has(piece) { continue }

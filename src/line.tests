@@ -77,3 +77,41 @@ test "a waiter of an earlier release is listed, but never has a turn and isn't c
   expect seats.waiters(folder).map(waiter => waiter.is_suspended) == [false, false]
   expect next(folder) == ["Budi"]
 }
+
+test "an attempt gives way once it has its locks, signs nothing, and puts them back" {
+  folder = LockFolder.open("studio")
+  _budi = seats.sit(folder, asking("Budi", 2, ["gong", "recorder"]))
+
+  // It makes no difference if the attempt has stalled for so long that its lease has run out.
+  dewi = Note { ..asking("Dewi", 3), since: Clock.now() - each(0s, 1m) }
+  expect kit.try_claim(folder, ["drum", "gong"], dewi) is :blocked("gong")
+  expect io.read("studio/gong.lock").is_empty() and folder.inspect("drum.lock") is :free
+
+  expect kit.try_claim(folder, ["drum", "gong"], dewi, cuts_in: true) is :claimed(_)
+  expect kit.try_claim(folder, ["drum", "gong"], asking("Ayu", 1)) is :claimed(_)
+}
+
+test "a take that reclaims a lock doesn't give way, and keeps its time of asking" {
+  folder = LockFolder.open("studio")
+  var citra = holding(folder, "recorder", asking("Citra", 3))
+  _budi = seats.sit(folder, asking("Budi", 2, ["recorder"]))
+  io.remove("studio/recorder.lock")
+  expect citra.check(folder) == [:reclaimed("recorder", :deleted)]
+  expect find_holder(folder, "recorder") == :session(asking("Citra", 3).place())
+}
+
+test "a seat that can't be read is passed over, and the others still count" {
+  folder = LockFolder.open("studio")
+  _ayu = seats.sit(folder, asking("Ayu", 1, ["drum"]))
+  _budi = seats.sit(folder, asking("Budi", 2, ["gong"]))
+  Fs.denied = ["studio/1.waiting"]
+  expect kit.try_claim(folder, ["drum"], asking("Dewi", 3)) is :claimed(_)
+  expect kit.try_claim(folder, ["gong"], asking("Dewi", 3)) is :blocked("gong")
+}
+
+test "a folder that can't be listed stops nobody" {
+  folder = LockFolder.open("studio")
+  _budi = seats.sit(folder, asking("Budi", 2, ["gong"]))
+  Fs.list.answer_next(:failed(:denied))
+  expect kit.try_claim(folder, ["gong"], asking("Dewi", 3)) is :claimed(_)
+}

@@ -116,6 +116,16 @@ pub fn LockFolder.try_lock(self, name: Str, leased_at: Moment? = none) -> Lock? 
   }
 }
 
+// Whether `try_lock` would return none. It makes the file, and fails, just as that does.
+pub fn LockFolder.is_taken(self, name: Str) -> Bool {
+  file = @open_for_locking(name) catch io.Error { reason: :missing, .. } {
+    @make_again()
+    @open_for_locking(name)
+  }
+
+  is_locked(file, taken_byte)
+}
+
 // Returns two descriptors for one file, which share no locks.
 fn LockFolder.open_twice(self, name: Str) -> (io.File, io.File) {
   loop {

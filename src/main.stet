@@ -38,18 +38,23 @@ type Word = word(Text) | separator
 data Run {
   name: Text?,      // what others see this session as, in place of $USER
   wait: Duration?,  // give up after this long, such as 10m, or 0s to try just once
+  // take free gear even if it's an earlier waiter's turn, but still wait for held gear
+  cuts_in: Bool,
 }
 
 Options is cli.Cli { dir as "-d --dir FOLDER", action as "COMMAND" }
 Word is cli.Cli { word as "GEAR", separator as "--" }
-Run is cli.Cli { name as "--as NAME", wait as "-w --wait DURATION" }
+
+Run is cli.Cli {
+  name as "--as NAME", wait as "-w --wait DURATION", cuts_in as "--cut-in"
+}
 
 // Only the take's command is started, perhaps by way of nohup, and only after a claim of its gear.
 claim never uses exec.start except [recording.start]
 claim never uses Exec.replace
 
 claim before recording.start(_, _, _) {
-  any kit.try_claim(_, _, _) returned attempt { attempt is :claimed(_) }
+  any kit.try_claim(_, _, _, _) returned attempt { attempt is :claimed(_) }
 }
 
 // That gear has every piece that the command line names.
@@ -131,8 +136,13 @@ fn run_session(folder: LockFolder, request: Request, options: Run, asked: Moment
   recording.check_command(request.command)
   var pair = SocketPair.new()
   session = this_session(options.name, asked, pair)
-  gear = waiting.claim_gear(folder, request.gear, session, options.wait else forever)
-    else return exit_codes.gear_is_taken
+  gear = waiting.claim_gear(
+    folder,
+    request.gear,
+    session,
+    options.wait else forever,
+    options.cuts_in,
+  ) else return exit_codes.gear_is_taken
   outcome = takes.run(request.command, folder, take gear, edit pair)
 
   // A shell treats a command that a signal ended differently from one that returned the same code.

@@ -1,7 +1,6 @@
 // How a session shows that it's waiting: it holds the lock on a numbered file, its seat. So a
 // waiter that crashes leaves the list by itself, and the next one reuses the file. One that's
 // suspended or stuck keeps its seat, but the seat's lease runs out.
-import io
 import ./locks { Lock, LockFolder }
 import ./notes { Note }
 
@@ -29,14 +28,15 @@ pub fn renew(seat: Lock, note: Note) {
 }
 
 // Returns the sessions that are waiting now, in order of asking.
-pub fn waiters(folder: LockFolder) -> List<Waiter> {
+pub fn waiters(folder: LockFolder, skips_unreadable: Bool = false) -> List<Waiter> {
   var found = List<Waiter>()
   for name in folder.file_names() {
     if not name.ends_with(suffix) { continue }
 
-    // Nobody can be sitting on something that isn't a file.
-    waiter = occupant(folder, name) catch io.Error { reason: :is_folder | :link | :not_file, .. } {
-      continue
+    waiter = occupant(folder, name) catch e {
+      // Nobody can be sitting on something that isn't a file.
+      if skips_unreadable or e.reason is :is_folder | :link | :not_file { continue }
+      fail e
     }
 
     found.push(waiter else continue)

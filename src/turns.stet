@@ -1,6 +1,6 @@
 // Whose turn it is. Nobody records that: whoever needs to know works it out from who's waiting and
 // who holds what, so it changes the moment that they do.
-import ./notes { Place }
+import ./notes { Place, Session }
 import ./pieces { Piece }
 import ./seats { Waiter }
 
@@ -9,6 +9,11 @@ pub type Holder = session(Place) | unknown
 
 // Only the pieces that are held are in it.
 pub type Holders = Map<Piece, Holder>
+
+// A waiter that a session gives way to, and the pieces that both of them want.
+pub data Rival { session: Session, pieces: Pieces }
+
+type Pieces = List<Piece> where it.size > 0
 
 // Returns whether it's the turn of each of these waiters, who are in order of asking.
 pub fn decide(waiters: [Waiter], holders: Holders) -> List<Bool> {
@@ -32,4 +37,11 @@ fn is_ready(waiter: Waiter, holders: Holders) -> Bool {
     some(:session(holder)) => holder >= place
     some(:unknown) => false
   })
+}
+
+// Returns none if the waiter wants none of these pieces.
+pub fn rival(waiter: Waiter, wanted: [Piece]) -> Rival? {
+  theirs = Set.of(waiter.note.wants)
+  pieces = try Pieces.of(wanted.filter(piece => theirs.has(piece)))
+  Rival { session: waiter.note.session, pieces }
 }

@@ -1,17 +1,22 @@
-// Tries for a session's gear until it's all free at once.
+// Tries for a session's gear until it's all free at once, and no waiter is next for any of it.
 import sockets
 import tasks
 import ./delays { Backoff }
 import ./jobs
 import ./keepers { Keepers }
 import ./kit { Attempt, Kit }
+import ./line
 import ./locks { Lock, LockFolder, State }
 import ./messages { say }
-import ./notes { Note, Session }
+import ./notes { Note, Place, Session }
 import ./pieces { Piece }
 import ./seats
+import ./turns { Rival }
 
 type Holders = List<(Piece, State)>
+
+// What a session is waiting for.
+type Obstacles { holders: Holders = [], rivals: List<Rival> = [] }
 
 // Whether this session shows up as waiting. After `failed`, it has said why it doesn't.
 type Listing = unlisted | seated(Lock) | failed
@@ -22,6 +27,7 @@ pub fn claim_gear(
   wanted: [Piece],
   session: Session,
   patience: Duration,
+  cuts_in: Bool,
 ) -> Kit? {
   claim if succeeds and result is some(gear) {
     gear.holds.size == wanted.size
@@ -48,12 +54,14 @@ pub fn claim_gear(
 
   began = Clock.monotonic()
   waiting_note = Note { session, since: Clock.now(), wants: copy wanted }
-  var backoff = Backoff.new(), announced = Holders(), listing = Listing.unlisted
+  place = waiting_note.place()
+  var backoff = Backoff.new(), announced = Obstacles {}, listing = Listing.unlisted
   loop {
-    blocker = match make_attempt(folder, wanted, session) {
-      :claimed(gear) => return gear
-      :blocked(piece) => piece
-    }
+    blocker = foresee_blocker(folder, wanted, place, cuts_in)
+      else match make_attempt(folder, wanted, session, cuts_in) {
+        :claimed(gear) => return gear
+        :blocked(piece) => piece
+      }
 
     // Nothing is held from here on. A message may be slow to be read, so the seat comes first. If
     // that fails, it's tried again and reported below.
@@ -61,15 +69,13 @@ pub fn claim_gear(
       listing.keep_seat(folder, waiting_note) catch _ {}
     }
 
-    holders = find_holders(folder, wanted)
-    var keepers = Keepers.new()
-    for (piece, state) in holders {
-      if not announced.has((piece, state)) {
-        say("{piece} is {state.describe(Clock.now(), edit keepers)}")
-      }
+    obstacles = Obstacles {
+      holders: find_holders(folder, wanted),
+      rivals: if cuts_in { [] } else { line.rivals(folder, place, wanted, has_locks: false) },
     }
 
-    announced = holders
+    obstacles.announce(known: announced)
+    announced = obstacles
     left = time_left(patience, began)
     if left <= 0s {
       _ = take listing
@@ -82,13 +88,34 @@ pub fn claim_gear(
   }
 }
 
+// A session that's giving way locks nothing, since even a moment's hold could block the attempt of
+// the waiter that's next. Returns the piece that it's waiting for.
+fn foresee_blocker(folder: LockFolder, wanted: [Piece], place: Place, cuts_in: Bool) -> Piece? {
+  if cuts_in { return none }
+  contested = try line.first_contested(folder, place, wanted, has_locks: false)
+  first_taken(folder, wanted) else contested
+}
+
+fn first_taken(folder: LockFolder, wanted: [Piece]) -> Piece? {
+  for piece in wanted {
+    if folder.is_taken(pieces.file_name(piece)) { return piece }
+  }
+
+  none
+}
+
 // Tries for the gear. If Ctrl-Z comes meanwhile, the session puts everything back before it's
 // suspended, and tries afresh when it's continued.
-fn make_attempt(folder: LockFolder, wanted: [Piece], session: Session) -> Attempt {
+fn make_attempt(
+  folder: LockFolder,
+  wanted: [Piece],
+  session: Session,
+  cuts_in: Bool = false,
+) -> Attempt {
   claim if succeeds and result is :blocked(_) { locks.are_all_put_back() }
 
   // Ctrl-Z can't stop it partway through an attempt, since SIGTSTP is being caught then.
-  claim before kit.try_claim(_, _, _) {
+  claim before kit.try_claim(_, _, _, _) {
     any Signals.open_queue(caught) returned some(_) { caught.has(:tstp) }
       and Signals.open_queue.calls.size > Signals.release.calls.size
   }
@@ -97,7 +124,8 @@ fn make_attempt(folder: LockFolder, wanted: [Piece], session: Session) -> Attemp
 
   loop {
     (attempt, suspend) = sockets.receive_signals([:tstp], suspends => {
-      (kit.try_claim(folder, wanted, Note { session, since: Clock.now() }), suspends.next(wait: 0s))
+      note = Note { session, since: Clock.now() }
+      (kit.try_claim(folder, wanted, note, cuts_in), suspends.next(wait: 0s))
     })
 
     if suspend is none { return attempt }
@@ -120,6 +148,22 @@ fn find_holders(folder: LockFolder, wanted: [Piece]) -> Holders {
   }
 
   holders
+}
+
+// Says what has changed since the last look.
+fn Obstacles.announce(self, known: Obstacles) {
+  var keepers = Keepers.new()
+  for (piece, state) in @holders {
+    if not known.holders.has((piece, state)) {
+      say("{piece} is {state.describe(Clock.now(), edit keepers)}")
+    }
+  }
+
+  for rival in @rivals {
+    if not known.rivals.has(rival) {
+      say("giving way to {rival.session.describe()}, who is next for {rival.pieces.join(", ")}")
+    }
+  }
 }
 
 // Renews the seat, or takes a new one if there's none or its file was tidied away.

@@ -3,14 +3,27 @@
 import fcntl
 import os
 import re
+import signal
+import subprocess
 import time
 import unittest
 
-from studio import PATIENCE, StudioTest, wait_until
+from studio import PATIENCE, StudioTest, ageless, held_by, read, wait_until, where
 
 
 def fill(pipe):
     os.write(pipe, b"." * fcntl.fcntl(pipe, fcntl.F_GETPIPE_SZ))
+
+
+def giving_way(waiter, pieces):
+    return f"gear: giving way to {waiter.name} {where(waiter.pid)}, who is next for {pieces}\n"
+
+
+def gave_up(piece):
+    return f"gear: gave up waiting for {piece}, and didn't run the command\n"
+
+
+STARTS = (0, "")
 
 
 class Turns(StudioTest):
@@ -23,11 +36,98 @@ class Turns(StudioTest):
         """Returns status's lines about waiters, in the form "Budi: gong, recorder (next)"."""
         return [f"{name}: {rest}" for name, rest in re.findall(r"waiting: (\w+) .*, wants (.*)", self.status())]
 
+    def once(self, gear):
+        """Tries for some gear just once, and returns the exit code and the messages."""
+        result = self.gear("run", "--wait", "0s", *gear.split(), "--", "true", text=True)
+        return result.returncode, ageless(result.stderr)
+
+    def budi_is_next(self, *take, **options):
+        """Returns Budi, who's next for the gong and the recorder, and Citra, who has the recorder."""
+        ayu = self.start("Ayu", "gong").started()
+        budi = self.queue("Budi", "gong recorder")
+        citra = self.start("Citra", "recorder", *take, **options).started()
+        self.assertEqual(self.line(), ["Budi: gong, recorder"])
+        self.assertEqual(ayu.finish(), 0)
+        self.assertEqual(self.line(), ["Budi: gong, recorder (next)"])
+        return budi, citra
+
+    def assert_order(self, *sessions):
+        self.assertEqual([session.wait(PATIENCE) for session in sessions], [0] * len(sessions))
+        self.assertEqual(read("order").split(), [session.name for session in sessions])
+
     def pipe(self):
         reader, writer = os.pipe()
         self.addCleanup(os.close, reader)
         self.addCleanup(os.close, writer)
         return reader, writer
+
+    def test_waiters_start_in_order_and_a_holder_that_asks_again_goes_last(self):
+        ayu = self.start("Ayu", "gong").started()
+        waiters = [self.queue(name, "gong") for name in ("Budi", "Citra", "Dewi")]
+        time.sleep(1)  # So that their pauses are long.
+        ayu.finish()
+        self.assert_order(*waiters, self.start("Ayu", "gong", "echo $0 >> order"))
+
+    def test_a_later_session_leaves_the_next_waiters_gear_alone_and_no_other(self):
+        budi, citra = self.budi_is_next()
+        self.assertIn("gong: free\n", self.status())
+        self.assertEqual(self.once("pelog gong"), (75, giving_way(budi, "gong") + gave_up("gong")))
+        self.assertEqual(self.once("pelog"), STARTS)
+        citra.finish()
+        self.assert_order(budi)
+
+    def test_a_session_that_cuts_in_only_waits_for_held_gear(self):
+        budi, citra = self.budi_is_next()
+        held = f"gear: recorder is {held_by(citra)}\n"
+        self.assertEqual(self.once("--cut-in gong"), STARTS)
+        self.assertEqual(self.once("--cut-in recorder"), (75, held + gave_up("recorder")))
+        self.assertEqual(self.once("recorder gong"),
+                         (75, held + giving_way(budi, "gong, recorder") + gave_up("recorder")))
+        citra.finish()
+        self.assert_order(budi)
+
+    def test_a_waiter_that_is_giving_way_says_so_once_and_has_no_turn(self):
+        budi, citra = self.budi_is_next()
+        dewi = self.queue("Dewi", "gong pelog")
+        self.assertEqual(self.once("pelog"), STARTS)
+        time.sleep(1.5)
+        self.assertEqual(self.line(), ["Budi: gong, recorder (next)", "Dewi: gong, pelog"])
+        self.assertEqual(dewi.log(), giving_way(budi, "gong"))
+        citra.finish()
+        self.assert_order(budi, dewi)
+
+    def test_a_stopped_waiter_loses_its_turn_until_it_goes_on_and_a_killed_one_for_good(self):
+        budi, _ = self.budi_is_next()
+        budi.pause()
+        time.sleep(3)
+        self.assertEqual((self.line(), self.once("gong")), (["Budi: gong, recorder (suspended)"], STARTS))
+        budi.send_signal(signal.SIGCONT)
+        wait_until(lambda: "(next)" in self.status(), "Budi to go on")
+        self.assertEqual(self.once("gong"), (75, giving_way(budi, "gong") + gave_up("gong")))
+        budi.kill()
+        budi.wait(PATIENCE)
+        self.assertEqual((self.line(), self.once("gong")), ([], STARTS))
+
+    def test_a_waiter_has_its_turn_back_after_the_folder_is_tidied(self):
+        budi, citra = self.budi_is_next()
+        budi.pause()  # So that he can't get in before the reclaim.
+        for name in os.listdir("studio"):
+            os.remove(f"studio/{name}")
+        citra.says("reclaimed it")
+        budi.send_signal(signal.SIGCONT)
+        time.sleep(2)
+        self.assertEqual(self.once("gong"), (75, giving_way(budi, "gong") + gave_up("gong")))
+        self.assertEqual(citra.finish(), 0)
+        self.assert_order(budi)
+
+    def test_a_killed_sessions_leftovers_count_as_an_earlier_holder(self):
+        budi, citra = self.budi_is_next(under=["nohup"], stdout=subprocess.DEVNULL)
+        self.assertEqual(self.once("gong"), (75, giving_way(budi, "gong") + gave_up("gong")))
+        citra.kill()
+        wait_until(lambda: "killed session" in self.status(), "Citra to be killed")
+        self.assertEqual((self.line(), self.once("gong")), (["Budi: gong, recorder"], STARTS))
+        citra.finish()
+        self.assert_order(budi)
 
     def test_a_waiter_that_is_stuck_on_its_first_message_is_listed_as_suspended(self):
         reader, writer = self.pipe()
