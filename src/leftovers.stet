@@ -29,7 +29,7 @@ pub fn Orphans.adopt() -> Orphans {
 // Returns the numbers of the children other than the command, and of their groups.
 fn numbers_in_use() -> Set<Int> {
   :ok(pids) = Exec.adopted() else return Set()
-  Set.of(pids + pids.filter_map(pid => processes.stat(pid)?.group))
+  Set.of(processes.with_groups(pids))
 }
 
 // Collects the orphans that have ended, and returns whether there were any.

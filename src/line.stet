@@ -1,4 +1,5 @@
 // Reads the line from the shared folder, without taking any lock.
+import ./ancestry
 import ./locks { LockFolder }
 import ./notes { Place }
 import ./pieces { Piece }
@@ -13,8 +14,7 @@ const looks = 3
 pub fn rivals(folder: LockFolder, place: Place, wanted: [Piece], has_locks: Bool) -> List<Rival> {
   waiters = seats.waiters(folder, skips_unreadable: true) catch _ { return [] }
 
-  // The seats are read before the holders, so a waiter that starts meanwhile is seen as one of
-  // them.
+  // The seats are read before the holders, so that a waiter that starts meanwhile isn't missed.
   earlier = waiters.filter(waiter => waiter.note.place() < place)
   if earlier.all(waiter => turns.rival(waiter, wanted) is none) { return [] }
   has_turn = find_turns(folder, earlier, own: if has_locks { wanted } else { [] })
@@ -24,7 +24,9 @@ pub fn rivals(folder: LockFolder, place: Place, wanted: [Piece], has_locks: Bool
     if has_turn[at] and turns.rival(waiter, wanted) is some(rival) { found.push(rival) }
   }
 
-  found
+  // A session that a take started could be giving way to a waiter that's waiting for that take.
+  // This comes last because it looks at every lock in the folder.
+  if found.is_empty() or ancestry.is_inside_take(folder) { [] } else { found }
 }
 
 // Returns the first piece that a session has to leave to a waiter, if there is one.

@@ -120,6 +120,7 @@ fn this_session(name: Text?, asked: Moment, pair: SocketPair) -> Session {
     host: processes.host_name(),
     escrow: pair.inodes,
     asked,
+    bystanders: processes.with_groups(processes.children(Process.pid())),
   }
 }
 

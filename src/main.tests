@@ -124,6 +124,8 @@ fn time_to_next_attempt() -> Duration {
 }
 
 test "a waiter's pauses begin short, grow to at most a second, and vary" {
+  // Otherwise each listing of the folder would add 2 ms to the time between attempts.
+  sim.set_max_delay(0ms)
   in_studio(() => {
     _ = start_command("run gong -- record")
     wait(1s)

@@ -7,12 +7,14 @@ import ./pieces { Piece }
 // `escrow` has the inodes of the sockets that keep the session's locks if it's killed. It's none in
 // the note of an earlier release, whose sessions had no pulse either.
 // `asked` is when its `gear run` began. It's none in a release from before there were turns.
+// `bystanders` has the numbers of the children that gear began with, and of their groups.
 pub data Session is Json {
   name: Text,
   pid: Int,
   host: Text,
   escrow: List<Int>? = none,
   asked: Moment? = none,
+  bystanders: List<Int> = [],
 }
 
 // Only a session that's waiting lists what it `wants`.

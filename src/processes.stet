@@ -3,7 +3,13 @@ import io
 import unix
 
 // `stopped_by` is none if the system doesn't say, as for a process under sudo.
-pub data ProcessStat { is_stopped: Bool, stopped_by: unix.SignalKind?, group: Int, session: Int }
+pub data ProcessStat {
+  is_stopped: Bool,
+  stopped_by: unix.SignalKind?,
+  parent: Int,
+  group: Int,
+  session: Int,
+}
 
 pub fn host_name() -> Text {
   if Process.host_name() is :ok(host) { host } else { "an unknown host" }
@@ -76,8 +82,22 @@ pub fn descendants(pid: Int) -> List<Int> {
   found
 }
 
+// Returns a process, its parent and so on, as far as they can be seen.
+pub fn lineage(pid: Int) -> Map<Int, ProcessStat> {
+  var found = Map<Int, ProcessStat>(), next = pid
+  while not found.has(next) and stat(next) is some(known) {
+    found[next] = known
+    next = known.parent
+  }
+
+  found
+}
+
+// Returns the numbers of these processes, and of their groups.
+pub fn with_groups(pids: [Int]) -> List<Int> { pids + pids.filter_map(pid => stat(pid)?.group) }
+
 // Each thread has children of its own.
-fn children(pid: Int) -> List<Int> {
+pub fn children(pid: Int) -> List<Int> {
   var found = List<Int>()
   for thread in numbers_in("/proc/{pid}/task") {
     pids = io.read("/proc/{pid}/task/{thread}/children") catch _ { continue }
@@ -91,12 +111,13 @@ fn children(pid: Int) -> List<Int> {
 // 52nd field has the signal that stopped the process.
 fn parse_stat(line: [u8]) -> ProcessStat? {
   fields = (try line.cut_last(')').1).words().list()
-  [state, _, group, session, ..] = fields else return none
+  [state, parent, group, session, ..] = fields else return none
   is_stopped = state == "T"
   signal = if is_stopped { fields.get(52 - 3)?.to_int() } else { none }
   ProcessStat {
     is_stopped,
     stopped_by: if signal is some(number) { unix.SignalKind.of_number(number) } else { none },
+    parent: try parent.to_int(),
     group: try group.to_int(),
     session: try session.to_int(),
   }
@@ -106,7 +127,7 @@ expect parse_socket("pos:\t0\nflags:\t02\nmnt_id:\t10\nino:\t1899\nscm_fds: 1\n"
 expect parse_socket("pos:\t0\nflags:\t02\nmnt_id:\t20\nino:\t1899\n") is none
 
 expect parse_stat("77 (a) R 1 2 (b) S 40 41 42 0 -1")
-  == ProcessStat { is_stopped: false, stopped_by: none, group: 41, session: 42 }
+  == ProcessStat { is_stopped: false, stopped_by: none, parent: 40, group: 41, session: 42 }
 
 expect parse_stat("77 (rec) T 40 41 42") is some(ProcessStat { is_stopped: true, .. })
 expect parse_stat("77 (rec) S") is none
@@ -116,6 +137,11 @@ test "a real line says which signal stopped its process" {
     + "30925 92475392 3370 18446744073709551615 94057157812224 94057157812565 140733498222976 "
     + "0 0 0 2 16781312 2 0 0 0 17 0 0 0 0 0 0 94057157823920 94057157824536 94057746546688 "
     + "140733498226607 140733498226660 140733498226660 140733498228687 21\n"
-  expect parse_stat(line)
-    == ProcessStat { is_stopped: true, stopped_by: :ttin, group: 10828, session: 10825 }
+  expect parse_stat(line) == ProcessStat {
+    is_stopped: true,
+    stopped_by: :ttin,
+    parent: 10828,
+    group: 10828,
+    session: 10825,
+  }
 }

@@ -1,6 +1,7 @@
 // Tries for a session's gear until it's all free at once, and no waiter is next for any of it.
 import sockets
 import tasks
+import ./ancestry
 import ./delays { Backoff }
 import ./jobs
 import ./keepers { Keepers }
@@ -27,7 +28,7 @@ pub fn claim_gear(
   wanted: [Piece],
   session: Session,
   patience: Duration,
-  cuts_in: Bool,
+  asks_to_cut_in: Bool,
 ) -> Kit? {
   claim if succeeds and result is some(gear) {
     gear.holds.size == wanted.size
@@ -56,6 +57,7 @@ pub fn claim_gear(
   waiting_note = Note { session, since: Clock.now(), wants: copy wanted }
   place = waiting_note.place()
   var backoff = Backoff.new(), announced = Obstacles {}, listing = Listing.unlisted
+  var cuts_in = asks_to_cut_in, is_retry = false
   loop {
     blocker = foresee_blocker(folder, wanted, place, cuts_in)
       else match make_attempt(folder, wanted, session, cuts_in) {
@@ -68,6 +70,10 @@ pub fn claim_gear(
     if time_left(patience, began) > 0s {
       listing.keep_seat(folder, waiting_note) catch _ {}
     }
+
+    // A session that a take started goes on cutting in, even if that take ends while it waits.
+    if not is_retry { cuts_in = cuts_in or ancestry.is_inside_take(folder) }
+    is_retry = true
 
     obstacles = Obstacles {
       holders: find_holders(folder, wanted),
