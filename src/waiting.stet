@@ -59,7 +59,7 @@ pub fn claim_gear(
   var backoff = Backoff.new(), announced = Obstacles {}, listing = Listing.unlisted
   var cuts_in = asks_to_cut_in, is_retry = false
   loop {
-    blocker = foresee_blocker(folder, wanted, place, cuts_in)
+    blocker = foresee_blocker(folder, wanted, place, cuts_in, is_retry)
       else match make_attempt(folder, wanted, session, cuts_in) {
         :claimed(gear) => return gear
         :blocked(piece) => piece
@@ -94,9 +94,16 @@ pub fn claim_gear(
   }
 }
 
-// A session that's giving way locks nothing, since even a moment's hold could block the attempt of
-// the waiter that's next. Returns the piece that it's waiting for.
-fn foresee_blocker(folder: LockFolder, wanted: [Piece], place: Place, cuts_in: Bool) -> Piece? {
+// Returns the piece that the session is waiting for, if that's plain without locking anything. Even
+// a moment's hold could block the waiter that's next, and would last if SIGSTOP came just then.
+fn foresee_blocker(
+  folder: LockFolder,
+  wanted: [Piece],
+  place: Place,
+  cuts_in: Bool,
+  is_retry: Bool,
+) -> Piece? {
+  if is_retry and first_taken(folder, wanted) is some(piece) { return piece }
   if cuts_in { return none }
   contested = try line.first_contested(folder, place, wanted, has_locks: false)
   first_taken(folder, wanted) else contested

@@ -6,9 +6,12 @@ import random
 import signal
 import struct
 import subprocess
+import time
 import unittest
 
 from studio import PATIENCE, StudioTest, is_stopped, read, wait_until, write
+
+KEYS = " ".join(f"key-{n}" for n in range(2000))  # These make an attempt long enough to hit.
 
 
 def is_locked(path):
@@ -62,17 +65,33 @@ class Claiming(StudioTest):
 
     def test_a_waiter_that_is_suspended_during_an_attempt_holds_nothing(self):
         budi = self.start("Budi", "zither").started()
-        gear = " ".join(f"key-{n}" for n in range(2000))  # These make an attempt long enough to hit.
+        write("studio/key-0.lock")
+        waiters, deadline = [], time.monotonic() + PATIENCE
+        while len(waiters) < 3:
+            self.assertLess(time.monotonic(), deadline)
 
-        # SIGTSTP only stops a job whose parent is in the same session, as a shell is.
-        ayu = self.start("Ayu", f"{gear} zither", "true", start_new_session=False, preexec_fn=os.setpgrp)
-        ayu.says("zither is held by Budi")
-        for _ in range(3):
-            wait_until(lambda: is_locked("studio/key-0.lock"), "an attempt", 0.0001)
+            # SIGTSTP only stops a job whose parent is in the same session, as a shell is.
+            ayu = self.start("Ayu", f"{KEYS} zither", "true", start_new_session=False, preexec_fn=os.setpgrp)
+            wait_until(lambda: is_locked("studio/key-0.lock") or ayu.log(), "an attempt", 0.0001)
+            if ayu.log():  # Only the first attempt locks anything, and that was missed.
+                ayu.kill()
+                continue
             ayu.send_signal(signal.SIGTSTP)
             wait_until(lambda: is_stopped(ayu.pid), "Ayu to be suspended")
             self.assertEqual(self.status().count(": free"), 2000)
             ayu.send_signal(signal.SIGCONT)
+            ayu.says("zither is held by Budi")
+            waiters.append(ayu)
+        self.assertEqual([budi.finish(), *(ayu.wait(PATIENCE) for ayu in waiters)], [0] * 4)
+
+    def test_a_waiter_locks_nothing_that_sigstop_could_leave_it_holding(self):
+        budi = self.start("Budi", "zither").started()
+        ayu = self.start("Ayu", f"{KEYS} zither", "true")
+        ayu.says("zither is held by Budi")
+        deadline = time.monotonic() + 2
+        while time.monotonic() < deadline:
+            self.assertFalse(is_locked("studio/key-0.lock"))
+            time.sleep(0.001)
         self.assertEqual((budi.finish(), ayu.wait(PATIENCE)), (0, 0))
 
     def test_a_crowd_never_shares_a_piece(self):

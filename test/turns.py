@@ -5,6 +5,7 @@ import os
 import re
 import signal
 import subprocess
+import threading
 import time
 import unittest
 
@@ -128,6 +129,26 @@ class Turns(StudioTest):
         self.assertEqual((self.line(), self.once("gong")), (["Budi: gong, recorder"], STARTS))
         citra.finish()
         self.assert_order(budi)
+
+    def test_no_crowd_gets_a_waiters_gear_as_its_turn_comes_or_as_it_starts(self):
+        keys = " ".join(f"key-{n}" for n in range(100))  # These make Budi's own attempt long.
+
+        def try_for(piece):
+            while budi.poll() is None:
+                self.gear("run", "--wait", "0s", piece, "--", "sh", "-c", "[ -e order ] || touch jumped")
+
+        for _ in range(5):
+            ayu = self.start("Ayu", f"{keys} zither").started()
+            budi = self.queue("Budi", f"{keys} zither")
+            crowd = [threading.Thread(target=try_for, args=[piece]) for piece in ("key-0", "zither", "zither")]
+            for thread in crowd:
+                thread.start()
+            ayu.finish()
+            for thread in crowd:
+                thread.join()
+            self.assert_order(budi)
+            self.assertFalse(os.path.exists("jumped"))
+            os.remove("order")
 
     def test_a_waiter_that_is_stuck_on_its_first_message_is_listed_as_suspended(self):
         reader, writer = self.pipe()
