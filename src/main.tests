@@ -4,8 +4,8 @@ import sim
 import tasks
 import unix
 import server/scenarios {
-  CommandResult, main_host, move_clock, read_file, remove_file, run_command, start_command, wait,
-  write_file,
+  CommandResult, HostProcess, main_host, move_clock, read_file, remove_file, run_command,
+  start_command, wait, write_file,
 }
 
 with scenarios
@@ -384,5 +384,194 @@ test "whatever crashes or fails in one session, the next gets the gear at its fi
   in_studio(() => {
     _ = simulate(() => run_command("run gong drum -- tune"))
     expect run_command("run --wait 0s gong drum -- tune") == CommandResult {}
+  })
+}
+
+// Starts a waiter that's next for these pieces for a minute, as it waits for one that a later take
+// has.
+fn make_next(name: Str, pieces: Str) -> HostProcess {
+  _ = start_command("run {name}-1 -- strike")
+  wait(100ms)
+  waiter = start_command("run --as {name} {name}-1 {name}-2 {pieces} -- tune")
+  wait(100ms)
+  _ = start_command("run {name}-2 -- record")
+  wait(2s)
+  waiter
+}
+
+fn without_pids(messages: Str) -> List<Text> {
+  messages.lines().map(line => match line.cut_text(" (pid ") {
+    (start, some(rest)) => "{start}{rest.cut(')').1 else ""}"
+    (start, none) => copy start
+  })
+}
+
+test "each waiter that a session gives way to is named, earliest first, until its time is up" {
+  in_studio(() => {
+    Exec.register("strike", Script { steps: [:sleep(1s)] })
+    budi = make_next("Budi", "slendro pelog")
+    _ = make_next("Citra", "gong")
+    dewi = start_command("run --wait 20s slendro gong pelog drum -- tune")
+    wait(5s)
+
+    // Budi is named again because it has stopped being true meanwhile, and Citra isn't.
+    budi.signal(:stop)
+    wait(5s)
+    budi.signal(:cont)
+    expect dewi.wait_for_exit(9.8s) is none and dewi.wait_for_exit(400ms) == 75
+    expect without_pids(dewi.stderr()) == [
+      "gear: giving way to Budi, who is next for pelog, slendro",
+      "gear: giving way to Citra, who is next for gong",
+      "gear: giving way to Budi, who is next for pelog, slendro",
+      "gear: gave up waiting for pelog, and didn't run the command",
+    ]
+  })
+}
+
+test "a session that cuts in has its own place and turn" {
+  in_studio(() => {
+    Exec.register("strike", Script { steps: [:sleep(1s)] })
+    _ = make_next("Budi", "gong --cut-in")
+    expect without_pids(run_command("run --wait 0s gong -- tune").stderr)[0]
+      == "gear: giving way to Budi, who is next for gong"
+  })
+}
+
+test "a waiter whose seat is deleted or wiped has its turn back within 2 seconds" {
+  in_studio(() => {
+    Exec.register("strike", Script { steps: [:sleep(1s)] })
+    _ = make_next("Budi", "gong")
+    if each(true, false) {
+      remove_file("studio/1.waiting")
+    } else {
+      write_file("studio/1.waiting", "")
+    }
+
+    wait(2s)
+    expect run_command("run --wait 0s gong -- tune").exit_code == 75
+  })
+}
+
+test "the help explains cutting in" {
+  in_studio(() => {
+    expect run_command("run --help").stdout
+      .lines()
+      .any(line => line.contains("--cut-in") and line.contains("turn"))
+  })
+}
+
+// The rest of this file is a slow model of the rules for turns, written from their wording.
+type Wants =
+  | gong
+  | pelog
+  | recorder
+  | gong_pelog
+  | gong_recorder
+  | pelog_recorder
+  | gong_pelog_recorder
+
+// A number picks one of the sessions that are left.
+type Step = ask(Wants) | ask_twice(Wants, Wants) | cut_in(Wants) | end(u8) | stop_or_continue(u8)
+type Steps = List<Step> where it.size <= 12
+
+type Doing = recording | waiting | suspended
+
+// These are kept in order of asking.
+type Engineer { name: Text, wants: List<Text>, doing: Doing, process: HostProcess }
+
+fn share_gear(one: Engineer, other: Engineer) -> Bool {
+  one.wants.any(piece => other.wants.has(piece))
+}
+
+fn has_turn(all: [Engineer], at: Int) -> Bool {
+  if all[at].doing is not :waiting { return false }
+  for earlier in 0..at {
+    if not share_gear(all[earlier], all[at]) { continue }
+    if all[earlier].doing is :recording or has_turn(all, earlier) { return false }
+  }
+
+  true
+}
+
+fn gives_way(all: [Engineer], at: Int) -> Bool {
+  for earlier in 0..at {
+    if share_gear(all[earlier], all[at]) and has_turn(all, earlier) { return true }
+  }
+
+  false
+}
+
+fn is_all_free(all: [Engineer], engineer: Engineer) -> Bool {
+  not all.any(other => other.doing is :recording and share_gear(other, engineer))
+}
+
+fn ask(edit all: List<Engineer>, name: Str, wants: Wants, options: Str) {
+  pieces = wants.name.split('_').map(piece => copy piece)
+  process = start_command("run --as {name} {options}{pieces.join(" ")} -- record")
+  all.push(Engineer { name, wants: pieces, doing: :waiting, process })
+  wait(100ms)
+}
+
+fn expected_status(all: [Engineer]) -> List<Text> {
+  var held = List<Text>(), waiting = List<Text>()
+  for at, engineer in all {
+    if engineer.doing is :recording {
+      for piece in engineer.wants { held.push("{piece}: held by {engineer.name}") }
+    } else {
+      remark = if engineer.doing is :suspended {
+        " (suspended)"
+      } else if has_turn(all, at) {
+        " (next)"
+      } else {
+        ""
+      }
+
+      waiting.push("waiting: {engineer.name}, wants {engineer.wants.join(", ")}{remark}")
+    }
+  }
+
+  held.sorted() + waiting
+}
+
+test "whoever asks, cuts in, ends or is stopped, the sessions that start are the model's" (
+  steps: Steps,
+) {
+  set_time_limit(120s)
+  in_studio(() => {
+    Exec.register("record", Script { steps: [:sleep(1h)] })
+    var all = List<Engineer>()
+    for number, step in steps {
+      match step {
+        :ask(wants) => ask(edit all, "s{number}", wants, "")
+        :ask_twice(first, second) => {
+          ask(edit all, "s{number}", first, "")
+          ask(edit all, "t{number}", second, "")
+        }
+        :cut_in(wants) => {
+          ask(edit all, "s{number}", wants, "--cut-in --wait 0s ")
+          last = all.size - 1
+          if is_all_free(all, all[last]) { all[last].doing = :recording } else { _ = all.pop() }
+        }
+        :end(pick) => if not all.is_empty() {
+          ended = all.remove(pick % all.size)
+          ended.process.signal(if ended.doing is :recording { :term } else { :kill })
+        }
+        :stop_or_continue(pick) => if not all.is_empty() {
+          edit engineer = all[pick % all.size]
+          if engineer.doing is :recording { continue }
+          engineer.process.signal(if engineer.doing is :waiting { :stop } else { :cont })
+          engineer.doing = if engineer.doing is :waiting { :suspended } else { :waiting }
+        }
+      }
+
+      wait(4s)
+      for at in 0..all.size {
+        if all[at].doing is :waiting and is_all_free(all, all[at]) and not gives_way(all, at) {
+          all[at].doing = :recording
+        }
+      }
+
+      expect status_lines().filter(line => not line.ends_with(": free")) == expected_status(all)
+    }
   })
 }
