@@ -6,6 +6,7 @@ import ./line
 import ./locks { Lock, LockFolder }
 import ./notes { Note }
 import ./pieces { Piece }
+import ./seats
 
 const reclaim_tries = 10
 const reclaim_pause = 10ms
@@ -51,6 +52,18 @@ pub fn try_claim(
     LockFolder.try_lock(_, pieces.file_name(piece), _) returned none
       or LockFolder.placement returned :deleted | :replaced
       or (not cuts_in and line.first_contested returned some(piece))
+  }
+
+  // Unless it cuts in, it has read the line with all of its locks taken, and found nobody in its
+  // way.
+  claim if succeeds and result is :claimed(_) and not cuts_in {
+    line.rivals(_, note.place(), wanted, _) returned []
+  }
+
+  claim before line.rivals(_, _, _, _) {
+    every piece in wanted {
+      LockFolder.try_lock(_, pieces.file_name(piece), _) returned some(_)
+    }
   }
 
   // An attempt that's blocked, or fails, has put back every lock that it took.
@@ -172,6 +185,9 @@ pub fn Kit.check(edit self, folder: LockFolder) -> List<Event> {
       any event in result { event.piece() == @holds[at].piece }
     }
   }
+
+  // A reclaim never gives way.
+  claim never uses seats.waiters
 
   // No piece is skipped.
   claim every hold in @holds {

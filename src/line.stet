@@ -12,6 +12,33 @@ const looks = 3
 // Returns the waiters that a session has to give way to, earliest first. `has_locks` says that it
 // has just locked what it wants. This can't fail, since trouble with the line mustn't stop a start.
 pub fn rivals(folder: LockFolder, place: Place, wanted: [Piece], has_locks: Bool) -> List<Rival> {
+  claim succeeds
+
+  // Nobody gives way to a later waiter or a suspended one, so waiters can't wait in a circle.
+  claim every rival in result {
+    any seats.waiters returned seen {
+      any waiter in seen {
+        waiter.note.session == rival.session
+          and waiter.note.place() < place
+          and not waiter.is_suspended
+      }
+    }
+  }
+
+  // Unless a take started the session, it only goes ahead if each earlier waiter that was found,
+  // and that wants its gear, was judged not to have the turn.
+  claim if result.is_empty() and not (ancestry.is_inside_take returned true) {
+    after seats.waiters returned seen {
+      every waiter in seen {
+        if waiter.note.place() < place and turns.wants_any(waiter, wanted) {
+          any find_turns(_, judged, _) returned has_turn {
+            any at in 0..judged.size { judged[at] == waiter and not has_turn[at] }
+          }
+        }
+      }
+    }
+  }
+
   waiters = seats.waiters(folder, skips_unreadable: true) catch _ { return [] }
 
   // The seats are read before the holders, so that a waiter that starts meanwhile isn't missed.
@@ -21,6 +48,12 @@ pub fn rivals(folder: LockFolder, place: Place, wanted: [Piece], has_locks: Bool
 
   var found = List<Rival>()
   for at, waiter in earlier {
+    invariant if found.is_empty() {
+      every done in 0..at {
+        not (has_turn[done] and turns.wants_any(earlier[done], wanted))
+      }
+    }
+
     if has_turn[at] and turns.rival(waiter, wanted) is some(rival) { found.push(rival) }
   }
 
@@ -42,6 +75,9 @@ pub fn first_contested(
 // Returns whether it's the turn of each of these waiters. The pieces that are the caller's `own`
 // aren't looked at, since it asked later than they did.
 pub fn find_turns(folder: LockFolder, waiters: [Waiter], own: [Piece] = []) -> List<Bool> {
+  claim result.size == waiters.size
+  claim every at in 0..waiters.size { not (result[at] and waiters[at].is_suspended) }
+
   var holders = Holders(), seen = Set.of(own)
   for waiter in waiters {
     for piece in waiter.note.wants {

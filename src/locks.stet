@@ -118,6 +118,9 @@ pub fn LockFolder.try_lock(self, name: Str, leased_at: Moment? = none) -> Lock? 
 
 // Whether `try_lock` would return none. It makes the file, and fails, just as that does.
 pub fn LockFolder.is_taken(self, name: Str) -> Bool {
+  claim if succeeds { result == last Disk.is_locked(_, 0, 1) returned :locked }
+  claim never uses Disk.lock
+
   file = @open_for_locking(name) catch io.Error { reason: :missing, .. } {
     @make_again()
     @open_for_locking(name)

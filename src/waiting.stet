@@ -49,6 +49,11 @@ pub fn claim_gear(
         or last time_left returned left and time == left and left < Duration.from_ms(ms))
   }
 
+  // It cuts in if it was asked to, and otherwise only if it was found to be part of a take.
+  claim before kit.try_claim(_, _, _, cuts) {
+    if asks_to_cut_in { cuts } else { not cuts or ancestry.is_inside_take returned true }
+  }
+
   // Apart from its attempts, the only lock that it takes is its seat.
   claim never uses LockFolder.try_lock except [kit.try_claim, seats.sit]
   claim never uses kit.try_claim except [make_attempt]
@@ -103,6 +108,12 @@ fn foresee_blocker(
   cuts_in: Bool,
   is_retry: Bool,
 ) -> Piece? {
+  // Only a live lock or a waiter's turn puts an attempt off.
+  claim if succeeds and result is some(piece) {
+    LockFolder.is_taken(_, pieces.file_name(piece)) returned true
+      or (not cuts_in and line.first_contested returned some(piece))
+  }
+
   if is_retry and first_taken(folder, wanted) is some(piece) { return piece }
   if cuts_in { return none }
   contested = try line.first_contested(folder, place, wanted, has_locks: false)
