@@ -70,15 +70,14 @@ pub fn claim_gear(
         :blocked(piece) => piece
       }
 
-    // Nothing is held from here on. A message may be slow to be read, so the seat comes first. If
-    // that fails, it's tried again and reported below.
+    // Nothing is held from here on.
     if time_left(patience, began) > 0s {
+      // A message may be slow to be read, so the seat comes first. A failure is reported below.
       listing.keep_seat(folder, waiting_note) catch _ {}
-    }
 
-    // A session that a take started goes on cutting in, even if that take ends while it waits.
-    if not is_retry { cuts_in = cuts_in or ancestry.is_inside_take(folder) }
-    is_retry = true
+      // A session that a take started goes on cutting in, even if that take ends while it waits.
+      if not is_retry { cuts_in = cuts_in or ancestry.is_inside_take(folder) }
+    }
 
     obstacles = Obstacles {
       holders: find_holders(folder, wanted),
@@ -96,6 +95,7 @@ pub fn claim_gear(
 
     listing.renew(folder, waiting_note)
     pause(min(Duration.from_ms(backoff.next_ms()), left))
+    is_retry = true
   }
 }
 
