@@ -150,6 +150,18 @@ class Turns(StudioTest):
             self.assertFalse(os.path.exists("jumped"))
             os.remove("order")
 
+    def test_a_waiter_with_thousands_of_pieces_keeps_its_turn(self):
+        keys = sorted(f"key-{n}" for n in range(2000))
+        ayu = self.start("Ayu", " ".join(keys)).started()
+        budi = self.queue("Budi", " ".join(keys) + " zither")
+        citra = self.start("Citra", "zither").started()
+        ayu.finish()
+        for _ in range(3):
+            self.assertEqual(self.once(" ".join(keys)), (75, giving_way(budi, ", ".join(keys)) + gave_up("key-0")))
+            time.sleep(1)
+        citra.finish()
+        self.assert_order(budi)
+
     def test_a_waiter_that_is_stuck_on_its_first_message_is_listed_as_suspended(self):
         reader, writer = self.pipe()
         fill(writer)
