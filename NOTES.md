@@ -28,7 +28,7 @@
   at 50 ms and doubles up to 1 s.
 - Sessions that asked in the same microsecond are ordered by host name, and then by pid.
 - A session joins the line when its first attempt fails, so one with `--wait 0s` never does.
-- A waiter counts as suspended 2.5 seconds after it last ran, even if it wouldn't have the turn.
+- A waiter is suspended once it has made no attempt for 2.5 seconds, whether or not it was next.
 - A waiter of an earlier release is listed by when it began waiting, and is never called suspended.
 - A "giving way" line has its pieces in the order of status's `wants`.
 - A waiter that can't get a place in the line says so once. It has no turn, but still gives way.

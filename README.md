@@ -31,6 +31,36 @@ again after random waits of up to a second. Without `--wait` he'd never give up,
 A piece's name has ASCII letters, digits, `-` and `.`. `"Big Gong"`, `big_gong` and `big-gong` are
 one piece, whose lock is `big-gong.lock`. It's an fcntl lock, which flock(1) doesn't see.
 
+## Taking turns
+
+Sessions are ordered by when they asked, which is when their `gear run` began.
+
+- It's a waiter's **turn** unless an earlier session holds one of its pieces, or an earlier waiter
+  whose turn it is wants one. Status lists waiters in order, and ends such a line with `(next)`.
+- A session **gives way** while it's the turn of an earlier waiter that wants one of its pieces.
+  That counts against `--wait`. Otherwise it takes free gear, whoever is waiting.
+
+Say Ayu has the gong, and Budi waits for the gong and the recorder. Citra may take the recorder.
+Once Ayu ends it's Budi's turn, so he starts when Citra ends, and Dewi leaves the gong alone:
+
+    gear: giving way to Budi (pid 815 on booth), who is next for gong
+
+A turn is a courtesy, and never a lock. **`gear run --cut-in`** never gives way, but still waits for
+held gear, and has its own place and turn. A session that a running take started, on the same
+folder, always cuts in.
+
+- A waiter that starts, gives up or is killed leaves the line at once.
+- One that's suspended, or stuck as on a full pipe, loses any turn within 3 seconds, and status ends
+  its line with `(suspended)`. It has its old place when it goes on.
+- A killed session's leftovers count as an earlier session. So does a holder whose time of asking is
+  unknown, such as an earlier release. A waiter of an earlier release never has a turn.
+- If the folder is tidied, each waiter has its place back within 2 seconds, and may be overtaken
+  until then. A take that's reclaiming a lock never gives way. Trouble with the line never stops a
+  session from starting on free gear.
+- **Several machines go by their own clocks,** so keep them in step. One that's behind goes first by
+  that much. If two are more than about a second apart, they may take each other's waiters for
+  suspended, and not give way to them. Setting a clock back puts new sessions ahead in the same way.
+
 ## During a take
 
 - If a lock file is deleted or replaced, `gear` locks the new one at once and says so.
@@ -84,9 +114,9 @@ Proved, about getting the gear:
 - The command starts only after an attempt in which the system granted a lock for every piece named
   before the `--`, with none of them let go and each then seen in place. Reading the options, and
   which spellings are one piece, are only tested.
-- An attempt is only blocked by a live lock, or by a lock file that vanishes during it, though it
-  can also fail with an error if the folder or a file is unusable. It never reads the clock, so age
-  plays no part.
+- An attempt is only blocked or put off by a live lock, a lock file that vanishes during it, or
+  giving way, though it can also fail with an error if the folder or a file is unusable. It only
+  reads the clock to read the line, so a lock's age never frees it.
 - An attempt that's blocked, or fails, has put back its locks, and a session only backs off with all
   of them put back. Ctrl-Z is caught during an attempt, and they're put back before it takes effect.
 - Each pause is a new random draw, from 25 ms to 1 s, under a ceiling that doubles up to 1 s. It's
@@ -97,6 +127,16 @@ Proved, about getting the gear:
   calls it killed if the system says that the pulse has gone, and only calls it alive if it's there,
   unless the note is an earlier release's. That the pulse ends with `gear` and no sooner, which
   locks are looked at, the pids, and what's printed about holders and waiters, are only tested.
+
+Proved, about turns:
+- From a list of waiters in order and of who holds what, the turns are worked out exactly by the
+  rule above. No piece is promised to two waiters, and none to a suspended one.
+- A session only gives way to a waiter that asked earlier and isn't suspended. Reading the line
+  can't fail, and a reclaim never reads it.
+- Unless it was told to cut in or was found to be part of a take, a session only gets its gear if,
+  after taking its locks, it finds that no earlier waiter who wants any of it has the turn.
+- Only tested: finding the waiters and the holders, their order, who's suspended, what's part of a
+  take, and what's printed. So are races between sessions, since the line is read a file at a time.
 
 Proved, about the take:
 - A check of the locks leaves each piece either secure or lost. It's secure only if its lock was
@@ -130,5 +170,5 @@ Only tested, on a simulated machine and with real processes: that a session gets
 free, that competing sessions never share a piece, that a reclaim succeeds when it can, `nohup`, the
 terminal and crashes. The scripts in test/ need Python 3 and bash.
 
-Not tested: several user accounts, and network file systems. On those, a deletion by another
-machine is only found by the check that runs four times a second.
+Not tested: several user accounts or machines, and network file systems. On those, a deletion by
+another machine is only found by the check that runs four times a second.
