@@ -109,6 +109,14 @@ test "a seat that can't be read is passed over, and the others still count" {
   expect kit.try_claim(folder, ["gong"], asking("Dewi", 3)) is :blocked("gong")
 }
 
+test "another program's lock on an empty seat doesn't bring its last waiter back" {
+  folder = LockFolder.open("studio")
+  _ = seats.sit(folder, asking("Budi", 2, ["gong"]))
+  file = io.open_to_write("studio/1.waiting")
+  expect Disk.lock(file.handle, 0, 1 << 61, :shared) is :done
+  expect kit.try_claim(folder, ["gong"], asking("Dewi", 3)) is :claimed(_)
+}
+
 test "a folder that can't be listed stops nobody" {
   folder = LockFolder.open("studio")
   _budi = seats.sit(folder, asking("Budi", 2, ["gong"]))
