@@ -76,6 +76,7 @@ pub fn first_contested(
 // aren't looked at, since it asked later than they did.
 pub fn find_turns(folder: LockFolder, waiters: [Waiter], own: [Piece] = []) -> List<Bool> {
   claim result.size == waiters.size
+  claim last turns.decide(judged, _) returned decided and judged == waiters and decided == result
   claim every at in 0..waiters.size { not (result[at] and waiters[at].is_suspended) }
 
   var holders = Holders(), seen = Set.of(own)
