@@ -1,10 +1,11 @@
 # Notes
 
 ## Open questions
-- **Which piece does a session name when it gives up after giving way to several waiters?** Today
-  it's the first piece on the first "giving way" line, which is the earliest waiter's.
-- **Does a session that a take started still cut in once that take has ended?** Today it does if it
-  began waiting while the take ran. One that a daemon starts after the take's end doesn't.
+- **What should a session do if it loses a piece during its count-in?** Rule 1 says that it can't
+  start. Today it says so, puts back the rest, waits again in its old place for what's left of
+  `--wait`, and then counts in from the beginning. It could give up at once instead.
+- **Should Ctrl-Z pause a count-in?** Today the session keeps its gear and the time runs on, so an
+  `fg` after the time is up starts the command as soon as the locks have been checked.
 
 ## Rules that must always hold
 1. My recording never starts without all of its gear.
@@ -22,6 +23,7 @@
 11. `gear` never sends one signal of mine to the same process twice.
 12. While it's my turn, no later session gets any of my gear, unless it cuts in.
 13. Waiters never just wait for each other, and a dead or suspended one holds nobody up for long.
+14. My command never starts before my count-in has run its full length.
 
 ## Other rules
 - The wait between attempts is random, between half of a ceiling and all of it. The ceiling begins
@@ -31,11 +33,19 @@
 - A waiter is suspended once it has made no attempt for 2.5 seconds, whether or not it was next.
 - A waiter of an earlier release is listed by when it began waiting, and is never called suspended.
 - A "giving way" line has its pieces in the order of status's `wants`.
+- A session that gives up after giving way names the first piece on the first "giving way" line.
+- A session that a take started, and that began waiting while the take ran, goes on cutting in after
+  the take has ended. One that a daemon starts after the take's end doesn't cut in.
 - A waiter that can't get a place in the line says so once. It has no turn, but still gives way.
 - A waiter whose place can't be read is passed over, and a piece that can't be looked at counts as
   held by an earlier session.
 - The locks of an attempt that's under way take nobody's turn, unless it stalls for 2.5 seconds.
 - A take that runs on after its `gear` was killed is still a running take, whose sessions cut in.
+- A count-in is timed from when its line has been written, and only ends once every message has
+  been. While standard error is stalled, the session keeps its gear and watches its locks.
+- Under `stty tostop`, a count-in in the background is stopped when it prints, as a waiter is. It
+  keeps its gear.
+- A piece that's lost during a count-in wasn't lost from the take, so it doesn't lead to 76.
 - A waiter names each holder once, and again only when that changes or is killed. A change in the
   pids that a killed session left doesn't count.
 - A killed session's pids are only shown on the host where it ran, and from Linux 5.14.
@@ -68,7 +78,7 @@
   `gear`. If its input or output is redirected, it gets the terminal only when it first uses it.
   Under a wrapper such as `timeout`, that can take a quarter of a second, and relies on /proc to say
   which signal stopped the recorder. It may not for another user's process, or on an old kernel.
-- Under `stty tostop`, `gear` borrows the terminal from its command for an instant to print. In the
+- During a take under `stty tostop`, `gear` borrows the terminal for an instant to print. In the
   background, or while a leftover has the terminal, it keeps watching and prints once it can.
 - Under `nohup`, the command is started by way of the `nohup` on PATH. If there's none, or SIGHUP
   was ignored in some other way and a standard stream is still a terminal, only `gear` ignores
