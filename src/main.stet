@@ -6,6 +6,7 @@ import io
 import settings
 import sockets
 import unix
+import ./count_in
 import ./escrow { SocketPair }
 import ./exit_codes
 import ./jobs
@@ -40,13 +41,18 @@ data Run {
   wait: Duration?,  // give up after this long, such as 10m, or 0s to try just once
   // take free gear even if it's an earlier waiter's turn, but still wait for held gear
   cuts_in: Bool,
+  // hold the gear this long before the command starts, such as 10s, on top of any --wait
+  count_in: Duration?,
 }
 
 Options is cli.Cli { dir as "-d --dir FOLDER", action as "COMMAND" }
 Word is cli.Cli { word as "GEAR", separator as "--" }
 
 Run is cli.Cli {
-  name as "--as NAME", wait as "-w --wait DURATION", cuts_in as "--cut-in"
+  name as "--as NAME",
+  wait as "-w --wait DURATION",
+  cuts_in as "--cut-in",
+  count_in as "--count-in DURATION"
 }
 
 // Only the take's command is started, perhaps by way of nohup, and only after a claim of its gear.
@@ -144,6 +150,7 @@ fn run_session(folder: LockFolder, request: Request, options: Run, asked: Moment
     options.wait else forever,
     options.cuts_in,
   ) else return exit_codes.gear_is_taken
+  if options.count_in is some(length) and length > 0s { count_in.run(gear, length) }
   outcome = takes.run(request.command, folder, take gear, edit pair)
 
   // A shell treats a command that a signal ended differently from one that returned the same code.

@@ -460,6 +460,69 @@ test "the help explains cutting in" {
   })
 }
 
+test "a count-in is announced, holds the gear, and runs its full length" {
+  in_studio(() => {
+    ayu = start_command("run --as Ayu --wait 0s --count-in 9500ms recorder Big_Gong -- record")
+    wait(9.49s)
+    expect Exec.calls.is_empty()
+    expect status_lines() == ["big-gong: held by Ayu", "recorder: held by Ayu"]
+    wait(100ms)
+    expect Exec.calls == [["record"]] and ayu.wait_for_exit(1m) == 0
+    expect ayu.stderr() == "gear: got big-gong, recorder; starting in 10s\n"
+  })
+}
+
+test "a count-in follows the wait, doesn't count against it, and isn't shown as waiting" {
+  in_studio(() => {
+    ayu = start_command("run gong -- record")
+    wait(1s)
+    budi = start_command("run --as Budi --wait 62s --count-in 20s gong -- tune")
+    expect ayu.wait_for_exit(1m) == 0
+    wait(19.9s)
+    expect status_lines() == ["gong: held by Budi"] and Exec.calls == [["record"]]
+    expect budi.wait_for_exit(1.2s) == 0 and Exec.calls == [["record"], ["tune"]]
+  })
+}
+
+test "setting the clock doesn't change the length of a count-in" {
+  in_studio(() => {
+    ayu = start_command("run --count-in 10s gong -- tune")
+    wait(1s)
+    move_clock(each(1h, -1h))
+    expect ayu.wait_for_exit(8.9s) is none and ayu.wait_for_exit(200ms) == 0
+  })
+}
+
+test "a signal ends a count-in, frees the gear, and the command never runs" {
+  in_studio(() => {
+    ayu = start_command("run --count-in 10s gong -- tune")
+    wait(5s)
+    signal: unix.SignalKind = each(:int, :term, :hup)
+    ayu.signal(signal)
+    expect ayu.wait_for_exit(100ms) == 128 + signal.number and status_lines() == ["gong: free"]
+    wait(1m)
+    expect Exec.calls.is_empty()
+  })
+}
+
+test "a count-in of 0s is none, and one that can't be read is refused as a wait is" {
+  in_studio(() => {
+    expect run_command("run --count-in 0s gong -- tune") == CommandResult {}
+    length = each("soon", "-1s", "10", "9999999999h")
+    refusal = run_command("run --wait={length} gong -- tune").stderr
+    expect run_command("run --count-in={length} gong -- tune")
+      == CommandResult { exit_code: 2, stderr: refusal.replace("--wait", "--count-in") }
+  })
+}
+
+test "the help explains the count-in" {
+  in_studio(() => {
+    expect run_command("run --help").stdout
+      .lines()
+      .any(line => line.contains("--count-in DURATION") and line.contains("before the command"))
+  })
+}
+
 // The rest of this file is a slow model of the rules for turns, written from their wording.
 type Wants =
   | gong

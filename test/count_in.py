@@ -1,0 +1,92 @@
+#!/usr/bin/env python3
+"""The pause between getting the gear and starting the command."""
+import os
+import signal
+import subprocess
+import time
+import unittest
+
+from studio import PATIENCE, StudioTest, ageless, held_by, read
+
+# A take that leaves the time at which it started.
+STAMP = "date +%s.%N > $0.stamp"
+
+
+def started_at(session):
+    return float(read(f"{session.name}.stamp"))
+
+
+class CountIn(StudioTest):
+    def once(self, *arguments):
+        result = self.gear("run", "--wait", "0s", *arguments, "--", "echo", "recording", text=True)
+        return result.returncode, result.stdout, ageless(result.stderr)
+
+    def test_the_command_runs_after_a_count_in_on_free_gear(self):
+        script = "echo recording; exit 3"
+        ayu = self.gear("run", "--wait", "0s", "--count-in", "1s", "gong", "--", "sh", "-c", script)
+        self.assertEqual(
+            (ayu.returncode, ayu.stdout, ayu.stderr), (3, b"recording\n", b"gear: got gong; starting in 1s\n")
+        )
+
+    def test_the_gear_is_shown_as_held_and_nobody_else_gets_it(self):
+        ayu = self.start("Ayu", "--count-in 2m recorder Big_Gong")
+        ayu.says("gear: got big-gong, recorder; starting in 120s\n")
+        self.assertEqual(ageless(self.status()), f"big-gong: {held_by(ayu)}\nrecorder: {held_by(ayu)}\n")
+        gave_up = "gear: gave up waiting for big-gong, and didn't run the command\n"
+        for options in [[], ["--count-in", "1s"]]:
+            self.assertEqual(
+                self.once(*options, "big-gong"), (75, "", f"gear: big-gong is {held_by(ayu)}\n{gave_up}")
+            )
+
+    def test_the_whole_count_in_follows_a_wait(self):
+        ayu = self.start("Ayu", "gong").started()
+        budi = self.start("Budi", "--wait 20s --count-in 2500ms gong recorder", STAMP)
+        budi.says("gong is held by Ayu")
+        freed = time.time()
+        ayu.finish()
+        budi.says("starting")
+        self.assertEqual(ageless(self.status()), f"gong: {held_by(budi)}\nrecorder: {held_by(budi)}\n")
+        self.assertEqual(budi.wait(PATIENCE), 0)
+        self.assertEqual(
+            ageless(budi.log()), f"gear: gong is {held_by(ayu)}\ngear: got gong, recorder; starting in 3s\n"
+        )
+        self.assertGreaterEqual(started_at(budi) - freed, 2.5)
+
+    def test_a_signal_ends_the_session_and_frees_its_gear(self):
+        for kind in [signal.SIGINT, signal.SIGTERM, signal.SIGHUP]:
+            ayu = self.start("Ayu", "--count-in 2m gong", STAMP)
+            ayu.says("starting")
+            ayu.send_signal(kind)
+            self.assertEqual((ayu.wait(PATIENCE), ayu.log()), (-kind, "gear: got gong; starting in 120s\n"))
+            self.assertEqual(self.once("gong"), (0, "recording\n", ""))
+            self.assertFalse(os.path.exists("Ayu.stamp"))
+
+    def test_so_does_one_that_came_while_it_was_suspended_past_the_end_of_its_count_in(self):
+        ayu = self.start("Ayu", "--count-in 1s gong", STAMP)
+        ayu.says("starting")
+        ayu.pause()
+        time.sleep(1)
+        ayu.terminate()
+        ayu.send_signal(signal.SIGCONT)
+        self.assertEqual((ayu.wait(PATIENCE), self.status()), (-signal.SIGTERM, "gong: free\n"))
+        self.assertFalse(os.path.exists("Ayu.stamp"))
+
+    def test_harmless_signals_do_not_shorten_it_and_under_nohup_a_hangup_is_one(self):
+        began = time.time()
+        ayu = self.start("Ayu", "--count-in 1s gong", STAMP, under=["nohup"], stdout=subprocess.DEVNULL)
+        ayu.says("starting")
+        for kind in [signal.SIGHUP, signal.SIGWINCH, signal.SIGCHLD, signal.SIGSTOP, signal.SIGCONT]:
+            ayu.send_signal(kind)
+        self.assertEqual(ayu.wait(PATIENCE), 0)
+        self.assertGreaterEqual(started_at(ayu) - began, 1)
+
+    def test_no_time_is_no_count_in(self):
+        self.assertEqual(self.once("--count-in", "0s", "gong"), (0, "recording\n", ""))
+
+    def test_a_time_that_cannot_be_read_is_refused(self):
+        code, output, error = self.once("--count-in", "soon", "gong")
+        self.assertEqual((code, output), (2, ""))
+        self.assertIn("--count-in has to be a length of time", error)
+
+
+unittest.main()
