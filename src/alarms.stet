@@ -20,7 +20,8 @@ pub spec fn has_announced_loss(piece: Piece) -> Bool {
   any say(message) returned _ { message.starts_with("*** LOST {piece} *** ") }
 }
 
-pub fn Alarms.report(edit self, event: Event, edit keepers: Keepers) {
+// `sequel` says what follows from a loss.
+pub fn Alarms.report(edit self, event: Event, edit keepers: Keepers, sequel: Str) {
   claim if event is :lost(piece, _) { has_announced_loss(piece) }
   claim @has_seen_loss() == ((old self).has_seen_loss() or event is :lost(_, _))
 
@@ -30,7 +31,7 @@ pub fn Alarms.report(edit self, event: Event, edit keepers: Keepers) {
     :regained(piece) => say("got {piece} back")
     :lost(piece, cause) => {
       @ever_lost.push_unique(piece)
-      @raise("LOST {piece}", "{describe(cause, edit keepers)}. The take goes on.")
+      @raise("LOST {piece}", "{describe(cause, edit keepers)}. {sequel}")
     }
   }
 }

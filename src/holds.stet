@@ -1,4 +1,4 @@
-// A session's hold on one piece during its take, and how that's mended if the lock file vanishes.
+// A session's hold on one piece, and how that's mended if the lock file vanishes.
 import io
 import system
 import ./locks { Lock, LockFolder, Placement, State }

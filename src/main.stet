@@ -20,7 +20,6 @@ import ./processes
 import ./recording { CommandLine }
 import ./status
 import ./takes
-import ./waiting
 
 // Locks all the gear that a recording session needs, or none of it, and runs its command:
 //
@@ -143,14 +142,14 @@ fn run_session(folder: LockFolder, request: Request, options: Run, asked: Moment
   recording.check_command(request.command)
   var pair = SocketPair.new()
   session = this_session(options.name, asked, pair)
-  gear = waiting.claim_gear(
+  gear = count_in.get_ready(
     folder,
     request.gear,
     session,
     options.wait else forever,
     options.cuts_in,
+    options.count_in else 0s,
   ) else return exit_codes.gear_is_taken
-  if options.count_in is some(length) and length > 0s { count_in.run(gear, length) }
   outcome = takes.run(request.command, folder, take gear, edit pair)
 
   // A shell treats a command that a signal ended differently from one that returned the same code.

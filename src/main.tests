@@ -515,6 +515,106 @@ test "a count-in of 0s is none, and one that can't be read is refused as a wait 
   })
 }
 
+test "a lock file that's deleted during a count-in is reclaimed at once, and the count goes on" {
+  in_studio(() => {
+    ayu = start_command("run --as Ayu --count-in 10s gong -- tune")
+    wait(5.1s)
+    remove_file("studio/gong.lock")
+    wait(20ms)
+    expect status_lines() == ["gong: held by Ayu"]
+    expect ayu.wait_for_exit(4.8s) is none and ayu.wait_for_exit(200ms) == 0
+    expect ayu.stderr().lines()[1..] == ["gear: the lock file of gong was deleted; reclaimed it"]
+  })
+}
+
+// Starts a take that gets the gong from under a session, which is stopped for this long meanwhile.
+fn take_gong_from(session: HostProcess, stop: Duration) {
+  session.signal(:stop)
+  wait(10ms)
+  remove_file("studio/gong.lock")
+  _ = start_command("run --as Budi --cut-in --wait 0s gong -- record")
+  wait(stop)
+  session.signal(:cont)
+}
+
+test "after a loss in its count-in, a session waits empty-handed in its place, and counts again" {
+  in_studio(() => {
+    ayu = start_command("run --as Ayu --count-in 10s drum gong -- tune")
+    wait(1s)
+    _ = start_command("run --as Citra gong -- record")
+    wait(1s)
+    stop = each(1s, 20s)  // The second lasts until after the count-in would have ended.
+    take_gong_from(ayu, stop)
+    wait(1s)
+    expect status_lines() == [
+      "drum: free",
+      "gong: held by Budi",
+      "waiting: Ayu, wants drum, gong (next)",
+      "waiting: Citra, wants gong",
+    ]
+
+    wait(68.9s - stop)
+    expect Exec.calls == [["record"]] and ayu.wait_for_exit(1.3s) == 0
+    expect Exec.calls[1] == ["tune"]
+    expect ayu.stderr().lines().map(line => copy line.cut('(').0) == [
+      "gear: got drum, gong; starting in 10s",
+      "gear: *** LOST gong *** Its lock file vanished, and it's now held by Budi ",
+      "gear: gong is held by Budi ",
+      "gear: got drum, gong; starting in 10s",
+    ]
+
+    expect ayu.stderr().lines()[1].ends_with("s. The count-in is called off.")
+  })
+}
+
+test "after a loss in its count-in, a session only has what was left of its wait" {
+  in_studio(() => {
+    Exec.register("strike", Script { steps: [:sleep(11s)] })
+    _ = start_command("run gong -- strike")
+    wait(1s)
+    ayu = start_command("run --wait 30s --count-in 1m gong -- tune")
+    wait(50s)
+    take_gong_from(ayu, 1s)
+
+    // The first wait took from 10 to 11 seconds.
+    expect ayu.wait_for_exit(18.9s) is none and ayu.wait_for_exit(1.3s) == 75
+    expect Exec.calls == [["strike"], ["record"]]
+  })
+}
+
+test "a lock file that becomes unusable at the very end of a count-in stops the start" {
+  in_studio(() => {
+    // This ends between two of the regular checks, and a denial wakes no watch.
+    ayu = start_command("run --count-in 1100ms gong -- tune")
+    wait(1.09s)
+    main_host().edit_disk(disk => disk.denied = ["studio/gong.lock"])
+    expect ayu.wait_for_exit(1s) == 74 and Exec.calls.is_empty()
+    expect ayu.stderr().lines()[1].starts_with("gear: *** LOST gong *** ")
+  })
+}
+
+test "whenever lock files are deleted during their count-ins, two sessions never record at once" {
+  in_studio(() => {
+    Exec.register("strike", Script { steps: [:sleep(20s)] })
+    moment = 100ms * each(0, 1, 10, 19)
+    began = Clock.monotonic()
+    (results, _) = simulate(only: [], () => {
+      sim.set_max_delay(1ms)
+      tasks.all(
+        () => tasks.map_index(2, _ => run_command("run --count-in 2s gong drum -- strike")),
+        () => {
+          wait(moment)
+          remove_file("studio/drum.lock")
+          remove_file("studio/gong.lock")
+        },
+      )
+    })
+
+    expect results.all(result => result.exit_code == 0) and Exec.calls.size == 2
+    expect Clock.monotonic() - began >= 44s
+  })
+}
+
 test "the help explains the count-in" {
   in_studio(() => {
     expect run_command("run --help").stdout

@@ -243,7 +243,7 @@ fn Take.check_locks(edit self, folder: LockFolder, edit gear: Kit) {
       }
     }
 
-    @alarms.report(event, edit keepers)
+    @alarms.report(event, edit keepers, "The take goes on.")
   }
 
   @alarms.remind(gear)

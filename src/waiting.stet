@@ -22,13 +22,14 @@ type Obstacles { holders: Holders = [], rivals: List<Rival> = [] }
 // Whether this session shows up as waiting. After `failed`, it has said why it doesn't.
 type Listing = unlisted | seated(Lock) | failed
 
-// Returns none if the gear is still taken after `patience`.
+// Returns none if the gear is still taken after `patience`. It sets `cuts_in` if it finds that a
+// take started the session, since that still holds if the session has to wait again.
 pub fn claim_gear(
   folder: LockFolder,
   wanted: [Piece],
   session: Session,
   patience: Duration,
-  asks_to_cut_in: Bool,
+  edit cuts_in: Bool,
 ) -> Kit? {
   claim if succeeds and result is some(gear) {
     gear.holds.size == wanted.size
@@ -51,7 +52,7 @@ pub fn claim_gear(
 
   // It cuts in if it was asked to, and otherwise only if it was found to be part of a take.
   claim before kit.try_claim(_, _, _, cuts) {
-    if asks_to_cut_in { cuts } else { not cuts or ancestry.is_inside_take returned true }
+    if old cuts_in { cuts } else { not cuts or ancestry.is_inside_take returned true }
   }
 
   // Apart from its attempts, the only lock that it takes is its seat.
@@ -62,7 +63,7 @@ pub fn claim_gear(
   waiting_note = Note { session, since: Clock.now(), wants: copy wanted }
   place = waiting_note.place()
   var backoff = Backoff.new(), announced = Obstacles {}, listing = Listing.unlisted
-  var cuts_in = asks_to_cut_in, is_retry = false
+  var is_retry = false
   loop {
     blocker = foresee_blocker(folder, wanted, place, cuts_in, is_retry)
       else match make_attempt(folder, wanted, session, cuts_in) {

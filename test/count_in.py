@@ -80,6 +80,34 @@ class CountIn(StudioTest):
         self.assertEqual(ayu.wait(PATIENCE), 0)
         self.assertGreaterEqual(started_at(ayu) - began, 1)
 
+    def test_a_deleted_lock_file_is_reclaimed(self):
+        ayu = self.start("Ayu", "--count-in 2m gong")
+        ayu.says("starting")
+        os.remove("studio/gong.lock")
+        ayu.says("the lock file of gong was deleted; reclaimed it")
+        self.assertEqual(ageless(self.status()), f"gong: {held_by(ayu)}\n")
+
+    def test_a_session_that_loses_a_piece_waits_empty_handed_and_counts_in_again(self):
+        ayu = self.start("Ayu", "--count-in 2s drum gong", STAMP)
+        ayu.says("starting")
+        ayu.pause()  # So that Budi wins the race.
+        os.remove("studio/gong.lock")
+        budi = self.start("Budi", "gong").started()
+        time.sleep(2)
+        ayu.send_signal(signal.SIGCONT)
+        ayu.says("gong is held by Budi")
+        self.assertEqual(self.once("--cut-in", "drum"), (0, "recording\n", ""))
+
+        freed = time.time()
+        self.assertEqual((budi.finish(), ayu.wait(PATIENCE)), (0, 0))
+        self.assertGreaterEqual(started_at(ayu) - freed, 2)
+        self.assertEqual(ageless(ayu.log()).splitlines(), [
+            "gear: got drum, gong; starting in 2s",
+            f"gear: *** LOST gong *** Its lock file vanished, and it's now {held_by(budi)}. The count-in is called off.",
+            f"gear: gong is {held_by(budi)}",
+            "gear: got drum, gong; starting in 2s",
+        ])
+
     def test_no_time_is_no_count_in(self):
         self.assertEqual(self.once("--count-in", "0s", "gong"), (0, "recording\n", ""))
 

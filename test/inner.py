@@ -1,11 +1,12 @@
 #!/usr/bin/env python3
 """A session that a running take started cuts in, and no other does."""
 import os
+import signal
 import subprocess
 import sys
 import unittest
 
-from studio import TAKE, StudioTest, read, wait_for_file, wait_until, write
+from studio import TAKE, StudioTest, is_stopped, read, wait_for_file, wait_until, write
 
 # Tries for the gong once it's told to, and leaves the exit code in a file.
 INNER = """
@@ -63,6 +64,22 @@ class Inner(StudioTest):
         citra = self.start("Citra", "drum", script).started()
         citra.says("drum is held by Citra")
         self.assertEqual(citra.finish(), 0)
+        wait_for_file("recorded")
+
+    def test_and_goes_on_doing_so_if_its_count_in_is_called_off(self):
+        inner = 'setsid "$PROGRAM" run --as Eka --wait 20s --count-in 2s drum gong -- touch recorded'
+        citra = self.start("Citra", "drum", f"{inner} & echo $! > pid; {TAKE}").started()
+        citra.says("drum is held by Citra")
+        self.assertEqual(citra.finish(), 0)
+        citra.says("starting")
+
+        eka = int(read("pid"))
+        os.kill(eka, signal.SIGSTOP)
+        wait_until(lambda: is_stopped(eka), "Eka to be stopped")
+        os.remove("studio/drum.lock")
+        self.gear("run", "drum", "--", "true")
+        os.kill(eka, signal.SIGCONT)
+        citra.says("The count-in is called off")
         wait_for_file("recorded")
 
     def test_a_take_on_another_folder_does_not_count(self):
