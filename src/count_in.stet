@@ -5,7 +5,7 @@ import ./keepers { Keepers }
 import ./kit { Kit }
 import ./locks { LockFolder }
 import ./lookout { Lookout }
-import ./messages { say }
+import ./messages { Messages, Outbox, say }
 import ./notes { Session }
 import ./pieces { Piece }
 import ./waiting
@@ -25,22 +25,37 @@ pub fn get_ready(
     return waiting.claim_gear(folder, wanted, session, left, edit cuts_in)
   }
 
+  var outbox = Outbox.open()
   loop {
     began = Clock.monotonic()
     var gear = try waiting.claim_gear(folder, wanted, session, left, edit cuts_in)
     left -= Clock.monotonic() - began
-    if count(folder, edit gear, length) { return gear }
+    is_ready = with Messages = edit outbox { count(folder, edit gear, length) }
+    if is_ready { return gear }
+
+    // The news of the loss may be slow to be read, so the gear goes back first.
     gear.release()
+    outbox.drain()
   }
 }
 
-// Watches the locks until the time is up. Returns false as soon as a piece is lost.
+// Returns false if a piece is lost.
 fn count(folder: LockFolder, edit gear: Kit, length: Duration) -> Bool {
   say(announcement(gear.holds.map(hold => hold.piece), length))
+
+  // The players' time only begins once the announcement is out.
+  watch(folder, edit gear, 0s) and watch(folder, edit gear, length)
+}
+
+// Watches the locks until the time is up and every message has been written. Returns false as soon
+// as a piece is lost.
+fn watch(folder: LockFolder, edit gear: Kit, length: Duration) -> Bool {
   began = Clock.monotonic()
   lookout = Lookout.new(folder.path)
   var alarms = Alarms.new()
   loop {
+    Messages.flush()
+
     // The time is read first, so that the last check covers all of it, even across a suspension.
     left = length - (Clock.monotonic() - began)
     events = gear.check(folder)
@@ -50,8 +65,9 @@ fn count(folder: LockFolder, edit gear: Kit, length: Duration) -> Bool {
     }
 
     if alarms.has_seen_loss() { return false }
-    if left <= 0s and events.is_empty() { return true }
-    if left > 0s { tasks.limit_waits(left, () => lookout.wait()) }
+    if not events.is_empty() { continue }
+    if left <= 0s and not Messages.has_unsent() { return true }
+    tasks.limit_waits(if left > 0s { left } else { forever }, () => lookout.wait())
   }
 }
 

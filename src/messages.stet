@@ -34,7 +34,7 @@ Direct is Messages {
 }
 
 // Holds messages until it's flushed, and then for as long as standard error is stalled, as by
-// Ctrl-S or a pager, so that a take's locks are still watched meanwhile.
+// Ctrl-S or a pager, so that a session's locks are still watched meanwhile.
 pub type Outbox { stream: net.ConnId?, unsent: List<u8> }
 
 pub fn Outbox.open() -> Outbox {

@@ -1,12 +1,13 @@
 #!/usr/bin/env python3
 """The pause between getting the gear and starting the command."""
+import fcntl
 import os
 import signal
 import subprocess
 import time
 import unittest
 
-from studio import PATIENCE, StudioTest, ageless, held_by, read
+from studio import PATIENCE, StudioTest, ageless, held_by, read, wait_until
 
 # A take that leaves the time at which it started.
 STAMP = "date +%s.%N > $0.stamp"
@@ -107,6 +108,44 @@ class CountIn(StudioTest):
             f"gear: gong is {held_by(budi)}",
             "gear: got drum, gong; starting in 2s",
         ])
+
+    def start_stalled(self, gear):
+        """Starts a session whose standard error is a full pipe, and returns it and that pipe."""
+        reader, writer = os.pipe()
+        os.write(writer, b"\n" * fcntl.fcntl(writer, fcntl.F_GETPIPE_SZ))
+        ayu = self.start("Ayu", gear, STAMP, stderr=writer)
+        os.close(writer)
+        wait_until(lambda: "gong: held by Ayu" in self.status(), "Ayu to get the gong")
+        return ayu, self.enterContext(open(reader))
+
+    def test_while_nobody_reads_the_announcement_the_locks_are_watched_and_the_time_has_not_begun(self):
+        ayu, messages = self.start_stalled("--count-in 1s gong")
+        os.remove("studio/gong.lock")
+        wait_until(lambda: "gong: held by Ayu" in self.status(), "the gong to be reclaimed")
+        time.sleep(1)
+        unblocked = time.time()
+        self.assertEqual(
+            messages.read().lstrip(),
+            "gear: got gong; starting in 1s\ngear: the lock file of gong was deleted; reclaimed it\n",
+        )
+        self.assertEqual(ayu.wait(PATIENCE), 0)
+        self.assertGreaterEqual(started_at(ayu) - unblocked, 1)
+
+    def test_after_a_loss_the_rest_is_put_back_though_nobody_reads_the_messages(self):
+        ayu, messages = self.start_stalled("--count-in 1s drum gong")
+        os.symlink("nowhere", "link")
+        os.rename("link", "studio/gong.lock")
+        wait_until(lambda: "drum: free" in self.status(), "the drum to be put back")
+        self.assertIn("*** LOST gong ***", messages.read())
+        self.assertEqual(ayu.wait(PATIENCE), 74)
+        self.assertFalse(os.path.exists("Ayu.stamp"))
+
+    def test_it_goes_on_if_the_reader_of_the_messages_has_gone(self):
+        began = time.time()
+        ayu, messages = self.start_stalled("--count-in 300ms gong")
+        messages.close()
+        self.assertEqual(ayu.wait(PATIENCE), 0)
+        self.assertGreaterEqual(started_at(ayu) - began, 0.3)
 
     def test_no_time_is_no_count_in(self):
         self.assertEqual(self.once("--count-in", "0s", "gong"), (0, "recording\n", ""))

@@ -268,6 +268,32 @@ class Terminal(StudioTest):
         os.remove("Ayu.started")
         wait_for_file("finished")
 
+    def test_a_count_in_keeps_its_gear_at_ctrl_z_and_frees_it_at_ctrl_c(self):
+        self.type('"$GEAR" run --count-in 2m gong -- touch recorded\n')
+        self.shows("starting in 120s")
+        self.type("\x1a")
+        self.shows("Stopped")
+        self.assertIn("gong: held", self.status())
+
+        os.remove("studio/gong.lock")
+        self.type("fg\n")
+        self.shows("reclaimed it")
+        self.type("\x03")
+        wait_until(lambda: self.status() == "gong: free\n", "the gong to be released")
+        self.type("echo code$?\n")
+        self.shows("code130")
+        self.assertFalse(os.path.exists("recorded"))
+
+    def test_a_background_count_in_under_stty_tostop_is_stopped_until_it_can_be_announced(self):
+        self.type('stty tostop; "$GEAR" run --count-in 100ms gong -- "$PYTHON" recorder.py &\n')
+        self.shows("Stopped")
+        self.assertFalse(os.path.exists("pids"))
+        self.type("fg; echo code$?\n")
+        self.shows("starting in 1s")
+        self.type("one\nstop\n")
+        self.hears(["one"])
+        self.shows("code0")
+
     def test_a_script_gets_the_terminal_back_after_its_take(self):
         write("script", '"$GEAR" run gong -- touch recorded; read title; echo "title is $title"')
         self.type("sh script\n")
