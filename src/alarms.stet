@@ -21,7 +21,27 @@ pub spec fn has_announced_loss(piece: Piece) -> Bool {
 }
 
 // `sequel` says what follows from a loss.
-pub fn Alarms.report(edit self, event: Event, edit keepers: Keepers, sequel: Str) {
+pub fn Alarms.report_all(edit self, events: [Event], sequel: Str) {
+  claim every event in events {
+    if event is :lost(piece, _) { has_announced_loss(piece) }
+  }
+
+  claim @has_seen_loss()
+    == ((old self).has_seen_loss() or any event in events { event is :lost(_, _) })
+
+  var keepers = Keepers.new()
+  for at, event in events {
+    invariant @has_seen_loss()
+      == ((old self).has_seen_loss() or any done in events[..at] { done is :lost(_, _) })
+    invariant every done in events[..at] {
+      if done is :lost(piece, _) { has_announced_loss(piece) }
+    }
+
+    @report(event, edit keepers, sequel)
+  }
+}
+
+fn Alarms.report(edit self, event: Event, edit keepers: Keepers, sequel: Str) {
   claim if event is :lost(piece, _) { has_announced_loss(piece) }
   claim @has_seen_loss() == ((old self).has_seen_loss() or event is :lost(_, _))
 

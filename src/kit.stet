@@ -172,6 +172,7 @@ pub fn Kit.release(take self) {
 pub fn Kit.check(edit self, folder: LockFolder) -> List<Event> {
   // Every piece is left secure or lost, and none becomes lost without a report.
   claim @holds.size == (old @holds).size
+  claim every at in 0..@holds.size { @holds[at].piece == (old @holds)[at].piece }
   claim every hold in @holds { hold.standing is :secure | :lost }
   claim every at in 0..@holds.size {
     if @holds[at].standing is :lost and (old @holds)[at].standing is not :lost {
@@ -212,6 +213,12 @@ pub spec fn has_found_loss() -> Bool {
   any Kit.check returned events {
     any event in events { event is :lost(_, _) }
   }
+}
+
+pub fn Kit.pieces(self) -> List<Piece> { @holds.map(hold => hold.piece) }
+
+pub spec fn Kit.is_secure(self) -> Bool {
+  every hold in @holds { hold.standing is :secure }
 }
 
 pub fn Kit.lost_pieces(self) -> List<Piece> {

@@ -69,6 +69,18 @@ claim before recording.start(_, gear, _) {
   }
 }
 
+// If the command line asks for a count-in, one of that length has run since the gear was claimed.
+claim before recording.start(_, _, _) {
+  any cli.read<Options>(_, _, _, _, _) returned options {
+    options.action is :run(_, asked)
+      and if asked.count_in is some(length) and length > 0s {
+        after kit.try_claim returned _ {
+          last count_in.count(_, _, counted) returned true and counted == length
+        }
+      }
+  }
+}
+
 // No signal is sent but those that are passed on, and the one by which gear suspends itself.
 claim never uses ProcessControl.signal except [
   recording.Recording.send,
@@ -175,8 +187,13 @@ fn show_status(path: Path) -> u8 {
 }
 
 fn main() -> u8 {
-  // A loss never ends in success.
-  claim if succeeds and kit.has_found_loss() { result != 0 }
+  // A loss during a take never ends in success. One during a count-in is made good before the
+  // start.
+  claim if succeeds and result == 0 {
+    after count_in.get_ready returned _ { not kit.has_found_loss() }
+  }
+
+  claim if succeeds and kit.has_found_loss() and count_in.count never called { result != 0 }
 
   // A take gives its command's own code, except that a success becomes 76 after a loss.
   claim if succeeds {

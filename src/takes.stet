@@ -6,7 +6,6 @@ import unix
 import ./alarms { Alarms }
 import ./escrow { SocketPair }
 import ./jobs
-import ./keepers { Keepers }
 import ./kit { Kit }
 import ./locks { LockFolder }
 import ./lookout { Lookout }
@@ -233,19 +232,7 @@ fn Take.check_locks(edit self, folder: LockFolder, edit gear: Kit) {
 
   events = gear.check(folder)
   @command.share_locks(gear, events)
-  var keepers = Keepers.new()
-  for at, event in events {
-    invariant @alarms.has_seen_loss()
-      == ((old @alarms).has_seen_loss() or any done in events[..at] { done is :lost(_, _) })
-    invariant after Kit.check returned _ {
-      every done in events[..at] {
-        if done is :lost(piece, _) { alarms.has_announced_loss(piece) }
-      }
-    }
-
-    @alarms.report(event, edit keepers, "The take goes on.")
-  }
-
+  @alarms.report_all(events, "The take goes on.")
   @alarms.remind(gear)
   @command.flush_messages()
 }

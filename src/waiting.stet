@@ -36,6 +36,8 @@ pub fn claim_gear(
       and every at in 0..wanted.size { gear.holds[at].piece == wanted[at] }
   }
 
+  claim if succeeds and result is some(gear) { gear.is_secure() }
+
   // It only waits while no attempt has kept anything.
   claim before pause(_) {
     every make_attempt returned attempt { attempt is :blocked(_) }
@@ -55,6 +57,8 @@ pub fn claim_gear(
     if old cuts_in { cuts } else { not cuts or ancestry.is_inside_take returned true }
   }
 
+  claim if old cuts_in { cuts_in } else { not cuts_in or ancestry.is_inside_take returned true }
+
   // Apart from its attempts, the only lock that it takes is its seat.
   claim never uses LockFolder.try_lock except [kit.try_claim, seats.sit]
   claim never uses kit.try_claim except [make_attempt]
@@ -65,6 +69,8 @@ pub fn claim_gear(
   var backoff = Backoff.new(), announced = Obstacles {}, listing = Listing.unlisted
   var is_retry = false
   loop {
+    invariant Backoff.next_ms.calls.size == pause.calls.size
+
     blocker = foresee_blocker(folder, wanted, place, cuts_in, is_retry)
       else match make_attempt(folder, wanted, session, cuts_in) {
         :claimed(gear) => return gear
