@@ -71,9 +71,7 @@ spec fn has_checked_after(length: Duration) -> Bool {
 fn count(folder: LockFolder, edit gear: Kit, length: Duration) -> Bool {
   proved require gear.is_secure()
   claim gear.pieces() == (old gear).pieces()
-  claim if result { gear.is_secure() }
-
-  claim if result { has_checked_after(length) }
+  claim if result { gear.is_secure() and has_checked_after(length) }
 
   // The time is only counted once the announcement has been written.
   claim before watch(_, _, time) {
@@ -82,7 +80,7 @@ fn count(folder: LockFolder, edit gear: Kit, length: Duration) -> Bool {
 
   say(announcement(gear.pieces(), length))
 
-  // The players' time only begins once the announcement is out.
+  // The first watch only lasts until the announcement is out.
   watch(folder, edit gear, 0s) and watch(folder, edit gear, length)
 }
 

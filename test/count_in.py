@@ -147,6 +147,11 @@ class CountIn(StudioTest):
         self.assertEqual(ayu.wait(PATIENCE), 0)
         self.assertGreaterEqual(started_at(ayu) - began, 0.3)
 
+    def test_hundreds_of_pieces_are_counted_in(self):
+        gear = [f"p{number:03}" for number in range(400)]
+        announcement = f"gear: got {', '.join(gear)}; starting in 1s\n"
+        self.assertEqual(self.once("--count-in", "300ms", *reversed(gear)), (0, "recording\n", announcement))
+
     def test_no_time_is_no_count_in(self):
         self.assertEqual(self.once("--count-in", "0s", "gong"), (0, "recording\n", ""))
 
