@@ -61,6 +61,22 @@ folder, always cuts in.
   that much. If two are more than about a second apart, they may take each other's waiters for
   suspended, and not give way to them. Setting a clock back puts new sessions ahead in the same way.
 
+## Counting in
+
+**`gear run --count-in 10s`** gives the players time to sit down. It takes the same durations as
+`--wait`, and `0s` is the same as leaving it out. Once the session has its gear it says so, with the
+time rounded up to whole seconds, and lets that time pass before it runs the command:
+
+    gear: got gong, recorder; starting in 10s
+
+- The session holds its gear meanwhile, and isn't a waiter. The time doesn't count against `--wait`.
+- Ctrl-C, SIGTERM or SIGHUP ends the session and frees the gear, and the command isn't run. Under
+  `nohup`, SIGHUP is ignored.
+- Ctrl-Z keeps the gear, and the time runs on. The locks are checked again before the start.
+- A lock file that's deleted or replaced is reclaimed, as during a take. **If a piece is lost, the
+  count-in is called off.** The session says `*** LOST gong ***`, puts back the rest, and waits in
+  its old place for what's left of `--wait`. Then it counts in from the beginning.
+
 ## During a take
 
 - If a lock file is deleted or replaced, `gear` locks the new one at once and says so.
@@ -138,6 +154,13 @@ Proved, about turns:
 - Only tested: finding the waiters and the holders, their order, who's suspended, what's part of a
   take, and what's printed. So are races between sessions, since the line is read a file at a time.
 
+Proved, about the count-in:
+- The command only starts once the clock has moved on by the whole count-in since the session last
+  got its gear, and a check after that has found every piece secure.
+- Each loss is announced by name, and the gear is put back before the session waits again.
+- Only tested: the wording, that the time runs from the announcement, that the count-in ever ends,
+  what's left of `--wait`, and signals.
+
 Proved, about the take:
 - A check of the locks leaves each piece either secure or lost. It's secure only if its lock was
   just taken, or its file was just found to be the one that's locked. A lock is only let go once its
@@ -158,9 +181,9 @@ Proved, about the take:
 - A take only ends once its command has, and a search has found nothing left running. If it finds
   a stopped leftover, the take is sent SIGCONT. The search, and which processes count, are only
   tested.
-- A session exits with 0 only if the system said that its command did, and no check found a loss.
-  After a loss it's 76 in place of 0. A command's own failure code is kept, and a signal gives 128
-  plus its number. Ending by that same signal is only tested.
+- A session exits with 0 only if the system said that its command did, and no check during the take
+  found a loss. After such a loss it's 76 in place of 0. A command's own failure code is kept, and a
+  signal gives 128 plus its number. Ending by that same signal is only tested.
 
 The compiler also checks that `gear` never removes or renames a file, starts a program in just one
 place, and only sends a signal to pass one on or to suspend itself. Apart from that, the command
