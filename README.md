@@ -155,11 +155,12 @@ Proved, about turns:
   take, and what's printed. So are races between sessions, since the line is read a file at a time.
 
 Proved, about the count-in:
-- The command only starts once the clock has moved on by the whole count-in since the session last
-  got its gear, and a check after that has found every piece secure.
-- Each loss is announced by name, and the gear is put back before the session waits again.
-- Only tested: the wording, that the time runs from the announcement, that the count-in ever ends,
-  what's left of `--wait`, and signals.
+- The command only starts once the whole count-in has passed since the session last got its gear,
+  and a check after that has found all of its locks in place.
+- If a check finds a piece lost, a LOST message that names it is queued, and the gear is put back
+  before the session waits again.
+- Only tested: that the LOST message is then printed, how soon a loss is found, the "got" line and
+  that the time runs from it, that the count-in ever ends, what's left of `--wait`, and signals.
 
 Proved, about the take:
 - A check of the locks leaves each piece either secure or lost. It's secure only if its lock was
@@ -172,9 +173,10 @@ Proved, about the take:
   the reminders and the closing summary are only tested.
 - Each lock is handed to the code that keeps it if `gear` is killed, before the command starts or in
   the check that takes it. That it's then kept is only tested.
-- Each signal that `gear` catches and reads is sent on, even one that came while it was suspended,
-  and the only one that it adds is SIGCONT. It goes to no process group twice. Which signals it
-  catches is only tested.
+- Until the command ends, each signal that `gear` catches and reads is sent to the command's process
+  group, even one that came while `gear` was suspended. No group is sent it twice, and the only
+  signal that `gear` adds is SIGCONT. Which signals it catches, and that they reach what the command
+  has left running, are only tested.
 - A signal is only sent a second way once it has killed the command. It then goes to no process
   twice, and only to one that was found running in a group that it hadn't been sent to. Finding
   those, and that each of them gets it, are only tested.
