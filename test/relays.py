@@ -1,11 +1,13 @@
 #!/usr/bin/env python3
 """One signal reaches a recorder once, however many sessions it's inside."""
 import os
+import random
+import shutil
 import signal
 import sys
 import unittest
 
-from studio import PATIENCE, StudioTest, read, wait_for_file, wait_until, write
+from studio import PATIENCE, PROGRAM, StudioTest, is_running, read, wait_for_file, wait_until, write
 
 FATAL = ["SIGINT", "SIGTERM", "SIGHUP", "SIGQUIT", "SIGUSR1", "SIGUSR2", "SIGALRM"]
 
@@ -18,12 +20,57 @@ open(name + ".started", "w").close()
 count = 0
 while signal.sigtimedwait(kinds, 0.5 if count else {PATIENCE / 2}):
     count += 1
+    open(name + ".heard", "w").close()
 with open(name + ".new", "w") as file:
     print(count, file=file)
 os.rename(name + ".new", name + ".count")
 """
 
 RECORD = f"'{sys.executable}' recorder.py"
+
+# Takes each of the steps that it's given, and then becomes a recorder. A parent that it leaves behind
+# is like a script: any of the signals kills it, and it passes nothing on.
+NEST = f"""
+import os, signal, sys, time
+signal.signal(signal.SIGINT, signal.SIG_DFL)
+name, *steps = sys.argv[1:]
+
+def record(name):
+    os.execl(sys.executable, sys.executable, "recorder.py", name)
+
+while steps:
+    step = steps.pop(0)
+    here = f"{{name}}-{{len(steps)}}"
+    if step in ["script", "group", "orphan"]:
+        if os.fork():
+            time.sleep({PATIENCE / 2})
+            os._exit(0)
+        if step == "orphan" and os.fork():
+            os._exit(0)
+        if step != "script":
+            os.setpgrp()
+    elif step == "second-recorder":
+        if not os.fork():
+            os.setpgrp()
+            record(here)
+        while not os.path.exists(here + ".started"):
+            time.sleep(0.01)
+    elif step == "closing":
+        os.closerange(3, 1024)
+    else:
+        program, folder = step.split(":")
+        os.execl(program, program, "--dir", folder, "run", here, "--", sys.executable, "nest.py", name, *steps)
+record(name)
+"""
+
+
+def draw_steps(chooser):
+    steps = []
+    for _ in range(chooser.randint(1, 3)):
+        if start := chooser.choice([None, "script", "group", "orphan"]):
+            steps += [start, *chooser.sample(["second-recorder", "closing"], chooser.randint(0, 2))]
+        steps.append(f"{chooser.choice(['./gear', './renamed'])}:{chooser.choice(['studio', 'annex'])}")
+    return steps + chooser.sample(["script", "group", "orphan"], chooser.randint(0, 2))
 
 
 class Relays(StudioTest):
@@ -65,6 +112,52 @@ class Relays(StudioTest):
         wait_until(lambda: "recorder: held by what" in self.status(), "the inner session to be killed")
         self.assertEqual(self.assert_heard_once(ayu, "SIGTERM", ["take"]), -signal.SIGTERM)
         self.assertEqual(self.status(), "gong: free\nrecorder: free\n")
+
+    def test_every_recorder_hears_any_signal_once_however_the_sessions_are_nested(self):
+        write("nest.py", NEST)
+        os.symlink(PROGRAM, "gear")
+        shutil.copy(PROGRAM, "renamed")
+        chooser = random.Random(1)
+        for at, kind in enumerate(FATAL * 3):
+            name, steps = f"take{at}", draw_steps(chooser)
+            names = [name] + [f"{name}-{left}" for left, step in enumerate(reversed(steps)) if step == "second-recorder"]
+            with self.subTest(kind, steps=steps):
+                ayu = self.start_take(f"exec '{sys.executable}' nest.py {name} {' '.join(steps)}", kind, names)
+                self.assert_heard_once(ayu, kind, names)
+
+    def test_so_it_does_a_signal_that_ends_nothing(self):
+        for kind in ["SIGWINCH", "SIGCONT", "SIGTSTP"]:
+            script = f'exec "$PROGRAM" run mic -- "$PROGRAM" run recorder -- {RECORD} {kind}'
+            self.assertEqual(self.assert_heard_once(self.start_take(script, kind, [kind]), kind, [kind]), 0)
+
+    def test_an_inner_script_that_passes_the_signal_on_is_left_to_do_so(self):
+        write("inner", f"set -m; trap 'sleep 0.2; kill $!' TERM; {RECORD} take & wait; wait")
+        ayu = self.start_take('"$PROGRAM" run recorder -- bash inner; echo done', "SIGTERM", ["take"])
+        self.assert_heard_once(ayu, "SIGTERM", ["take"])
+
+    def test_an_inner_session_that_has_lost_all_of_its_gear(self):
+        script = f"""trap 'sleep 0.2; trap - TERM; kill $$' TERM; "$PROGRAM" run mic -- {RECORD} take & wait"""
+        ayu = self.start_take(script, "SIGTERM", ["take"])
+        os.symlink("nowhere", "link")
+        os.rename("link", "studio/mic.lock")
+        ayu.says("LOST mic")
+        self.assert_heard_once(ayu, "SIGTERM", ["take"])
+
+    def test_an_inner_session_that_is_killed_while_the_outer_script_tidies_up(self):
+        # In a group of its own the inner session misses the signal. Otherwise it has passed it on.
+        write("inner", f"echo $PPID > pid; {RECORD} $1; echo done")
+        for name, groups in [("missed", "set -m"), ("reached", "set +m")]:
+            tidy = f"sleep 0.1; : > {name}.tidying; while [ -e {name}.tidying ]; do sleep 0.02; done; trap - TERM; kill $$"
+            write("outer", f"""{groups}; trap '{tidy}' TERM; "$PROGRAM" run mic -- sh inner {name} & wait""")
+            ayu = self.start_take("exec bash outer", "SIGTERM", [name])
+            ayu.terminate()
+            wait_for_file(f"{name}.tidying")
+            if name == "reached":
+                wait_for_file(f"{name}.heard")
+            os.kill(int(read("pid")), signal.SIGKILL)
+            wait_until(lambda: not is_running(int(read("pid"))), "the inner session to end")
+            os.remove(f"{name}.tidying")
+            self.assertEqual((ayu.wait(PATIENCE), read(f"{name}.count")), (-signal.SIGTERM, "1\n"))
 
 
 unittest.main()
