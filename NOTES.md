@@ -1,11 +1,10 @@
 # Notes
 
 ## Open questions
-- **What should a session do if it loses a piece during its count-in?** Rule 1 says that it can't
-  start. Today it says so, puts back the rest, waits again in its old place for what's left of
-  `--wait`, and then counts in from the beginning. It could give up at once instead.
-- **Should Ctrl-Z pause a count-in?** Today the session keeps its gear and the time runs on, so an
-  `fg` after the time is up starts the command as soon as the locks have been checked.
+- **Should a signal go past an inner session whose script survives it?** Say that script traps
+  SIGTERM and has its recorder in a group of its own. Today the recorder gets just what the script
+  sends it, as under one session, even if the signal kills the outer command. A copy from the outer
+  session would be a second one whenever the script does pass it on.
 
 ## Rules that must always hold
 1. My recording never starts without all of its gear.
@@ -20,7 +19,8 @@
    take. The signal then isn't passed on.
 9. A killed session is never shown as if it were alive, nor a live one as killed.
 10. Gear stays locked while a killed session's recorder runs on.
-11. `gear` never sends one signal of mine to the same process twice.
+11. `gear` never sends one signal of mine to the same process twice. It reaches my recorder once,
+    however many sessions that's inside.
 12. While it's my turn, no later session gets any of my gear, unless it cuts in.
 13. Waiters never just wait for each other, and a dead or suspended one holds nobody up for long.
 14. My command never starts before my count-in has run its full length.
@@ -71,6 +71,9 @@
   Nor is its orphan, unless that's in a process group that none of `gear`'s children began in.
 - A process that starts after a signal has come, such as a trap's, isn't sent it when the command
   dies. Nor is one that leaves the command's group in the instant that the signal is passed on.
+- An inner session's take is left to it, even while it's stopped or under `nohup`. A session of an
+  earlier release, or in a sandbox with its own /proc, isn't known for one, so its take may get a
+  signal twice.
 - A command that catches a signal and later ends by it was killed by it, however much later.
 - If a command survives one signal and is killed by the next, only that one goes to what it missed.
 - A process that the command leaves behind is continued if it's stopped, since no shell knows of it.

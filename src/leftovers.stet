@@ -5,16 +5,18 @@ import exec
 import unix
 import ./messages { say }
 import ./processes { ProcessStat }
+import ./relays { Relay }
 
 // `group` is none if the system hides it, as it may for a process under sudo.
 pub data Leftover { pid: Int, group: Int?, is_stopped: Bool }
 
-// Any process of the take, whether or not its parent is still there.
-pub data Member { pid: Int, group: Int }
+// Any process of the take, whether or not its parent is still there. If a session inside the take
+// passes signals on to it, `relay_group` is that session's group.
+pub data Member { pid: Int, group: Int, relay_group: Int? }
 
 // `bystanders` has the numbers of the children that gear had before its command, such as the tee
 // that a shell starts for `2> >(tee log)`, and of their groups.
-pub type Orphans { bystanders: Set<Int> }
+pub unique type Orphans { bystanders: Set<Int>, relay: Relay }
 
 // From now on, each orphan below this program becomes its child, so that none is missed. Call it
 // before the command starts.
@@ -23,7 +25,9 @@ pub fn Orphans.adopt() -> Orphans {
     say("can't keep track of processes that the command leaves running: {reason}")
   }
 
-  Orphans { bystanders: numbers_in_use() }
+  orphans = Orphans { bystanders: numbers_in_use(), relay: Relay.open() }
+  orphans.relay.cover_all_but(orphans.bystanders)
+  orphans
 }
 
 // Returns the numbers of the children other than the command, and of their groups.
@@ -40,6 +44,7 @@ pub fn Orphans.reap(edit self) -> Bool {
   // A number may go to a process of the take, but only once its group is empty too.
   if found_any and not @bystanders.is_empty() {
     @bystanders = @bystanders.intersection(numbers_in_use())
+    @relay.cover_all_but(@bystanders)
   }
 
   found_any
@@ -68,9 +73,11 @@ pub fn Orphans.whole_take(self, command: Int) -> List<Member> {
     pids.append(processes.descendants(orphan.pid))
   }
 
+  relayed = relays.inner_takes()
   pids.filter_map(pid => {
     stat = try processes.stat(pid)
-    if @is_outside_take(stat) { none } else { Member { pid, group: stat.group } }
+    if @is_outside_take(stat) { return none }
+    Member { pid, group: stat.group, relay_group: relayed.get(pid) }
   })
 }
 

@@ -5,6 +5,7 @@ import unix { SignalKind }
 import ./leftovers { Member }
 import ./messages { say }
 import ./processes
+import ./relays
 
 type Pid = Int where it > 1
 
@@ -19,8 +20,13 @@ pub fn Missed.new() -> Missed { Missed { by_signal: Map() } }
 // `running` just before. It forgets an earlier signal of that kind, which the command has survived.
 pub fn Missed.remember(edit self, signal: SignalKind, running: [Member], reached: [Int]) {
   // No process is remembered unless it was running then, in a group that wasn't sent the signal.
+  // Nor is one whose own session was sent it.
   claim @by_signal.get(signal) is some(targets) and every pid, _ in targets {
-    any member in running { member.pid == pid and not reached.has(member.group) }
+    any member in running {
+      member.pid == pid
+        and not reached.has(member.group)
+        and every group in reached { member.relay_group != group }
+    }
   }
 
   claim every other: SignalKind {
@@ -30,6 +36,7 @@ pub fn Missed.remember(edit self, signal: SignalKind, running: [Member], reached
   var targets = Targets()
   for member in running {
     if reached.has(member.group) { continue }
+    if member.relay_group is some(group) and reached.has(group) { continue }
 
     // It may have joined one of those groups in time.
     if processes.stat(member.pid) is some(now) and reached.has(now.group) { continue }
@@ -52,14 +59,23 @@ pub fn Missed.send(edit self, signal: SignalKind) {
       and (sent is :cont or sent == signal and ProcessControl.signal_exact(pid, _, _) never called)
   }
 
+  // Nor does it go to one that a live session inside the take is found to answer for.
+  claim before ProcessControl.signal_exact(pid, _, _) {
+    last relays.inner_takes returned relayed and not relayed.has(pid)
+  }
+
   claim every other: SignalKind {
     other == signal or identical(@by_signal.get(other), (old @by_signal).get(other))
   }
 
   targets = @by_signal.swap_remove(signal) else return
 
+  // An inner session that was missed is a target too, and passes it on unless it has been killed.
+  relayed = relays.inner_takes()
+
   // Parents come first, so that a script doesn't go on to its next line.
   for pid, start_time in targets {
+    if relayed.has(pid) { continue }
     stat = processes.stat(pid) else continue
     if stat.session != Process.identity().session { continue }  // It has become a daemon.
     if ProcessControl.signal_exact(pid, start_time, signal) is :failed(reason)

@@ -71,7 +71,7 @@ pub fn ignores_hangups(pid: Int) -> Bool {
   false
 }
 
-// Returns the children of a process, their children and so on.
+// Returns the children of a process, their children and so on, each after its parent.
 pub fn descendants(pid: Int) -> List<Int> {
   var found = List<Int>(), unvisited = children(pid)
   while unvisited.pop() is some(next) {
