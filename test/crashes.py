@@ -4,7 +4,8 @@ import os
 import signal
 import unittest
 
-from studio import PATIENCE, TAKE, StudioTest, ageless, held_by, left_by, read, wait_for_file, wait_until, write
+from studio import (PATIENCE, TAKE, StudioTest, ageless, held_by, is_running, left_by, read, wait_for_file, wait_until,
+                    write)
 
 OUTLIVES_GEAR = "trap 'touch hung-up' HUP; " + TAKE
 
@@ -28,6 +29,21 @@ class Crashes(StudioTest):
         self.wait_for_status(f"gong: {left_by(ayu, recorder)}\n")
         os.kill(recorder, signal.SIGTERM)
         self.wait_for_status("gong: free\n")
+
+    def test_a_recorder_keeps_the_gear_of_three_killed_sessions_that_it_was_inside(self):
+        write("middle", 'echo $PPID > middle.pid; exec "$PROGRAM" run --as Ayu recorder -- sh -c ". ./inner" Ayu')
+        write("inner", f"echo $PPID > inner.pid; nohup {RECORDER}; echo done")
+        ayu, recorder = self.start_recorder('exec "$PROGRAM" run --as Ayu mic -- sh middle')
+        self.addCleanup(lambda: is_running(recorder) and os.kill(recorder, signal.SIGKILL))
+        for pid in [ayu.pid, int(read("middle.pid")), int(read("inner.pid"))]:
+            os.kill(pid, signal.SIGKILL)
+        gear = ["gong", "mic", "recorder"]
+        self.wait_for_status("".join(f"{piece}: {left_by(ayu, recorder)}\n" for piece in gear))
+        budi = self.start("Budi", "--wait 0s gong", "true")
+        self.assertEqual(budi.wait(PATIENCE), 75)
+        self.assertIn(f"gear: gong is {left_by(ayu, recorder)}\n", ageless(budi.log()))
+        os.kill(recorder, signal.SIGTERM)
+        self.assertEqual(self.gear("run", *gear, "--", "true").returncode, 0)
 
     def test_a_waiter_is_told_once_more_when_a_killed_session_leaves_a_daemon(self):
         ayu, daemon = self.start_recorder(f"setsid {RECORDER} & exec sleep 100")
