@@ -18,7 +18,7 @@
 8. If I start my session under `nohup`, a SIGHUP or a closed terminal ends neither my wait nor my
    take. The signal then isn't passed on.
 9. A killed session is never shown as if it were alive, nor a live one as killed.
-10. Gear stays locked while a killed session's recorder runs on.
+10. Gear stays locked while a killed session's recorder runs on, also inside other sessions.
 11. `gear` never sends one signal of mine to the same process twice. It reaches my recorder once,
     however many sessions that's inside.
 12. While it's my turn, no later session gets any of my gear, unless it cuts in.
@@ -91,3 +91,6 @@
 - The command inherits descriptor 47, which keeps its gear locked if `gear` is killed. A program
   that closes it, as sudo does, gives that up. After a few hundred reclaims or losses in one take,
   new locks aren't covered by it, and `gear` says so.
+- Inside other sessions, the command inherits theirs too, as 46, 45 and so on down to 10. That takes
+  Linux 5.14. A killed session that's more than 38 out from the recorder keeps its gear, but doesn't
+  show that pid.

@@ -42,5 +42,5 @@ fn is_below(session: Session, lineage: Map<Int, ProcessStat>) -> Bool {
 
 // The escrow is inherited, so it marks a take whose gear has been killed, or is outside a sandbox.
 fn has_escrow(pid: Int, session: Session) -> Bool {
-  session.escrow is some(escrow) and processes.sockets(pid).any(socket => escrow.has(socket))
+  session.escrow is some(escrow) and processes.socket_inodes(pid).any(socket => escrow.has(socket))
 }

@@ -13,6 +13,8 @@ pub fn Keepers.find(edit self, session: Session) -> List<Int> {
   if session.host != processes.host_name() { return [] }
   escrow = session.escrow else return []
   @by_escrow.get_or_insert_by(escrow, () => {
-    processes.all().filter(pid => processes.sockets(pid).any(socket => escrow.has(socket))).sorted()
+    processes.all()
+      .filter(pid => processes.socket_inodes(pid).any(socket => escrow.has(socket)))
+      .sorted()
   })
 }

@@ -18,16 +18,21 @@ pub fn host_name() -> Text {
 // Returns every process that can be seen.
 pub fn all() -> List<Int> { numbers_in("/proc") }
 
-// Returns the inodes of the Unix sockets that a process has open, unless it's another user's.
-pub fn sockets(pid: Int) -> List<Int> {
+// A Unix socket. It `holds_files` if descriptors have been sent to it and not read.
+pub data Socket { descriptor: Int, inode: Int, holds_files: Bool }
+
+pub fn socket_inodes(pid: Int) -> List<Int> { sockets(pid).map(socket => socket.inode) }
+
+// Returns the sockets that a process has open, unless it's another user's.
+pub fn sockets(pid: Int) -> List<Socket> {
   // The threads share their descriptors, but one that has ended lists none.
   for thread in numbers_in("/proc/{pid}/task") {
     // The runtime won't read the links in fd/.
     folder: Path = "/proc/{pid}/task/{thread}/fdinfo"
     descriptors = numbers_in(folder)
     if descriptors.is_empty() { continue }
-    return descriptors.filter_map(number => parse_socket(io.read("{folder}/{number}")) catch _ {
-      none
+    return descriptors.filter_map(number => {
+      parse_socket(number, io.read("{folder}/{number}")) catch _ { none }
     })
   }
 
@@ -35,9 +40,9 @@ pub fn sockets(pid: Int) -> List<Int> {
 }
 
 // Only a Unix socket has scm_fds. Another kind of file may have the same inode number.
-fn parse_socket(info: [u8]) -> Int? {
-  if field(info, "scm_fds:") is none { return none }
-  field(info, "ino:")?.to_int()
+fn parse_socket(descriptor: Int, info: [u8]) -> Socket? {
+  unread = try field(info, "scm_fds:")
+  Socket { descriptor, inode: try field(info, "ino:")?.to_int(), holds_files: unread != "0" }
 }
 
 // Returns the rest of the line that begins with `label`.
@@ -123,8 +128,10 @@ fn parse_stat(line: [u8]) -> ProcessStat? {
   }
 }
 
-expect parse_socket("pos:\t0\nflags:\t02\nmnt_id:\t10\nino:\t1899\nscm_fds: 1\n") == 1899
-expect parse_socket("pos:\t0\nflags:\t02\nmnt_id:\t20\nino:\t1899\n") is none
+expect parse_socket(47, "pos:\t0\nflags:\t02\nmnt_id:\t10\nino:\t1899\nscm_fds: 1\n")
+  == Socket { descriptor: 47, inode: 1899, holds_files: true }
+
+expect parse_socket(47, "pos:\t0\nflags:\t02\nmnt_id:\t20\nino:\t1899\n") is none
 
 expect parse_stat("77 (a) R 1 2 (b) S 40 41 42 0 -1")
   == ProcessStat { is_stopped: false, stopped_by: none, parent: 40, group: 41, session: 42 }

@@ -12,10 +12,6 @@ import ./messages { Messages, say }
 import ./missed { Missed }
 import ./processes
 
-// This is clear of the numbers that shells and scripts choose, and under even a tight ulimit. The
-// runtime closes the descriptors between the standard streams and this one for the command.
-const escrow_descriptor = 47
-
 pub type Ending = exited(u8) | killed(unix.SignalNumber)
 
 // Dropping one kills its command.
@@ -67,6 +63,8 @@ pub fn start(line: CommandLine, gear: Kit, edit pair: SocketPair) -> Recording {
   (opened, receiver) = Escrow.open(edit pair)
   var deposits = opened
   deposits.deposit(gear.file_ids(_ => true))
+  var ends = deposits.hand_on(pair)
+  if receiver is some(socket) { ends.push(socket.id()) }
 
   options = exec.Start {
     input: :inherit,
@@ -78,8 +76,8 @@ pub fn start(line: CommandLine, gear: Kit, edit pair: SocketPair) -> Recording {
     // If gear is killed, nobody is watching the locks. This lets a recorder close its file and
     // stop.
     parent_death_signal: :hup,
-    extra_fds: if receiver is some(socket) { [socket.id()] } else { [] },
-    first_extra_fd: escrow_descriptor,
+    first_extra_fd: escrow.last_descriptor + 1 - ends.size,
+    extra_fds: ends,
   }
 
   orphans = Orphans.adopt()
