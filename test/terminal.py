@@ -7,9 +7,10 @@ import pty
 import select
 import signal
 import sys
+import time
 import unittest
 
-from studio import PROGRAM, TAKE, StudioTest, is_stopped, read, wait_for_file, wait_until, write
+from studio import PROGRAM, TAKE, StudioTest, is_running, is_stopped, read, wait_for_file, wait_until, write
 
 # Logs each line that's typed and each Ctrl-C, until it reads "stop".
 RECORDER = """
@@ -51,6 +52,9 @@ WRAPPERS = [
 ]
 
 OUTPUTS = ["", "> take.wav", "| cat"]
+
+STRANDED = ("gear: the command is stopped until it gets the terminal, and no shell can resume it; "
+            "end this session (pid {}) to free the gear\n")
 
 
 class Terminal(StudioTest):
@@ -185,6 +189,40 @@ class Terminal(StudioTest):
         self.type("one\nstop\n")
         self.shows("code0")
         self.hears(["one"])
+
+    def start_asking(self, launch, ask="cat /dev/tty"):
+        """Types a line whose take asks for the terminal once the shell has it back. Returns gear's ID."""
+        write("log")
+        write("ask", f"echo $PPID > pid; {TAKE}; {ask}")
+        self.screen = b""
+        self.type(launch.format('"$GEAR" run gong -- sh ask 2>> log') + "\necho back$?\n")
+        wait_for_file("ask.started")
+        self.shows("back0")
+        gear = int(read("pid"))
+        self.addCleanup(lambda: is_running(gear) and os.kill(gear, signal.SIGKILL))
+        os.remove("ask.started")
+        return gear
+
+    def assert_says_it_is_stranded(self, gear):
+        """It has to say so promptly and once, keep its gear and watch its locks."""
+        began = time.monotonic()
+        wait_until(lambda: read("log"), "gear to say something")
+        self.assertLess(time.monotonic() - began, 2)
+        for count in [1, 2]:
+            os.remove("studio/gong.lock")
+            wait_until(lambda: read("log").count("reclaimed") == count, "the gong to be reclaimed")
+        reclaimed = "gear: the lock file of gong was deleted; reclaimed it\n"
+        self.assertEqual(read("log"), STRANDED.format(gear) + reclaimed * 2)
+        self.assertIn("gong: held by", self.status())
+
+    def assert_ends(self, gear):
+        wait_until(lambda: not is_running(gear) and "held" not in self.status(), "the session to end")
+
+    def test_a_detached_take_that_wants_the_keyboard_says_so_and_ends_at_sigterm(self):
+        gear = self.start_asking("({} &)")
+        self.assert_says_it_is_stranded(gear)
+        os.kill(gear, signal.SIGTERM)
+        self.assert_ends(gear)
 
     def test_a_recorder_under_timeout_gets_the_keyboard_though_its_output_is_a_file(self):
         self.record("> take.wav; echo code$?", "timeout 100")
