@@ -53,6 +53,29 @@ WRAPPERS = [
 
 OUTPUTS = ["", "> take.wav", "| cat"]
 
+# Ways to start a session so that it's none of the shell's jobs.
+DETACHED = [
+    "({} &)",
+    "(nohup {} > /dev/null &)",
+    "sh -c '{} &'",
+    "(sh -c '{}; exit' &)",
+    "(timeout 100 {} &)",
+    "(sh -c 'timeout 100 {}; exit' &)",  # The system would let these two stop themselves.
+    '("$GEAR" run desk -- {} &)',
+]
+
+# Ways to start one that fg can bring back.
+JOBS = [
+    "{} &",
+    "({}; exit) &",
+    "({} &) | cat &",  # Its parent has gone, but the job hasn't.
+    "timeout 100 {} &",
+    '"$GEAR" run desk -- {} &',
+]
+
+# Ways to ask for the terminal: to read it, to set its modes, and under a wrapper that isn't stopped.
+ASKS = ["head -n 1 /dev/tty", "stty sane < /dev/tty", "exec timeout 100 head -n 1 /dev/tty"]
+
 STRANDED = ("gear: the command is stopped until it gets the terminal, and no shell can resume it; "
             "end this session (pid {}) to free the gear\n")
 
@@ -223,6 +246,41 @@ class Terminal(StudioTest):
         self.assert_says_it_is_stranded(gear)
         os.kill(gear, signal.SIGTERM)
         self.assert_ends(gear)
+
+    def test_so_it_does_however_it_was_detached_and_however_it_asks(self):
+        for launch, ask in itertools.product(DETACHED, ASKS):
+            print(f"trying {launch=} {ask=}")
+            gear = self.start_asking(launch, ask)
+            self.assert_says_it_is_stranded(gear)
+            os.kill(gear, signal.SIGTERM)
+            self.assert_ends(gear)
+
+    def test_so_it_does_if_it_was_detached_from_a_shell_that_is_a_take_itself(self):
+        self.type('"$GEAR" --dir . run desk -- bash --norc -i\n')
+        self.assert_says_it_is_stranded(self.start_asking("({} &)"))
+
+    def test_any_job_that_asks_is_suspended_without_a_word_until_fg(self):
+        for shell in [":", "bash --norc -i -b", '"$GEAR" --dir . run desk -- bash --norc -i -b']:
+            self.type(f"{shell}\n")
+            for launch in JOBS:
+                print(f"trying {shell=} {launch=}")
+                gear = self.start_asking(launch, "read line < /dev/tty")
+                wait_until(lambda: is_stopped(gear), "gear to be suspended")
+                self.shows("Stopped")
+                self.type("fg; echo code$?\nLadrang\n")
+                self.shows("code0")
+                self.assert_ends(gear)
+                self.assertEqual(read("log"), "")
+
+    def test_a_stranded_take_still_hears_any_signal_and_ends_with_its_terminal(self):
+        gear = self.start_asking("({} &)", "trap ': > hit' USR1; read line < /dev/tty; cat /dev/tty 2>&-")
+        self.assert_says_it_is_stranded(gear)
+        os.kill(gear, signal.SIGUSR1)
+        wait_for_file("hit")
+        time.sleep(0.5)  # It asks again meanwhile.
+        self.hang_up()
+        self.assert_ends(gear)
+        self.assertEqual(read("log").count("no shell"), 1)
 
     def test_a_recorder_under_timeout_gets_the_keyboard_though_its_output_is_a_file(self):
         self.record("> take.wav; echo code$?", "timeout 100")
