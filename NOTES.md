@@ -83,6 +83,11 @@
   which signal stopped the recorder. It may not for another user's process, or on an old kernel.
 - During a take under `stty tostop`, `gear` borrows the terminal for an instant to print. In the
   background, or while a leftover has the terminal, it keeps watching and prints once it can.
+- A take that no shell can resume says so once, however often it asks for the terminal. Inside other
+  sessions, the one whose command asked says it. The command is continued at each signal that's
+  passed on, and when the terminal goes.
+- Under `stty tostop` that line isn't printed, unless standard error is redirected. Nor is it for a
+  job that was disowned, which can't be told from any other, and so is suspended.
 - Under `nohup`, the command is started by way of the `nohup` on PATH. If there's none, or SIGHUP
   was ignored in some other way and a standard stream is still a terminal, only `gear` ignores
   SIGHUP.

@@ -4,6 +4,8 @@ import exec
 import net
 import tasks
 import unix
+import ./processes
+import ./relays
 
 // Which process group the terminal takes input for. It's `nobody` if there's no terminal.
 pub type Foreground = gear | command | other | nobody
@@ -56,6 +58,31 @@ pub fn is_interactive() -> Bool {
 
 pub fn has_terminal_stream() -> Bool {
   Terminal.is_terminal(:input) or Terminal.is_terminal(:output) or Terminal.is_terminal(:error)
+}
+
+// Whether a shell might resume gear's job. One hears of a stop from its own children in the job, so
+// there has to be a chain of parents from there to the group that the terminal began with.
+pub fn may_have_shell() -> Bool {
+  own = Process.identity()
+  everyone = processes.all().filter_map(pid => (pid, try processes.stat(pid)))
+  var unvisited: List<Int> = [Process.pid()], seen = Set<Int>()
+  while unvisited.pop() is some(next) {
+    // A process that's hidden may be a shell, unless it's init.
+    stat = processes.stat(next) else if next == 1 { continue } else { return true }
+    if stat.session != own.session or seen.has(stat.group) { continue }
+    if stat.group == own.session and stat.group != own.process_group { return true }
+    seen.add(stat.group)
+    for (pid, member) in everyone {
+      if member.group != stat.group { continue }
+
+      // An outer session stands in for a shell to its command, but not to an orphan.
+      if pid == member.group or not relays.covers(member.parent, member.group) {
+        unvisited.push(member.parent)
+      }
+    }
+  }
+
+  false
 }
 
 // Stops gear's own job until the shell continues it. SIGTSTP mustn't be caught meanwhile. Unlike

@@ -14,7 +14,8 @@ import ./processes
 
 pub type Ending = exited(u8) | killed(unix.SignalNumber)
 
-// Dropping one kills its command.
+// Dropping one kills its command. It `is_stranded` while the command is stopped for the terminal,
+// with no shell to resume it.
 pub unique type Recording {
   child: exec.Child,
   group: Int,
@@ -23,7 +24,9 @@ pub unique type Recording {
   missed: Missed,
   tty: Tty,
   stopped_by: unix.SignalKind? = none,
+  is_stranded: Bool = false,
   pub readonly ending: Ending? = none,
+  has_announced_stranding: Bool = false,
   has_announced_leftovers: Bool = false,
 }
 
@@ -170,12 +173,31 @@ pub fn Recording.handle_stop(edit self) -> Bool {
       @resume()
       false
     }
+    :suspend if signal is :ttin | :ttou and (@is_stranded or not jobs.may_have_shell()) => {
+      @strand(signal)
+      false
+    }
     :suspend => {
       @take_terminal_back()
       true
     }
-    :keep_watching => false
+    :keep_watching => {
+      // The terminal has gone, which the command can only find out by asking again.
+      if @is_stranded { @resume() }
+      false
+    }
   }
+}
+
+fn Recording.strand(edit self, signal: unix.SignalKind) {
+  @stopped_by = signal
+  @is_stranded = true
+
+  // A line that's held back would be untrue by the time that it could be printed.
+  if @has_announced_stranding or @tty.stops_background_writer() { return }
+  problem = "the command is stopped until it gets the terminal, and no shell can resume it"
+  say("{problem}; end this session (pid {Process.pid()}) to free the gear")
+  @has_announced_stranding = true
 }
 
 // Returns the signal by which the terminal has stopped a process in the command's group. Only the
@@ -215,8 +237,9 @@ pub fn Recording.pass_on(edit self, signal: unix.SignalKind) {
     _ = @send(signal)
   }
 
-  // A stopped command can't act on a request to end.
-  if signal is :int | :term | :hup | :quit and @stopped_by is not none { @resume() }
+  // A stopped command can't act on a request to end, and a stranded one would never hear a signal.
+  is_request_to_end = signal is :int | :term | :hup | :quit
+  if @is_stranded or (is_request_to_end and @stopped_by is not none) { @resume() }
 }
 
 // If a signal that was passed on has killed the command, sends it to the rest of the take.
@@ -236,6 +259,7 @@ pub fn Recording.pass_on_to_missed(edit self) {
 pub fn Recording.resume(edit self) {
   @offer_terminal()
   @stopped_by = none
+  @is_stranded = false
   _ = @send(:cont)
 }
 
