@@ -49,6 +49,8 @@ WRAPPERS = [
     "timeout 100",
     """timeout 100 sh -c '"$@"; exit' sh""",  # The recorder is further down.
     """timeout 100 sh -c 'stty sane; exec "$@"' sh""",  # It begins by setting the terminal's modes.
+    '"$GEAR" run mic --',
+    '"$GEAR" run mic -- timeout 100 "$GEAR" run desk --',
 ]
 
 OUTPUTS = ["", "> take.wav", "| cat"]
