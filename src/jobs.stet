@@ -87,9 +87,13 @@ pub fn may_have_shell() -> Bool {
 
 // Stops gear's own job until the shell continues it. SIGTSTP mustn't be caught meanwhile. Unlike
 // SIGSTOP, it does nothing if there's no shell that could continue the job.
-pub fn suspend_own_job() {
+pub fn suspend_own_job(wants_terminal: Bool) {
   group = Process.identity().process_group
-  if group > 1 { _ = ProcessControl.signal_group(group, :tstp) }
+
+  // An outer session would take SIGTSTP for Ctrl-Z, and never lend the terminal.
+  is_take = processes.stat(group) is some(leader) and relays.covers(leader.parent, group)
+  signal: unix.SignalKind = if wants_terminal and is_take { :ttin } else { :tstp }
+  if group > 1 { _ = ProcessControl.signal_group(group, signal) }
   wait_for_stop()
 }
 

@@ -163,18 +163,21 @@ pub fn Recording.wait(edit self) {
   }
 }
 
+pub fn Recording.wants_terminal(self) -> Bool { @stopped_by is some(:ttin | :ttou) }
+
 // Deals with a command that has been stopped. Returns true if gear has to suspend itself too.
 pub fn Recording.handle_stop(edit self) -> Bool {
   if @ending is not none { return false }
   signal = @stopped_by else @find_stop_for_terminal() else return false
+  @stopped_by = signal
   match jobs.reaction(signal, @tty.foreground(@group)) {
     :lend_terminal => {
       @tty.lend(@child)
       @resume()
       false
     }
-    :suspend if signal is :ttin | :ttou and (@is_stranded or not jobs.may_have_shell()) => {
-      @strand(signal)
+    :suspend if @wants_terminal() and (@is_stranded or not jobs.may_have_shell()) => {
+      @strand()
       false
     }
     :suspend => {
@@ -189,8 +192,7 @@ pub fn Recording.handle_stop(edit self) -> Bool {
   }
 }
 
-fn Recording.strand(edit self, signal: unix.SignalKind) {
-  @stopped_by = signal
+fn Recording.strand(edit self) {
   @is_stranded = true
 
   // A line that's held back would be untrue by the time that it could be printed.

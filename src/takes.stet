@@ -107,7 +107,7 @@ fn supervise(
       return Outcome { ending, has_lost_gear: current.alarms.has_seen_loss() }
     }
 
-    jobs.suspend_own_job()
+    jobs.suspend_own_job(current.command.wants_terminal())
     ended = sockets.receive_signals([:tstp], suspends => {
       current.resume(folder, edit gear, signals)
       current.watch(folder, edit gear, signals, suspends)
