@@ -1,5 +1,7 @@
 #!/usr/bin/env python3
 """gear itself is killed, and can't clean up."""
+import fcntl
+import itertools
 import os
 import signal
 import unittest
@@ -72,6 +74,22 @@ class Crashes(StudioTest):
         wait_until(lambda: self.status() == "gong: free\n", "the take to stop")
         self.assertIn("Ayu", read("studio/gong.lock"))
         self.assertEqual(self.gear("run", "--wait", "0s", "gong", "--", "true").returncode, 0)
+
+    def test_another_programs_lock_is_not_blamed_on_a_session_that_has_ended_or_crashed(self):
+        stranger = "held by a process that has left no note"
+        gave_up = "gear: gave up waiting for gong, and didn't run the command\n"
+        for has_crashed, mode in itertools.product([False, True], [fcntl.LOCK_EX, fcntl.LOCK_SH]):
+            ayu = self.start("Ayu", "gong").started()
+            if has_crashed:
+                ayu.kill()
+            ayu.finish()
+            self.wait_for_status("gong: free\n")
+            with open("studio/gong.lock", "r+") as file:
+                fcntl.lockf(file, mode)
+                self.assertEqual(self.status(), f"gong: {stranger}\n")
+                budi = self.start("Budi", "--wait 0s gong", "true")
+                self.assertEqual((budi.wait(PATIENCE), budi.log()), (75, f"gear: gong is {stranger}\n{gave_up}"))
+            self.assertEqual(self.status(), "gong: free\n")
 
     def test_a_take_that_runs_on_keeps_its_gear_even_a_reclaimed_piece(self):
         ayu = self.start("Ayu", "gong slendro", OUTLIVES_GEAR).started()
