@@ -249,6 +249,11 @@ pub fn LockFolder.inspect(self, name: Str) -> State {
   claim before read_note(_) { last Disk.is_locked(_, 1, 1) returned :locked }
   claim if succeeds and result is :held(note) | :killed(note) { last read_note returned some(note) }
 
+  // Nor is one that's under a lock on the whole file, which no session takes.
+  claim if succeeds and result is :held(_) | :killed(_) {
+    last Disk.is_locked(_, 3, 1) returned :unlocked
+  }
+
   // The pulse alone says whether the session has been killed, and never its pid.
   claim if succeeds and result is :killed(_) { last Disk.is_locked(_, 2, 1) returned :unlocked }
   claim if succeeds and result is :held(note) and note.session.escrow is not none {

@@ -68,6 +68,55 @@ test "a lock that has outlasted its pulse is a killed session's" {
   expect folder.try_lock("gong.lock") is none
 }
 
+type Extent = to_its_end | for_ever
+
+type Step =
+  | session_tries(is_earlier_release: Bool)
+  | session_signs
+  | session_is_killed
+  | session_ends
+  | program_tries(Extent, is_shared: Bool)
+  | program_ends
+
+test "whoever comes and goes, a look only names the session that has the lock now" (
+  steps: List<Step>,
+) {
+  folder = LockFolder.open("studio")
+  io.save("studio/gong.lock", note_of("Somebody who crashed").encode())
+  var session: (Lock, Note)? = none, programs = List<io.File>(), expected = State.free
+  for at, step in steps {
+    match step {
+      :session_tries(is_earlier_release) => if take folder.try_lock("gong.lock") is some(lock) {
+        expect expected is :free
+        var note = note_of("s{at}")
+        if is_earlier_release { note.session.escrow = none }
+        session = (lock, note)
+        expected = :held_unsigned
+      }
+      :session_signs => if session is some((lock, note)) {
+        lock.sign(note)
+        expected = :held(note)
+      }
+      :session_is_killed => if session is some((lock, _)) and expected is :held(note) {
+        expect Disk.lock(lock.pulse_file.handle, pulse_byte, 1, :unlock) is :done
+        if note.session.escrow is not none { expected = :killed(note) }
+      }
+      :session_ends => if session.take() is not none { expected = :free }
+      :program_tries(extent, is_shared) => {
+        file = io.open_to_write("studio/gong.lock")
+        size: Int = if extent is :to_its_end { file.size() } else { 1 << 61 }
+        if Disk.lock(file.handle, 0, size, if is_shared { :shared } else { :exclusive }) is :done {
+          programs.push(file)
+          expected = :held_unsigned
+        }
+      }
+      :program_ends => if programs.pop() is not none and programs.is_empty() { expected = :free }
+    }
+
+    expect folder.inspect("gong.lock") == expected
+  }
+}
+
 test "a session that ends while it's being looked at isn't called killed" {
   folder = LockFolder.open("studio")
   io.save("studio/gong.lock", note_of("Ayu").encode())
