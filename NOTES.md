@@ -11,7 +11,8 @@
 2. While I wait, I hold none of my gear, and I'm told who has it.
 3. Nobody else gets my gear while my take runs, however long that is, as long as its lock files
    are left alone.
-4. A crashed session's leftover note blocks nobody, and is never shown as the holder.
+4. A crashed session's leftover note blocks nobody. A session that's over is never shown as the
+   holder.
 5. If one of my lock files vanishes, I get the lock back or I'm loudly told that it's lost.
 6. Trouble with a lock never kills my take.
 7. A signal that I send reaches my take once, and my take's failure is never hidden.

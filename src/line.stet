@@ -99,7 +99,7 @@ fn find_holder(folder: LockFolder, piece: Piece) -> Holder? {
       :free => return none
       :killed(_) => break
       :held(note) => {
-        if note.session.asked is none or folder.marks(name).is_foreign { break }
+        if note.session.asked is none { break }
         return :session(note.place())
       }
       // An attempt that's under way holds nothing yet. Otherwise a waiter would lose its turn to

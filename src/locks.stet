@@ -24,6 +24,11 @@ const pulse_byte = 2
 // whatever note is in it.
 const foreign_byte = 3
 
+// The system is asked about one byte at a time, so a program that keeps taking and dropping its
+// lock could pass for a session. It can't keep step with looks at each byte in runs of these
+// lengths.
+const look_runs = [1, 2, 3]
+
 // A lease shows that a session is still running, and not just alive. Far past the end of the file,
 // there's a byte for each millisecond of the clock, and the session locks those around the present.
 // Unlike a time in the note, that can't be read half written, and a full disk doesn't stop it.
@@ -66,7 +71,7 @@ pub type Placement = in_place | deleted | replaced
 pub type State = free | held(Note) | killed(Note) | held_unsigned
 
 // What's locked in a file, besides the byte that makes it taken.
-pub data Marks { has_lease: Bool, is_signed: Bool, is_foreign: Bool }
+pub data Marks { has_lease: Bool, is_signed: Bool }
 
 pub fn State.describe(self, now: Moment, edit keepers: Keepers) -> Text {
   match self {
@@ -270,31 +275,36 @@ pub fn LockFolder.inspect(self, name: Str) -> State {
   loop {
     if not is_locked(file, taken_byte) { return :free }
     note = signed_note(file) else return :held_unsigned
-    if note.session.escrow is none { return :held(note) }
-    has_pulse = is_locked(file, pulse_byte)
+    is_killed = note.session.escrow is not none and not is_locked(file, pulse_byte)
 
-    // If the session has let go meanwhile, that says nothing about it.
+    // If the holder has let go meanwhile, that says nothing about it.
     if signed_note(file) != note { continue }
-    return if has_pulse { :held(note) } else { :killed(note) }
+    return if is_killed { :killed(note) } else { :held(note) }
   }
 }
 
 pub fn LockFolder.marks(self, name: Str) -> Marks {
   file = io.Folder.open_to_read(@path).open(name) catch io.Error { reason: :missing, .. } {
-    return Marks { has_lease: false, is_signed: false, is_foreign: false }
+    return Marks { has_lease: false, is_signed: false }
   }
 
   // A holder lets go of its lease last, so in this order one that's leaving doesn't look stalled.
   has_lease = is_locked(file, lease_byte(Clock.now()))
-  Marks {
-    has_lease,
-    is_signed: is_locked(file, signed_byte),
-    is_foreign: is_locked(file, foreign_byte),
-  }
+  Marks { has_lease, is_signed: is_locked(file, signed_byte) }
 }
 
 fn signed_note(file: io.File) -> Note? {
-  if is_locked(file, signed_byte) { read_note(file) } else { none }
+  for run in look_runs {
+    for _ in 0..run {
+      if not is_locked(file, signed_byte) { return none }
+    }
+
+    for _ in 0..run {
+      if is_locked(file, foreign_byte) { return none }
+    }
+  }
+
+  read_note(file)
 }
 
 fn read_note(file: io.File) -> Note? {

@@ -121,9 +121,26 @@ test "a session that ends while it's being looked at isn't called killed" {
   folder = LockFolder.open("studio")
   io.save("studio/gong.lock", note_of("Ayu").encode())
 
-  // Every later look finds it released.
-  for _ in 0..each(2, 3) { Disk.is_locked.answer_next(:locked) }
+  // It's found taken and signed, and perhaps with its pulse. Every later look finds it released.
+  Disk.is_locked.answer_next(:locked)
+  for run in look_runs {
+    for _ in 0..run { Disk.is_locked.answer_next(:locked) }
+    for _ in 0..run { Disk.is_locked.answer_next(:unlocked) }
+  }
+
+  if each(false, true) { Disk.is_locked.answer_next(:locked) }
   expect folder.inspect("gong.lock") is :free
+}
+
+test "a program that keeps taking and dropping its lock isn't taken for a session" {
+  folder = LockFolder.open("studio")
+  io.save("studio/gong.lock", note_of("Ayu").encode())
+  (on, off) = (each(1..5), each(1..5))
+  for at in each(0..on)..60 {
+    Disk.is_locked.answer_next(if at % (on + off) < on { :locked } else { :unlocked })
+  }
+
+  expect folder.inspect("gong.lock") is :held_unsigned
 }
 
 test "a session can sign before the previous holder's pulse has ended" {

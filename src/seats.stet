@@ -49,8 +49,8 @@ fn occupant(folder: LockFolder, name: Str) -> Waiter? {
   :held(note) = folder.inspect(name) else return none
   marks = folder.marks(name)
 
-  // The note's session has just left, or left before another program locked the file.
-  if not marks.is_signed or marks.is_foreign { return none }
+  // The note's session has just left.
+  if not marks.is_signed { return none }
 
   // An earlier release has no leases.
   Waiter { note, is_suspended: not marks.has_lease and note.session.asked is not none }
