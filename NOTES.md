@@ -51,7 +51,8 @@
   pids that a killed session left doesn't count.
 - A killed session's pids are only shown on the host where it ran, and from Linux 5.14.
 - A session of an earlier release is always shown by its own name, even if it has been killed.
-- A session has two descriptors open for each piece, which count against its hard `ulimit -n`.
+- A session has two descriptors open for each piece, which count against its hard `ulimit -n`. To
+  start its command it needs a limit of 62, and one more for each session that it's inside.
 - A missing command is reported before any waiting. A script with no `#!` line is refused with 126,
   but only once the gear is free.
 - Lock files stay when a session ends, with its note in them. `gear` never removes a file.

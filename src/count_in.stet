@@ -71,7 +71,7 @@ spec fn has_checked_after(length: Duration) -> Bool {
 fn count(folder: LockFolder, edit gear: Kit, length: Duration) -> Bool {
   proved require gear.is_secure()
   claim gear.pieces() == (old gear).pieces()
-  claim if result { gear.is_secure() and has_checked_after(length) }
+  claim if succeeds and result { gear.is_secure() and has_checked_after(length) }
 
   // The time is only counted once the announcement has been written.
   claim before watch(_, _, time) {
@@ -85,20 +85,27 @@ fn count(folder: LockFolder, edit gear: Kit, length: Duration) -> Bool {
 }
 
 // Watches the locks until the time is up and every message has been written. Returns false as soon
-// as a piece is lost.
+// as a piece is lost, and fails if there are too many files open to check one.
 fn watch(folder: LockFolder, edit gear: Kit, length: Duration) -> Bool {
   proved require gear.is_secure()
   claim gear.pieces() == (old gear).pieces()
-  claim if result { gear.is_secure() and last Messages.has_unsent returned false }
+  claim if succeeds and result { gear.is_secure() and last Messages.has_unsent returned false }
 
   // Once the time has passed, a check of the locks has found nothing amiss.
-  claim if result { has_checked_after(length) }
+  claim if succeeds and result { has_checked_after(length) }
 
-  // Each loss is announced by name.
-  claim after Kit.check returned events {
-    every event in events {
-      if event is :lost(piece, _) { alarms.has_announced_loss(piece) }
+  // Each loss is announced by name, unless the session stops for lack of descriptors.
+  claim if succeeds {
+    after Kit.check returned events {
+      every event in events {
+        if event is :lost(piece, _) { alarms.has_announced_loss(piece) }
+      }
     }
+  }
+
+  claim if fails {
+    last Kit.check returned events
+      and any event in events { event is :lost(_, :failed(e)) and e.reason is :too_many }
   }
 
   began = Clock.monotonic()
@@ -112,6 +119,13 @@ fn watch(folder: LockFolder, edit gear: Kit, length: Duration) -> Bool {
     // The time is read first, so that the last check covers all of it, even across a suspension.
     left = length - (Clock.monotonic() - began)
     events = gear.check(folder)
+
+    // Running out of descriptors is the session's own doing, so it would only happen again after
+    // another wait.
+    for event in events {
+      if event is :lost(_, :failed(e)) and e.reason is :too_many { fail e }
+    }
+
     alarms.report_all(events, "The count-in is called off.")
     if alarms.has_seen_loss() { return false }
     if not events.is_empty() { continue }

@@ -177,7 +177,11 @@ fn run(path: Path, words: [Word], options: Run, asked: Moment) -> u8 {
   folder = LockFolder.open(path)
   run_session(folder, request, options, asked) catch recording.CannotStart { reason } {
     say("can't run {request.command[0]}: {reason}")
-    if reason is :missing { exit_codes.not_found } else { exit_codes.cannot_run }
+    match reason {
+      :missing => exit_codes.not_found
+      :too_many => exit_codes.folder_error  // As it would be with one more piece.
+      else => exit_codes.cannot_run
+    }
   }
 }
 

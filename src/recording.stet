@@ -12,6 +12,9 @@ import ./messages { Messages, say }
 import ./missed { Missed }
 import ./processes
 
+// This limit on open files leaves room for the most escrows that a command inherits.
+const ample_file_limit = 128
+
 pub type Ending = exited(u8) | killed(unix.SignalNumber)
 
 // Dropping one kills its command. It `is_stranded` while the command is stopped for the terminal,
@@ -87,6 +90,7 @@ pub fn start(line: CommandLine, gear: Kit, edit pair: SocketPair) -> Recording {
   child = match exec.start(keeping_nohup(line), options) {
     :started(started) => started
     :not_runnable => fail CannotStart { reason: :invalid }
+    :failed(:invalid) if has_low_file_limit() => fail CannotStart { reason: :too_many }
     :failed(reason) => fail CannotStart { reason }
   }
 
@@ -101,6 +105,11 @@ pub fn start(line: CommandLine, gear: Kit, edit pair: SocketPair) -> Recording {
 
   recording.offer_terminal()
   recording
+}
+
+// The runtime calls a start invalid unless the limit leaves it room to set up the escrows' ends.
+fn has_low_file_limit() -> Bool {
+  Process.resource_limit(:files) is :ok(_, limit) and limit < ample_file_limit
 }
 
 fn Recording.offer_terminal(self) {
