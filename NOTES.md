@@ -5,6 +5,9 @@
   SIGTERM and has its recorder in a group of its own. Today the recorder gets just what the script
   sends it, as under one session, even if the signal kills the outer command. A copy from the outer
   session would be a second one whenever the script does pass it on.
+- **May a detached take seize the terminal to say that it's stuck, under `stty tostop`?** The system
+  lets nothing print from the background then, and `gear` couldn't give the terminal back to the
+  shell. Today it says nothing, unless standard error is redirected.
 
 ## Rules that must always hold
 1. My recording never starts without all of its gear.
@@ -53,8 +56,8 @@
 - A session of an earlier release is always shown by its own name, even if it has been killed.
 - A session has two descriptors open for each piece, which count against its hard `ulimit -n`. To
   start its command it needs a limit of 62, and one more for each session that it's inside.
-- A missing command is reported before any waiting. A script with no `#!` line is refused with 126,
-  but only once the gear is free.
+- A missing command is reported before any waiting. A script with no `#!` line is only refused once
+  the gear is free and any count-in is over.
 - Lock files stay when a session ends, with its note in them. `gear` never removes a file.
 - Lock files have mode 666, so the folder's permissions alone decide who may use them.
 - A link, a folder or a file with a second hard link in place of a lock file is refused. So a backup
@@ -79,8 +82,7 @@
 - A command that catches a signal and later ends by it was killed by it, however much later.
 - If a command survives one signal and is killed by the next, only that one goes to what it missed.
 - A process that the command leaves behind is continued if it's stopped, since no shell knows of it.
-- On a terminal the command has the keyboard, so Ctrl-C ends the take and not a script that called
-  `gear`. If its input or output is redirected, it gets the terminal only when it first uses it.
+- If the command's input or output is redirected, it gets the terminal only when it first uses it.
   Under a wrapper such as `timeout`, that can take a quarter of a second, and relies on /proc to say
   which signal stopped the recorder. It may not for another user's process, or on an old kernel.
 - During a take under `stty tostop`, `gear` borrows the terminal for an instant to print. In the
@@ -89,15 +91,15 @@
   sessions, the one whose command asked says it. The command is continued at each signal that's
   passed on, and when the terminal goes.
 - Under `stty tostop` that line isn't printed, unless standard error is redirected. Nor is it for a
-  job that was disowned, which can't be told from any other, and so is suspended.
+  job that was disowned, or a `timeout … gear run` in a script that's a job. Those are suspended.
 - Under `nohup`, the command is started by way of the `nohup` on PATH. If there's none, or SIGHUP
   was ignored in some other way and a standard stream is still a terminal, only `gear` ignores
   SIGHUP.
 - If SIGINT, SIGTERM or SIGHUP ended the command, `gear` ends by that signal too.
 - The command gets the descriptors above 47 that `gear` was given, as from bash's `<(…)`.
-- The command inherits descriptor 47, which keeps its gear locked if `gear` is killed. A program
-  that closes it, as sudo does, gives that up. After a few hundred reclaims or losses in one take,
-  new locks aren't covered by it, and `gear` says so.
+- The command inherits descriptor 47, which keeps its gear locked if `gear` is killed. After a few
+  hundred reclaims or losses in one take, new locks aren't covered by it, and `gear` says so. Nor
+  are some from the start, if the session's pieces use most of its `ulimit -n`.
 - Inside other sessions, the command inherits theirs too, as 46, 45 and so on down to 10. That takes
   Linux 5.14. A killed session that's more than 38 out from the recorder keeps its gear, but doesn't
   show that pid.

@@ -29,7 +29,9 @@ again after random waits of up to a second. Without `--wait` he'd never give up,
     waiting: Budi (pid 815 on booth) for 1s, wants pelog, recorder
 
 A piece's name has ASCII letters, digits, `-` and `.`. `"Big Gong"`, `big_gong` and `big-gong` are
-one piece, whose lock is `big-gong.lock`. It's an fcntl lock, which flock(1) doesn't see.
+one piece, whose lock is `big-gong.lock`. It's an fcntl lock, which flock(1) doesn't see. Another
+program's fcntl lock on the whole file, shared or exclusive, blocks sessions too. The piece is then
+`held by a process that has left no note`.
 
 ## Taking turns
 
@@ -76,6 +78,7 @@ time rounded up to whole seconds, and lets that time pass before it runs the com
 - A lock file that's deleted or replaced is reclaimed, as during a take. **If a piece is lost, the
   count-in is called off.** The session says `*** LOST gong ***`, puts back the rest, and waits in
   its old place for what's left of `--wait`. Then it counts in from the beginning.
+- If there are too many files open to check the locks, the session stops with 74 and says so.
 
 ## During a take
 
@@ -93,6 +96,8 @@ time rounded up to whole seconds, and lets that time pass before it runs the com
 - **If the command survives the signal or exits by itself, nothing more is sent,** and the gear is
   kept for what runs on. Nor is it for a Ctrl-C that goes straight from the terminal to the command.
   Once the command has ended, another signal goes to the groups that it has left.
+- A take may run sessions of its own, on any folder. Each passes signals on to its own take, so the
+  recorder gets one copy. If an inner `gear` has been killed, the next one out does that for it.
 - Under `nohup gear run …`, SIGHUP is ignored and isn't passed on, so the take outlasts its
   terminal.
 - The gear is held until the command and whatever it started have ended, apart from daemons.
@@ -101,25 +106,42 @@ time rounded up to whole seconds, and lets that time pass before it runs the com
 - While `gear` is stopped, the locks aren't watched. A pager in its pipeline can stop it until `fg`.
 - The command doesn't get descriptors 3 to 47 from `gear`'s caller, so put a `3> file` inside it.
 
+A background job is suspended when its command wants the terminal. A detached one, as from
+`(gear run … &)`, has no `fg`. It keeps its gear and watches its locks until you end it, and says:
+
+    gear: the command is stopped until it gets the terminal, and no shell can resume it; end this session (pid 812) to free the gear
+
 | Exit code | Meaning |
 |-|-|
 | the command's, or 128 + its signal | The take ran |
 | 76 | The command succeeded, but a piece was lost for some of the take |
 | 75 | `--wait` ran out, and nothing was run |
-| 74 | The folder or a lock file can't be used |
+| 74 | The folder or a lock file can't be used, or too many files are open |
 | 126, 127 | The command can't be run, or wasn't found |
 | 2 | The command line is wrong |
 
 ## After `gear` has been killed
 
 The gear is free once the command and whatever it started have ended. This time that includes
-daemons, unless they close what they inherit. Until then, status and messages say:
+daemons, unless they close what they inherit, and the takes of any sessions inside it, killed or
+not. Until then, status and messages say:
 
     gong: held by what Ayu's killed session left running (pid 7779, 7780 on booth) for 1s
 
 **Free it by ending the pids shown, and never by deleting its lock file,** which would let the next
 session start under a recorder that's still running. Processes that you can't see, such as another
 user's, are left out, and with none it says `(on booth)`. Then ask Ayu, or root, to look there.
+
+## Limits
+
+- **A script or program that calls `gear` gives up the keyboard, and Ctrl-C, during the take.** To
+  keep them, redirect `gear`'s input from /dev/null, as in `gear run gong -- recorder < /dev/null`.
+- **A wrapper that closes inherited descriptors lets a killed session's gear go free,** though the
+  recorder runs on. sudo and Python's `subprocess` both do. Have it keep them, up to number 47, as
+  with `close_fds=False` in Python.
+- **A script needs a `#!` line,** or it's refused with 126. Begin it with one, such as `#!/bin/sh`.
+- **Sessions inside takes can wait for ever,** for each other or for their own take's piece. Give
+  them `--wait`, since the outer session's doesn't cover them.
 
 ## How sure it is
 
@@ -138,7 +160,8 @@ Proved, about getting the gear:
 - Each pause is a new random draw, from 25 ms to 1 s, under a ceiling that doubles up to 1 s. It's
   only cut short to what's left of `--wait`. Working that out, and the sleep, are only tested.
 - A look at a lock calls it held exactly if the system says that it's locked, and reads its note
-  only once the holder has marked it as signed.
+  only once the holder has marked it as signed. It only names a session if it has just found no lock
+  on the whole file. A look takes several calls, so a lock that changes during one is only tested.
 - Each session keeps a second lock, its pulse, which begins before its note is signed. A look only
   calls it killed if the system says that the pulse has gone, and only calls it alive if it's there,
   unless the note is an earlier release's. That the pulse ends with `gear` and no sooner, which
@@ -158,7 +181,8 @@ Proved, about the count-in:
 - The command only starts once the whole count-in has passed since the session last got its gear,
   and a check after that has found all of its locks in place.
 - If a check finds a piece lost, a LOST message that names it is queued, and the gear is put back
-  before the session waits again.
+  before the session waits again. The one exception is a check that finds too many files open, which
+  ends the count-in with an error.
 - Only tested: that the LOST message is then printed, how soon a loss is found, the "got" line and
   that the time runs from it, that the count-in ever ends, what's left of `--wait`, and signals.
 
@@ -172,14 +196,15 @@ Proved, about the take:
   handed to standard error, and the rest are handed over when the take ends. How soon one appears,
   the reminders and the closing summary are only tested.
 - Each lock is handed to the code that keeps it if `gear` is killed, before the command starts or in
-  the check that takes it. That it's then kept is only tested.
+  the check that takes it. That it's then kept, also inside other sessions, is only tested.
 - Until the command ends, each signal that `gear` catches and reads is sent to the command's process
   group, even one that came while `gear` was suspended. No group is sent it twice, and the only
   signal that `gear` adds is SIGCONT. Which signals it catches, and that they reach what the command
   has left running, are only tested.
 - A signal is only sent a second way once it has killed the command. It then goes to no process
-  twice, and only to one that was found running in a group that it hadn't been sent to. Finding
-  those, and that each of them gets it, are only tested.
+  twice, and only to one that was found running in a group that it hadn't been sent to. Nor does
+  it go to one that an inner session was found to answer for. Finding those, that each of the rest
+  gets it, and that several sessions together send just one copy, are only tested.
 - A take only ends once its command has, and a search has found nothing left running. If it finds
   a stopped leftover, the take is sent SIGCONT. The search, and which processes count, are only
   tested.
@@ -193,7 +218,8 @@ gets SIGHUP if `gear` is killed, and would be killed if `gear` panicked.
 
 Only tested, on a simulated machine and with real processes: that a session gets its gear once it's
 free, that competing sessions never share a piece, that a reclaim succeeds when it can, `nohup`, the
-terminal and crashes. The scripts in test/ need Python 3 and bash.
+terminal, detached takes, crashes and the limit on open files. The scripts in test/ need Python 3
+and bash.
 
 Not tested: several user accounts or machines, and network file systems. On those, a deletion by
 another machine is only found by the check that runs four times a second.
