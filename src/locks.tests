@@ -136,11 +136,15 @@ test "a program that keeps taking and dropping its lock isn't taken for a sessio
   folder = LockFolder.open("studio")
   io.save("studio/gong.lock", note_of("Ayu").encode())
   (on, off) = (each(1..5), each(1..5))
-  for at in each(0..on)..60 {
+  (start, answers) = (each(0..on), 60)
+  for at in start..start + answers {
     Disk.is_locked.answer_next(if at % (on + off) < on { :locked } else { :unlocked })
   }
 
   expect folder.inspect("gong.lock") is :held_unsigned
+  while Disk.is_locked.calls.size < answers {
+    expect folder.inspect("gong.lock") is :free | :held_unsigned
+  }
 }
 
 test "a session can sign before the previous holder's pulse has ended" {
