@@ -243,6 +243,11 @@ class Terminal(StudioTest):
     def assert_ends(self, gear):
         wait_until(lambda: not is_running(gear) and "held" not in self.status(), "the session to end")
 
+    def leave_desk(self):
+        """Ends a shell that's a take, which would otherwise reclaim its lock as the test's folder is removed."""
+        self.type("exit\n")
+        wait_until(lambda: self.gear("--dir", ".", "status").stdout == b"desk: free\n", "the shell to end")
+
     def test_a_detached_take_that_wants_the_keyboard_says_so_and_ends_at_sigterm(self):
         gear = self.start_asking("({} &)")
         self.assert_says_it_is_stranded(gear)
@@ -259,7 +264,11 @@ class Terminal(StudioTest):
 
     def test_so_it_does_if_it_was_detached_from_a_shell_that_is_a_take_itself(self):
         self.type('"$GEAR" --dir . run desk -- bash --norc -i\n')
-        self.assert_says_it_is_stranded(self.start_asking("({} &)"))
+        gear = self.start_asking("({} &)")
+        self.assert_says_it_is_stranded(gear)
+        os.kill(gear, signal.SIGTERM)
+        self.assert_ends(gear)
+        self.leave_desk()
 
     def test_any_job_that_asks_is_suspended_without_a_word_until_fg(self):
         for shell in [":", "bash --norc -i -b", '"$GEAR" --dir . run desk -- bash --norc -i -b']:
@@ -273,6 +282,7 @@ class Terminal(StudioTest):
                 self.shows("code0")
                 self.assert_ends(gear)
                 self.assertEqual(read("log"), "")
+        self.leave_desk()
 
     def test_a_stranded_take_still_hears_any_signal_and_ends_with_its_terminal(self):
         gear = self.start_asking("({} &)", "trap ': > hit' USR1; read line < /dev/tty; cat /dev/tty 2>&-")
