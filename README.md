@@ -142,6 +142,13 @@ user's, are left out, and with none it says `(on booth)`. Then ask Ayu, or root,
 - **A script needs a `#!` line,** or it's refused with 126. Begin it with one, such as `#!/bin/sh`.
 - **Sessions inside takes can wait for ever,** for each other or for their own take's piece. Give
   them `--wait`, since the outer session's doesn't cover them.
+- **`gear run gong -- setsid recorder` frees the gong at once,** while the recorder runs on, because
+  `setsid` makes it a daemon. Leave `setsid` out.
+- **Ctrl-Z doesn't pause a recorder that a script runs under `timeout`,** but it does stop `gear`
+  from watching the locks until `fg`.
+- **A backup of the folder by `cp -al` makes every piece unusable,** since it gives each file a second
+  hard link. Sessions then stop with 74, though status calls the pieces free. Delete the .lock files,
+  and the .waiting files too, or no waiter is listed or has a turn.
 
 ## How sure it is
 
