@@ -6,12 +6,24 @@ import random
 import signal
 import struct
 import subprocess
+import sys
 import time
 import unittest
 
 from studio import PATIENCE, StudioTest, is_stopped, read, wait_until, write
 
 KEYS = " ".join(f"key-{n}" for n in range(2000))  # These make an attempt long enough to hit.
+
+
+# Runs its arguments with a socket of its own as descriptor 9, and files as 20 and 48.
+CALLER = """
+import os, socket, subprocess, sys
+ours, theirs = socket.socketpair()
+os.dup2(theirs.fileno(), 9)
+os.dup2(os.open("low", os.O_WRONLY | os.O_CREAT), 20)
+os.dup2(os.open("high", os.O_WRONLY | os.O_CREAT), 48)
+sys.exit(subprocess.run(sys.argv[1:], pass_fds=[9, 20, 48]).returncode)
+"""
 
 
 def is_locked(path):
@@ -36,6 +48,11 @@ class Claiming(StudioTest):
         script = '"$PROGRAM" run gong -- cat <(echo music) > take.wav'
         subprocess.run(["bash", "-c", script], timeout=PATIENCE, check=True)
         self.assertEqual(read("take.wav"), "music\n")
+
+    def test_the_command_gets_none_of_the_callers_low_descriptors_not_even_a_socket(self):
+        script = "for n in $(seq 3 50); do if [ -e /proc/$$/fd/$n ]; then echo $n; fi; done"
+        ayu = self.start("Ayu", "gong", script, [sys.executable, "-c", CALLER], stdout=subprocess.PIPE)
+        self.assertEqual((ayu.communicate(timeout=PATIENCE)[0], ayu.returncode), (b"47\n48\n", 0))
 
     def test_a_tight_limit_on_open_files(self):
         script = 'ulimit -n 64; exec "$PROGRAM" run gong -- true'

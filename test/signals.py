@@ -2,6 +2,7 @@
 """Passing signals along, and knowing when a take is over."""
 import os
 import signal
+import sys
 import unittest
 
 from studio import PATIENCE, TAKE, StudioTest, is_stopped, read, wait_for_file, wait_until, write
@@ -19,6 +20,26 @@ WAYS_TO_START_A_BYSTANDER = ["exec > >({})", "{} &", "set -m; {} &"] + [
     for group in ["", "set -m; ", "set -m; true | "]  # The last group's leader has gone.
     for afterward in ["exit", "while [ -e $0.go ]; do sleep 0.02; done"]
 ]
+
+# Starts two processes in a group of their own, which count their SIGTERMs until they're told to stop.
+# One becomes a daemon while the script is tidying up.
+HELPERS = """
+import os, signal
+signal.pthread_sigmask(signal.SIG_BLOCK, [signal.SIGTERM])
+os.setpgrp()
+name = "helper" if os.fork() else "daemon"
+open(name + ".started", "w").close()
+count, is_last = 0, False
+while not is_last:
+    is_last = not os.path.exists(name + ".started")
+    if name == "daemon" and os.path.exists("tidying") and not os.path.exists("left"):
+        os.setsid()
+        open("left", "w").close()
+    count += bool(signal.sigtimedwait([signal.SIGTERM], 0.02))
+with open(name + ".new", "w") as file:
+    print(count, file=file)
+os.rename(name + ".new", name + ".count")
+"""
 
 ENDING_SIGNALS = [signal.SIGINT, signal.SIGTERM, signal.SIGHUP]
 
@@ -143,6 +164,21 @@ class Signals(StudioTest):
             wait_for_file(f"{name}.finished")
         self.assertEqual(ayu.wait(PATIENCE), -signal.SIGTERM)
         self.assertEqual([read(f"{name}.heard") for name in names], ["got\n", "got\n", ""])
+
+    def test_nor_does_it_reach_a_process_that_becomes_a_daemon_while_the_script_tidies_up(self):
+        write("helpers.py", HELPERS)
+        tidy = ": > tidying; while [ -e tidying ] && [ ! -e left ]; do sleep 0.02; done; trap - TERM; kill $$"
+        ayu = self.start("Ayu", "gong", f"trap '{tidy}' TERM; '{sys.executable}' helpers.py & wait")
+        names = ["helper", "daemon"]
+        for name in names:
+            wait_for_file(f"{name}.started")
+        ayu.terminate()
+        ayu.says("the gear is kept")
+        for name in names:
+            os.remove(f"{name}.started")
+            wait_for_file(f"{name}.count")
+        self.assertEqual(ayu.wait(PATIENCE), -signal.SIGTERM)
+        self.assertEqual([read(f"{name}.count") for name in names], ["1\n", "0\n"])
 
     def test_a_leftover_in_a_group_of_its_own_keeps_the_gear_and_gets_signals(self):
         write("recorder", TAKE)
