@@ -18,7 +18,7 @@ echo $? > code.new; mv code.new code
 CLOSING = f"'{sys.executable}' -c 'import subprocess; subprocess.Popen([\"setsid\", \"sh\", \"inner\"])'"
 
 
-class Inner(StudioTest):
+class NestedTurns(StudioTest):
     def setUp(self):
         super().setUp()
         write("inner", INNER)

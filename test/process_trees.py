@@ -1,5 +1,5 @@
 #!/usr/bin/env python3
-"""Which processes get a signal, however a take is nested and whatever its command does about it."""
+"""Which processes get a signal, however a take's processes are arranged and whatever its command does about it."""
 import json
 import os
 import random
@@ -92,7 +92,7 @@ def flatten(nodes, group):
         yield from flatten(each["children"], own)
 
 
-class Nesting(StudioTest):
+class ProcessTrees(StudioTest):
     def check(self, name, nodes, steps, signals):
         """Sends a signal for each of the command's steps, and compares what was heard with the rule."""
         callers = [node(f"{name}-near", "parent's"), node(f"{name}-far", "own", [node(f"{name}-deep", "own")])]

@@ -73,7 +73,7 @@ def draw_steps(chooser):
     return steps + chooser.sample(["script", "group", "orphan"], chooser.randint(0, 2))
 
 
-class Relays(StudioTest):
+class NestedSignals(StudioTest):
     def setUp(self):
         super().setUp()
         write("recorder.py", RECORDER)

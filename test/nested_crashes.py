@@ -12,7 +12,7 @@ from studio import StudioTest, ageless, is_running, left_by, read, wait_until, w
 LAUNCHES = ["exec {}", "{}; exit", "timeout 100 nohup {}", 'env -i PATH="$PATH" PROGRAM="$PROGRAM" {}']
 
 
-class InnerCrashes(StudioTest):
+class NestedCrashes(StudioTest):
     def start_nest(self, name, levels):
         """Starts a session for each (launch, folder), and returns the outermost, their pids and the recorder's."""
         for at, (launch, folder) in enumerate(levels):
