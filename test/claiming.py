@@ -10,7 +10,7 @@ import sys
 import time
 import unittest
 
-from studio import PATIENCE, StudioTest, is_stopped, read, wait_until, write
+from studio import PATIENCE, StudioTest, gives_up, held_by, is_stopped, read, wait_until, write
 
 KEYS = " ".join(f"key-{n}" for n in range(2000))  # These make an attempt long enough to hit.
 
@@ -68,7 +68,7 @@ class Claiming(StudioTest):
         os.utime("studio/gong.lock", (0, 0))
         budi = self.start("Budi", "gong", "true")
         budi.says(f"gong is held by Ayu (pid {ayu.pid} ")
-        self.assertEqual(self.gear("run", "--wait", "0s", "gong", "--", "true").returncode, 75)
+        self.assertEqual(self.once("gong"), gives_up("gong", f"gear: gong is {held_by(ayu)}\n"))
         self.assertIsNone(budi.poll())
         self.assertEqual(ayu.finish(), 0)
         self.assertEqual(budi.wait(PATIENCE), 0)

@@ -1,13 +1,12 @@
 #!/usr/bin/env python3
 """The pause between getting the gear and starting the command."""
-import fcntl
 import os
 import signal
 import subprocess
 import time
 import unittest
 
-from studio import PATIENCE, StudioTest, ageless, held_by, read, wait_until
+from studio import PATIENCE, RECORDS, StudioTest, ageless, gives_up, held_by, read, wait_until
 
 # A take that leaves the time at which it started.
 STAMP = "date +%s.%N > $0.stamp"
@@ -18,10 +17,6 @@ def started_at(session):
 
 
 class CountIn(StudioTest):
-    def once(self, *arguments):
-        result = self.gear("run", "--wait", "0s", *arguments, "--", "echo", "recording", text=True)
-        return result.returncode, result.stdout, ageless(result.stderr)
-
     def test_the_command_runs_after_a_count_in_on_free_gear(self):
         script = "echo recording; exit 3"
         ayu = self.gear("run", "--wait", "0s", "--count-in", "1s", "gong", "--", "sh", "-c", script)
@@ -33,11 +28,8 @@ class CountIn(StudioTest):
         ayu = self.start("Ayu", "--count-in 2m recorder Big_Gong")
         ayu.says("gear: got big-gong, recorder; starting in 120s\n")
         self.assertEqual(ageless(self.status()), f"big-gong: {held_by(ayu)}\nrecorder: {held_by(ayu)}\n")
-        gave_up = "gear: gave up waiting for big-gong, and didn't run the command\n"
-        for options in [[], ["--count-in", "1s"]]:
-            self.assertEqual(
-                self.once(*options, "big-gong"), (75, "", f"gear: big-gong is {held_by(ayu)}\n{gave_up}")
-            )
+        for gear in ["big-gong", "--count-in 1s big-gong"]:
+            self.assertEqual(self.once(gear), gives_up("big-gong", f"gear: big-gong is {held_by(ayu)}\n"))
 
     def test_the_whole_count_in_follows_a_wait(self):
         ayu = self.start("Ayu", "gong").started()
@@ -59,7 +51,7 @@ class CountIn(StudioTest):
             ayu.says("starting")
             ayu.send_signal(kind)
             self.assertEqual((ayu.wait(PATIENCE), ayu.log()), (-kind, "gear: got gong; starting in 120s\n"))
-            self.assertEqual(self.once("gong"), (0, "recording\n", ""))
+            self.assertEqual(self.once("gong"), RECORDS)
             self.assertFalse(os.path.exists("Ayu.stamp"))
 
     def test_so_does_one_that_came_while_it_was_suspended_past_the_end_of_its_count_in(self):
@@ -91,13 +83,11 @@ class CountIn(StudioTest):
     def test_a_session_that_loses_a_piece_waits_empty_handed_and_counts_in_again(self):
         ayu = self.start("Ayu", "--count-in 2s drum gong", STAMP)
         ayu.says("starting")
-        ayu.pause()  # So that Budi wins the race.
-        os.remove("studio/gong.lock")
-        budi = self.start("Budi", "gong").started()
-        time.sleep(2)
-        ayu.send_signal(signal.SIGCONT)
+        with ayu.losing("gong"):
+            budi = self.start("Budi", "gong").started()
+            time.sleep(2)
         ayu.says("gong is held by Budi")
-        self.assertEqual(self.once("--cut-in", "drum"), (0, "recording\n", ""))
+        self.assertEqual(self.once("--cut-in drum"), RECORDS)
 
         freed = time.time()
         self.assertEqual((budi.finish(), ayu.wait(PATIENCE)), (0, 0))
@@ -109,17 +99,13 @@ class CountIn(StudioTest):
             "gear: got drum, gong; starting in 2s",
         ])
 
-    def start_stalled(self, gear):
-        """Starts a session whose standard error is a full pipe, and returns it and that pipe."""
-        reader, writer = os.pipe()
-        os.write(writer, b"\n" * fcntl.fcntl(writer, fcntl.F_GETPIPE_SZ))
-        ayu = self.start("Ayu", gear, STAMP, stderr=writer)
-        os.close(writer)
+    def stalled_count_in(self, gear):
+        ayu, messages = self.start_stalled("Ayu", gear, STAMP)
         wait_until(lambda: "gong: held by Ayu" in self.status(), "Ayu to get the gong")
-        return ayu, self.enterContext(open(reader))
+        return ayu, messages
 
     def test_while_nobody_reads_the_announcement_the_locks_are_watched_and_the_time_has_not_begun(self):
-        ayu, messages = self.start_stalled("--count-in 1s gong")
+        ayu, messages = self.stalled_count_in("--count-in 1s gong")
         os.remove("studio/gong.lock")
         wait_until(lambda: "gong: held by Ayu" in self.status(), "the gong to be reclaimed")
         time.sleep(1)
@@ -132,7 +118,7 @@ class CountIn(StudioTest):
         self.assertGreaterEqual(started_at(ayu) - unblocked, 1)
 
     def test_after_a_loss_the_rest_is_put_back_though_nobody_reads_the_messages(self):
-        ayu, messages = self.start_stalled("--count-in 1s drum gong")
+        ayu, messages = self.stalled_count_in("--count-in 1s drum gong")
         os.symlink("nowhere", "link")
         os.rename("link", "studio/gong.lock")
         wait_until(lambda: "drum: free" in self.status(), "the drum to be put back")
@@ -142,7 +128,7 @@ class CountIn(StudioTest):
 
     def test_it_goes_on_if_the_reader_of_the_messages_has_gone(self):
         began = time.time()
-        ayu, messages = self.start_stalled("--count-in 300ms gong")
+        ayu, messages = self.stalled_count_in("--count-in 300ms gong")
         messages.close()
         self.assertEqual(ayu.wait(PATIENCE), 0)
         self.assertGreaterEqual(started_at(ayu) - began, 0.3)
@@ -150,13 +136,13 @@ class CountIn(StudioTest):
     def test_hundreds_of_pieces_are_counted_in(self):
         gear = [f"p{number:03}" for number in range(400)]
         announcement = f"gear: got {', '.join(gear)}; starting in 1s\n"
-        self.assertEqual(self.once("--count-in", "300ms", *reversed(gear)), (0, "recording\n", announcement))
+        self.assertEqual(self.once(f"--count-in 300ms {' '.join(reversed(gear))}"), (0, "recording\n", announcement))
 
     def test_no_time_is_no_count_in(self):
-        self.assertEqual(self.once("--count-in", "0s", "gong"), (0, "recording\n", ""))
+        self.assertEqual(self.once("--count-in 0s gong"), RECORDS)
 
     def test_a_time_that_cannot_be_read_is_refused(self):
-        code, output, error = self.once("--count-in", "soon", "gong")
+        code, output, error = self.once("--count-in soon gong")
         self.assertEqual((code, output), (2, ""))
         self.assertIn("--count-in has to be a length of time", error)
 

@@ -6,13 +6,10 @@ import os
 import signal
 import unittest
 
-from studio import (PATIENCE, TAKE, StudioTest, ageless, held_by, is_running, left_by, read, wait_for_file, wait_until,
-                    write)
+from studio import (PATIENCE, RECORDS, RUN_RECORDER, TAKE, StudioTest, ageless, gives_up, held_by, is_running, left_by,
+                    read, wait_for_file, wait_until, write)
 
 OUTLIVES_GEAR = "trap 'touch hung-up' HUP; " + TAKE
-
-# Runs the file named recorder in a process of its own.
-RECORDER = "sh -c '. ./recorder' $0"
 
 
 class Crashes(StudioTest):
@@ -26,7 +23,7 @@ class Crashes(StudioTest):
         wait_until(lambda: ageless(self.status()) == expected, f"status to be {expected!r}")
 
     def test_status_names_the_recorder_that_a_killed_session_left_running(self):
-        ayu, recorder = self.start_recorder(f"{RECORDER}; echo normalising")
+        ayu, recorder = self.start_recorder(f"{RUN_RECORDER}; echo normalising")
         ayu.kill()
         self.wait_for_status(f"gong: {left_by(ayu, recorder)}\n")
         os.kill(recorder, signal.SIGTERM)
@@ -34,37 +31,33 @@ class Crashes(StudioTest):
 
     def test_a_recorder_keeps_the_gear_of_three_killed_sessions_that_it_was_inside(self):
         write("middle", 'echo $PPID > middle.pid; exec "$PROGRAM" run --as Ayu recorder -- sh -c ". ./inner" Ayu')
-        write("inner", f"echo $PPID > inner.pid; nohup {RECORDER}; echo done")
+        write("inner", f"echo $PPID > inner.pid; nohup {RUN_RECORDER}; echo done")
         ayu, recorder = self.start_recorder('exec "$PROGRAM" run --as Ayu mic -- sh middle')
         self.addCleanup(lambda: is_running(recorder) and os.kill(recorder, signal.SIGKILL))
         for pid in [ayu.pid, int(read("middle.pid")), int(read("inner.pid"))]:
             os.kill(pid, signal.SIGKILL)
         gear = ["gong", "mic", "recorder"]
         self.wait_for_status("".join(f"{piece}: {left_by(ayu, recorder)}\n" for piece in gear))
-        budi = self.start("Budi", "--wait 0s gong", "true")
-        self.assertEqual(budi.wait(PATIENCE), 75)
-        self.assertIn(f"gear: gong is {left_by(ayu, recorder)}\n", ageless(budi.log()))
+        self.assertEqual(self.once("gong"), gives_up("gong", f"gear: gong is {left_by(ayu, recorder)}\n"))
         os.kill(recorder, signal.SIGTERM)
         self.assertEqual(self.gear("run", *gear, "--", "true").returncode, 0)
 
     def test_a_waiter_is_told_once_more_when_a_killed_session_leaves_a_daemon(self):
-        ayu, daemon = self.start_recorder(f"setsid {RECORDER} & exec sleep 100")
+        ayu, daemon = self.start_recorder(f"setsid {RUN_RECORDER} & exec sleep 100")
         budi = self.start("Budi", "gong", "true")
-        wait_until(lambda: "waiting: Budi" in self.status(), "Budi to be listed")
-        budi.pause()  # So that he looks once only the daemon is left.
-        ayu.kill()
-        wait_until(lambda: left_by(ayu, daemon) in ageless(self.status()), "the command to end")
-        budi.send_signal(signal.SIGCONT)
+        self.wait_for_listing("Budi")
+        with budi.paused():  # So that he looks once only the daemon is left.
+            ayu.kill()
+            wait_until(lambda: left_by(ayu, daemon) in ageless(self.status()), "the command to end")
         budi.says("killed")
         os.kill(daemon, signal.SIGTERM)
         self.assertEqual(budi.wait(PATIENCE), 0)
         self.assertEqual(ageless(budi.log()), f"gear: gong is {held_by(ayu)}\ngear: gong is {left_by(ayu, daemon)}\n")
 
     def test_a_stopped_session_is_not_called_killed(self):
-        ayu, recorder = self.start_recorder(f"{RECORDER}; echo normalising > /dev/null")
-        ayu.pause()
-        self.assertEqual(ageless(self.status()), f"gong: {held_by(ayu)}\n")
-        ayu.send_signal(signal.SIGCONT)
+        ayu, recorder = self.start_recorder(f"{RUN_RECORDER}; echo normalising > /dev/null")
+        with ayu.paused():
+            self.assertEqual(ageless(self.status()), f"gong: {held_by(ayu)}\n")
         os.kill(recorder, signal.SIGTERM)
         self.assertEqual((ayu.wait(PATIENCE), self.status()), (0, "gong: free\n"))
 
@@ -73,11 +66,10 @@ class Crashes(StudioTest):
         ayu.kill()
         wait_until(lambda: self.status() == "gong: free\n", "the take to stop")
         self.assertIn("Ayu", read("studio/gong.lock"))
-        self.assertEqual(self.gear("run", "--wait", "0s", "gong", "--", "true").returncode, 0)
+        self.assertEqual(self.once("gong"), RECORDS)
 
     def test_another_programs_lock_is_not_blamed_on_a_session_that_has_ended_or_crashed(self):
         stranger = "held by a process that has left no note"
-        gave_up = "gear: gave up waiting for gong, and didn't run the command\n"
         for has_crashed, mode in itertools.product([False, True], [fcntl.LOCK_EX, fcntl.LOCK_SH]):
             ayu = self.start("Ayu", "gong").started()
             if has_crashed:
@@ -87,8 +79,7 @@ class Crashes(StudioTest):
             with open("studio/gong.lock", "r+") as file:
                 fcntl.lockf(file, mode)
                 self.assertEqual(self.status(), f"gong: {stranger}\n")
-                budi = self.start("Budi", "--wait 0s gong", "true")
-                self.assertEqual((budi.wait(PATIENCE), budi.log()), (75, f"gear: gong is {stranger}\n{gave_up}"))
+                self.assertEqual(self.once("gong"), gives_up("gong", f"gear: gong is {stranger}\n"))
             self.assertEqual(self.status(), "gong: free\n")
 
     def test_a_take_that_runs_on_keeps_its_gear_even_a_reclaimed_piece(self):
@@ -107,10 +98,8 @@ class Crashes(StudioTest):
 
     def test_a_take_that_runs_on_keeps_a_piece_that_it_lost_and_got_back(self):
         ayu = self.start("Ayu", "gong", OUTLIVES_GEAR).started()
-        ayu.pause()  # So that Budi wins the race.
-        os.remove("studio/gong.lock")
-        budi = self.start("Budi", "gong").started()
-        ayu.send_signal(signal.SIGCONT)
+        with ayu.losing("gong"):
+            budi = self.start("Budi", "gong").started()
         ayu.says("*** LOST gong ***")
         budi.finish()
         ayu.says("got gong back")
@@ -118,10 +107,8 @@ class Crashes(StudioTest):
 
     def test_a_take_that_runs_on_keeps_a_piece_that_was_used_before_it_was_reclaimed(self):
         ayu = self.start("Ayu", "gong", OUTLIVES_GEAR).started()
-        ayu.pause()
-        os.remove("studio/gong.lock")
-        self.assertEqual(self.gear("run", "--as", "Budi", "gong", "--", "true").returncode, 0)
-        ayu.send_signal(signal.SIGCONT)
+        with ayu.losing("gong"):
+            self.assertEqual(self.gear("run", "--as", "Budi", "gong", "--", "true").returncode, 0)
         ayu.says("has used it since")
         self.assert_the_gong_outlasts_gear(ayu)
 

@@ -7,12 +7,10 @@ import signal
 import sys
 import unittest
 
-from studio import PATIENCE, PROGRAM, StudioTest, is_running, read, wait_for_file, wait_until, write
-
-FATAL = ["SIGINT", "SIGTERM", "SIGHUP", "SIGQUIT", "SIGUSR1", "SIGUSR2", "SIGALRM"]
+from studio import FATAL, PATIENCE, PROGRAM, StudioTest, is_running, read, wait_for_file, wait_until, write
 
 # Counts one kind of signal, until none has come for half a second.
-RECORDER = f"""
+SIGNAL_COUNTER = f"""
 import os, signal, sys
 name, kinds = sys.argv[1], [signal.Signals[os.environ["KIND"]]]
 signal.pthread_sigmask(signal.SIG_BLOCK, kinds)
@@ -26,7 +24,7 @@ with open(name + ".new", "w") as file:
 os.rename(name + ".new", name + ".count")
 """
 
-RECORD = f"'{sys.executable}' recorder.py"
+COUNT_SIGNALS = f"'{sys.executable}' recorder.py"
 
 # Takes each of the steps that it's given, and then becomes a recorder. A parent that it leaves behind
 # is like a script: any of the signals kills it, and it passes nothing on.
@@ -76,7 +74,7 @@ def draw_steps(chooser):
 class NestedSignals(StudioTest):
     def setUp(self):
         super().setUp()
-        write("recorder.py", RECORDER)
+        write("recorder.py", SIGNAL_COUNTER)
         os.mkdir("annex")
 
     def start_take(self, script, kind, recorders):
@@ -95,18 +93,18 @@ class NestedSignals(StudioTest):
     def test_a_recorder_under_two_sessions(self):
         for at in range(6):
             names = [f"take{at}"]
-            ayu = self.start_take(f'"$PROGRAM" run recorder -- {RECORD} take{at}; echo done', "SIGTERM", names)
+            ayu = self.start_take(f'"$PROGRAM" run recorder -- {COUNT_SIGNALS} take{at}; echo done', "SIGTERM", names)
             self.assertEqual(self.assert_heard_once(ayu, "SIGTERM", names), -signal.SIGTERM)
         self.assertEqual(self.status(), "gong: free\nrecorder: free\n")
 
     def test_a_recorder_under_three_sessions_on_two_folders(self):
-        write("inner", f'"$PROGRAM" run recorder -- sh -c "{RECORD} $KIND; echo done"; echo done')
+        write("inner", f'"$PROGRAM" run recorder -- sh -c "{COUNT_SIGNALS} $KIND; echo done"; echo done')
         for kind, code in [("SIGTERM", -signal.SIGTERM), ("SIGUSR1", 138)]:
             ayu = self.start_take('"$PROGRAM" --dir annex run mic -- sh inner; echo done', kind, [kind])
             self.assertEqual(self.assert_heard_once(ayu, kind, [kind]), code)
 
     def test_a_recorder_whose_own_session_has_been_killed(self):
-        write("inner", f"echo $PPID > pid; {RECORD} take; echo done")
+        write("inner", f"echo $PPID > pid; {COUNT_SIGNALS} take; echo done")
         ayu = self.start_take('"$PROGRAM" run recorder -- sh inner; sleep 100', "SIGTERM", ["take"])
         os.kill(int(read("pid")), signal.SIGKILL)
         wait_until(lambda: "recorder: held by what" in self.status(), "the inner session to be killed")
@@ -127,16 +125,16 @@ class NestedSignals(StudioTest):
 
     def test_so_it_does_a_signal_that_ends_nothing(self):
         for kind in ["SIGWINCH", "SIGCONT", "SIGTSTP"]:
-            script = f'exec "$PROGRAM" run mic -- "$PROGRAM" run recorder -- {RECORD} {kind}'
+            script = f'exec "$PROGRAM" run mic -- "$PROGRAM" run recorder -- {COUNT_SIGNALS} {kind}'
             self.assertEqual(self.assert_heard_once(self.start_take(script, kind, [kind]), kind, [kind]), 0)
 
     def test_an_inner_script_that_passes_the_signal_on_is_left_to_do_so(self):
-        write("inner", f"set -m; trap 'sleep 0.2; kill $!' TERM; {RECORD} take & wait; wait")
+        write("inner", f"set -m; trap 'sleep 0.2; kill $!' TERM; {COUNT_SIGNALS} take & wait; wait")
         ayu = self.start_take('"$PROGRAM" run recorder -- bash inner; echo done', "SIGTERM", ["take"])
         self.assert_heard_once(ayu, "SIGTERM", ["take"])
 
     def test_an_inner_session_that_has_lost_all_of_its_gear(self):
-        script = f"""trap 'sleep 0.2; trap - TERM; kill $$' TERM; "$PROGRAM" run mic -- {RECORD} take & wait"""
+        script = f"""trap 'sleep 0.2; trap - TERM; kill $$' TERM; "$PROGRAM" run mic -- {COUNT_SIGNALS} take & wait"""
         ayu = self.start_take(script, "SIGTERM", ["take"])
         os.symlink("nowhere", "link")
         os.rename("link", "studio/mic.lock")
@@ -145,7 +143,7 @@ class NestedSignals(StudioTest):
 
     def test_an_inner_session_that_is_killed_while_the_outer_script_tidies_up(self):
         # In a group of its own the inner session misses the signal. Otherwise it has passed it on.
-        write("inner", f"echo $PPID > pid; {RECORD} $1; echo done")
+        write("inner", f"echo $PPID > pid; {COUNT_SIGNALS} $1; echo done")
         for name, groups in [("missed", "set -m"), ("reached", "set +m")]:
             tidy = f"sleep 0.1; : > {name}.tidying; while [ -e {name}.tidying ]; do sleep 0.02; done; trap - TERM; kill $$"
             write("outer", f"""{groups}; trap '{tidy}' TERM; "$PROGRAM" run mic -- sh inner {name} & wait""")

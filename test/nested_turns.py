@@ -28,7 +28,7 @@ class NestedTurns(StudioTest):
         # Budi is next for the gong throughout, since he's waiting for Dewi, who asked later.
         ayu = self.start("Ayu", "gong").started()
         self.start("Budi", "gong recorder", "true")
-        wait_until(lambda: "waiting: Budi" in self.status(), "Budi to be listed")
+        self.wait_for_listing("Budi")
         self.start("Dewi", "recorder").started()
         ayu.finish()
 

@@ -7,9 +7,7 @@ import signal
 import sys
 import unittest
 
-from studio import PATIENCE, StudioTest, is_running, is_stopped, read, wait_for_file, wait_until, write
-
-FATAL = ["SIGINT", "SIGTERM", "SIGHUP", "SIGQUIT", "SIGUSR1", "SIGUSR2", "SIGALRM"]
+from studio import FATAL, PATIENCE, StudioTest, is_running, is_stopped, read, wait_for_file, wait_until, write
 
 # Starts a tree of processes, each of which logs its signals until its file is gone. As the command,
 # it then takes one step for each signal that it gets.

@@ -5,10 +5,7 @@ import signal
 import sys
 import unittest
 
-from studio import PATIENCE, TAKE, StudioTest, is_stopped, read, wait_for_file, wait_until, write
-
-# Runs the file named recorder in a process of its own.
-RECORDER = "sh -c '. ./recorder' $0"
+from studio import PATIENCE, RUN_RECORDER, TAKE, StudioTest, is_stopped, read, wait_for_file, wait_until, write
 
 # SIGUSR1 also kills the loop's `sleep`, whose code would otherwise be the take's if it ends just then.
 HEARS_USR1 = f"trap 'touch heard' USR1; {TAKE}; exit 0"
@@ -94,7 +91,7 @@ class Signals(StudioTest):
 
     def test_a_command_under_nohup_survives_a_hangup_and_keeps_its_gear(self):
         write("recorder", HEARS_USR1)
-        ayu = self.start("Ayu", "gong", f"exec nohup {RECORDER}").started()
+        ayu = self.start("Ayu", "gong", f"exec nohup {RUN_RECORDER}").started()
         os.killpg(ayu.pid, signal.SIGHUP)
         ayu.send_signal(signal.SIGUSR1)
         wait_for_file("heard")
@@ -133,7 +130,7 @@ class Signals(StudioTest):
 
     def test_the_gear_is_kept_while_a_killed_scripts_recorder_finishes_its_file(self):
         write("recorder", f"trap 'touch stopping' TERM; {TAKE}")
-        ayu = self.start("Ayu", "gong", f"{RECORDER}; echo converting").started()
+        ayu = self.start("Ayu", "gong", f"{RUN_RECORDER}; echo converting").started()
         ayu.terminate()
         wait_for_file("stopping")
         ayu.says("the gear is kept")
@@ -145,7 +142,7 @@ class Signals(StudioTest):
 
     def test_one_sigterm_ends_a_recorder_that_a_script_runs_under_timeout(self):
         write("recorder", TAKE)
-        ayu = self.start("Ayu", "gong", f"timeout 100 {RECORDER}; echo normalising").started()
+        ayu = self.start("Ayu", "gong", f"timeout 100 {RUN_RECORDER}; echo normalising").started()
         ayu.terminate()
         self.assertEqual((ayu.wait(PATIENCE), self.status()), (-signal.SIGTERM, "gong: free\n"))
 
@@ -182,7 +179,7 @@ class Signals(StudioTest):
 
     def test_a_leftover_in_a_group_of_its_own_keeps_the_gear_and_gets_signals(self):
         write("recorder", TAKE)
-        ayu = self.start("Ayu", "gong", f"timeout 100 {RECORDER} &").started()
+        ayu = self.start("Ayu", "gong", f"timeout 100 {RUN_RECORDER} &").started()
         ayu.says("the gear is kept")
         self.assertIn("held by Ayu", self.status())
         ayu.terminate()
@@ -190,7 +187,7 @@ class Signals(StudioTest):
 
     def test_a_leftover_that_is_stopped_is_continued_so_that_the_gear_comes_free(self):
         write("recorder", f"{TAKE}; kill -STOP $$; touch finished")
-        ayu = self.start("Ayu", "gong", f"{RECORDER} &").started()
+        ayu = self.start("Ayu", "gong", f"{RUN_RECORDER} &").started()
         ayu.says("the gear is kept")
         self.assertEqual(ayu.finish(), 0)
         self.assertTrue(os.path.exists("finished"))
@@ -198,7 +195,7 @@ class Signals(StudioTest):
 
     def test_a_daemon_that_the_command_starts_keeps_nothing(self):
         write("recorder", TAKE)
-        ayu = self.start("Ayu", "gong", f"setsid {RECORDER} &").started()
+        ayu = self.start("Ayu", "gong", f"setsid {RUN_RECORDER} &").started()
         self.assertEqual(ayu.wait(PATIENCE), 0)
         self.assertEqual(self.status(), "gong: free\n")
 
@@ -216,7 +213,8 @@ class Signals(StudioTest):
 
     def assert_an_orphan_keeps_nothing(self, last_line, is_ready=lambda: True):
         write("recorder", TAKE)
-        write("other", f"until [ -e Ayu.started ]; do sleep 0.02; done; ({RECORDER} &); touch orphaned; {last_line}")
+        write("other", "until [ -e Ayu.started ]; do sleep 0.02; done\n"
+                       f"({RUN_RECORDER} &); touch orphaned; {last_line}")
         under = ["sh", "-c", "timeout 100 sh -c '. ./other' orphan & echo $! > pid; exec \"$@\"", "sh"]
         ayu = self.start("Ayu", "gong", under=under)
         wait_for_file("orphaned")
@@ -229,8 +227,8 @@ class Signals(StudioTest):
         for at, way in enumerate(WAYS_TO_START_A_BYSTANDER):
             with self.subTest(way):
                 name, bystander = f"Ayu{at}", f"bystander{at}"
-                script = way.format(RECORDER) + '\nexec "$@"'
-                ayu = self.start(name, f"gong{at}", f"{RECORDER} &", ["bash", "-c", script, bystander])
+                script = way.format(RUN_RECORDER) + '\nexec "$@"'
+                ayu = self.start(name, f"gong{at}", f"{RUN_RECORDER} &", ["bash", "-c", script, bystander])
                 ayu.started().says("the gear is kept")
                 write(f"{bystander}.go")
                 wait_for_file(f"{bystander}.started")

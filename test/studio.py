@@ -1,4 +1,6 @@
 """What the scripts share. They run the built program, $PROGRAM, with real locks and processes."""
+import contextlib
+import fcntl
 import os
 import re
 import signal
@@ -14,6 +16,15 @@ PATIENCE = 30  # Seconds. Only a test that fails waits this long.
 # A take that lasts until the test calls `finish`, or until the test's folder is gone.
 TAKE = 'touch "$0.started"; while [ -e "$0.started" ]; do sleep 0.02; done'
 
+# Runs the file named recorder in a process of its own.
+RUN_RECORDER = "sh -c '. ./recorder' $0"
+
+# The signals that gear passes on, and that end a process unless it handles them.
+FATAL = ["SIGINT", "SIGTERM", "SIGHUP", "SIGQUIT", "SIGUSR1", "SIGUSR2", "SIGALRM"]
+
+# What `once` returns for a session that starts without a word.
+RECORDS = (0, "recording\n", "")
+
 
 def read(path):
     with open(path) as file:
@@ -23,6 +34,11 @@ def read(path):
 def write(path, text=""):
     with open(path, "w") as file:
         file.write(text)
+
+
+def fill(pipe):
+    """Fills an empty pipe with blank lines, so that the next write to it stalls."""
+    os.write(pipe, b"\n" * fcntl.fcntl(pipe, fcntl.F_GETPIPE_SZ))
 
 
 def wait_until(condition, what, interval=0.01):
@@ -62,6 +78,11 @@ def left_by(session, *pids):
     return f"held by what {session.name}'s killed session left running {where(*pids)} for AGE"
 
 
+def gives_up(piece, messages):
+    """What `once` returns for a session that prints these messages, and then gives up."""
+    return 75, "", f"{messages}gear: gave up waiting for {piece}, and didn't run the command\n"
+
+
 def ageless(text):
     return re.sub(r" for (\d+m)?\d+s\b", " for AGE", text)
 
@@ -92,6 +113,19 @@ class Session(subprocess.Popen):
         self.send_signal(signal.SIGSTOP)
         os.waitpid(self.pid, os.WUNTRACED)
 
+    @contextlib.contextmanager
+    def paused(self):
+        self.pause()
+        yield
+        self.send_signal(signal.SIGCONT)
+
+    @contextlib.contextmanager
+    def losing(self, piece):
+        """Deletes a piece's lock file, and keeps gear stopped so that another session wins the race for it."""
+        with self.paused():
+            os.remove(f"studio/{piece}.lock")
+            yield
+
     def finish(self):
         os.remove(f"{self.name}.started")
         return self.wait(PATIENCE)
@@ -117,8 +151,24 @@ class StudioTest(unittest.TestCase):
         self.addCleanup(session.kill)
         return session
 
+    def start_stalled(self, *arguments):
+        """Starts a session whose standard error is a full pipe, and returns it and that pipe."""
+        reader, writer = os.pipe()
+        fill(writer)
+        session = self.start(*arguments, stderr=writer)
+        os.close(writer)
+        return session, self.enterContext(open(reader))
+
     def gear(self, *arguments, **options):
         return subprocess.run([PROGRAM, *arguments], capture_output=True, timeout=PATIENCE, **options)
 
     def status(self):
         return self.gear("status", check=True, text=True).stdout
+
+    def wait_for_listing(self, name):
+        wait_until(lambda: f"waiting: {name} " in self.status(), f"{name} to be listed")
+
+    def once(self, gear):
+        """Tries for some gear just once, and returns the exit code, the output and the messages."""
+        result = self.gear("run", "--wait", "0s", *gear.split(), "--", "echo", "recording", text=True)
+        return result.returncode, result.stdout, ageless(result.stderr)

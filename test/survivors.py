@@ -10,8 +10,8 @@ import threading
 import time
 import unittest
 
-from studio import (PATIENCE, StudioTest, ageless, held_by, is_running, left_by, read, wait_for_file, wait_until,
-                    where, write)
+from studio import (PATIENCE, StudioTest, ageless, gives_up, held_by, is_running, left_by, read, wait_for_file,
+                    wait_until, where, write)
 
 # Whether a process that does this still keeps the gear.
 KEEPS_GEAR = {
@@ -67,8 +67,7 @@ class Survivors(StudioTest):
 
     def assert_holder(self, piece, holder):
         self.assertIn(f"{piece}: {holder}", ageless(self.status()).splitlines())
-        waiter = self.gear("run", "--wait", "0s", piece, "--", "true", text=True)
-        self.assertEqual(ageless(waiter.stderr).splitlines()[0], f"gear: {piece} is {holder}")
+        self.assertEqual(self.once(piece), gives_up(piece, f"gear: {piece} is {holder}\n"))
 
     def test_the_processes_that_are_named_are_exactly_those_that_keep_the_gear(self):
         self.kill(self.start_take("Other", "drum", ["pass"])[0])  # Its process is never among them.
@@ -108,11 +107,9 @@ class Survivors(StudioTest):
 
     def test_a_loss_names_what_a_killed_session_left(self):
         budi = self.start("Budi", "gong").started()
-        budi.pause()  # So that Ayu wins the race.
-        os.remove("studio/gong.lock")
-        ayu, keepers = self.start_take("Ayu", "gong", ["pass"])
-        self.kill(ayu)
-        budi.send_signal(signal.SIGCONT)
+        with budi.losing("gong"):
+            ayu, keepers = self.start_take("Ayu", "gong", ["pass"])
+            self.kill(ayu)
         budi.says("*** LOST gong ***")
         self.assertIn(f"it's now {left_by(ayu, *keepers)}. The take goes on.", ageless(budi.log()))
         self.assertEqual(budi.finish(), 76)

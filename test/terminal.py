@@ -13,7 +13,7 @@ import unittest
 from studio import PROGRAM, TAKE, StudioTest, is_running, is_stopped, read, wait_for_file, wait_until, write
 
 # Logs each line that's typed and each Ctrl-C, until it reads "stop".
-RECORDER = """
+KEYBOARD_LOGGER = """
 import os, signal, threading
 def log(text):
     with open("heard", "a") as file:
@@ -31,7 +31,7 @@ while (line := input()) != "stop":
 """
 
 # Says on standard error when it gets SIGCONT or SIGTERM, and ends on SIGTERM.
-SIGNAL_RECORDER = """
+SIGNAL_LOGGER = """
 import os, signal
 awaited = [signal.SIGCONT, signal.SIGTERM]
 signal.pthread_sigmask(signal.SIG_BLOCK, awaited)
@@ -85,7 +85,7 @@ STRANDED = ("gear: the command is stopped until it gets the terminal, and no she
 class Terminal(StudioTest):
     def setUp(self):
         super().setUp()
-        write("recorder.py", RECORDER)
+        write("recorder.py", KEYBOARD_LOGGER)
         write("heard")
         self.screen = b""
         self.shell, self.terminal = pty.fork()
@@ -152,7 +152,7 @@ class Terminal(StudioTest):
 
     def suspended_take(self):
         """Starts a take that logs to the file named log, presses Ctrl-Z, and returns gear's ID."""
-        write("recorder.py", SIGNAL_RECORDER)
+        write("recorder.py", SIGNAL_LOGGER)
         recorder, gear = self.record("2>> log")
         wait_until(lambda: os.tcgetpgrp(self.terminal) == recorder, "the take to get the terminal")
         self.type("\x1a")

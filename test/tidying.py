@@ -1,8 +1,6 @@
 #!/usr/bin/env python3
 """Someone tidies the shared folder during a take."""
-import fcntl
 import os
-import signal
 import subprocess
 import unittest
 
@@ -22,10 +20,8 @@ class Tidying(StudioTest):
 
     def test_a_piece_that_another_session_gets_is_lost_and_the_take_goes_on(self):
         ayu = self.start("Ayu", "gong").started()
-        ayu.pause()  # So that Budi wins the race.
-        os.remove("studio/gong.lock")
-        budi = self.start("Budi", "gong").started()
-        ayu.send_signal(signal.SIGCONT)
+        with ayu.losing("gong"):
+            budi = self.start("Budi", "gong").started()
         ayu.says("*** LOST gong *** Its lock file vanished, and it's now held by Budi")
 
         self.assertEqual(budi.finish(), 0)
@@ -37,14 +33,12 @@ class Tidying(StudioTest):
         os.chmod("studio", 0o2775)
         ayu = self.start("Ayu", "gong").started()
         budi = self.start("Budi", "gong")
-        wait_until(lambda: "waiting: Budi" in self.status(), "Budi to be listed")
-        budi.pause()  # So that Ayu wins the race.
-        os.rename("studio", "old")
-        ayu.says("reclaimed it")
-        self.assertEqual(os.stat("studio").st_mode & 0o7777, 0o2775)
-
-        budi.send_signal(signal.SIGCONT)
-        wait_until(lambda: "waiting: Budi" in self.status(), "Budi to be listed again")
+        self.wait_for_listing("Budi")
+        with budi.paused():  # So that he can't get in before the reclaim.
+            os.rename("studio", "old")
+            ayu.says("reclaimed it")
+            self.assertEqual(os.stat("studio").st_mode & 0o7777, 0o2775)
+        self.wait_for_listing("Budi")
         self.assertEqual((ayu.finish(), budi.started().finish()), (0, 0))
 
     def test_a_link_in_place_of_a_lock_file_is_never_written_through(self):
@@ -89,19 +83,15 @@ class Tidying(StudioTest):
         self.assertEqual((ayu.finish(), ayu.log().count("can't share the locks")), (0, 1))
 
     def test_the_watch_goes_on_while_nobody_reads_the_messages(self):
-        reader, writer = os.pipe()
-        size = fcntl.fcntl(writer, fcntl.F_GETPIPE_SZ)
-        os.write(writer, b"." * size)
-        ayu = self.start("Ayu", "gong", stderr=writer).started()
-        os.close(writer)
+        ayu, messages = self.start_stalled("Ayu", "gong")
+        ayu.started()
         for _ in range(3):
             os.remove("studio/gong.lock")
             wait_until(lambda: "held by Ayu" in self.status(), "the gong to be reclaimed")
 
         os.remove("Ayu.started")
         wait_until(lambda: self.status() == "gong: free\n", "the gong to be released")
-        with open(reader) as messages:
-            self.assertEqual(messages.read().count("reclaimed it"), 3)
+        self.assertEqual(messages.read().count("reclaimed it"), 3)
         self.assertEqual(ayu.wait(PATIENCE), 0)
 
     def test_the_take_goes_on_if_the_reader_of_the_messages_has_gone(self):

@@ -1,46 +1,28 @@
 #!/usr/bin/env python3
 """Sessions take turns for the gear."""
-import fcntl
 import os
 import re
-import signal
 import subprocess
 import threading
 import time
 import unittest
 
-from studio import PATIENCE, StudioTest, ageless, held_by, read, wait_until, where
-
-
-def fill(pipe):
-    os.write(pipe, b"." * fcntl.fcntl(pipe, fcntl.F_GETPIPE_SZ))
+from studio import PATIENCE, RECORDS, StudioTest, fill, gives_up, held_by, read, wait_until, where
 
 
 def giving_way(waiter, pieces):
     return f"gear: giving way to {waiter.name} {where(waiter.pid)}, who is next for {pieces}\n"
 
 
-def gave_up(piece):
-    return f"gear: gave up waiting for {piece}, and didn't run the command\n"
-
-
-STARTS = (0, "")
-
-
 class Turns(StudioTest):
     def queue(self, name, gear, script="echo $0 >> order", **options):
         session = self.start(name, gear, script, **options)
-        wait_until(lambda: f"waiting: {name} " in self.status(), f"{name} to be listed")
+        self.wait_for_listing(name)
         return session
 
     def line(self):
         """Returns status's lines about waiters, in the form "Budi: gong, recorder (next)"."""
         return [f"{name}: {rest}" for name, rest in re.findall(r"waiting: (\w+) .*, wants (.*)", self.status())]
-
-    def once(self, gear):
-        """Tries for some gear just once, and returns the exit code and the messages."""
-        result = self.gear("run", "--wait", "0s", *gear.split(), "--", "true", text=True)
-        return result.returncode, ageless(result.stderr)
 
     def budi_is_next(self, *take, **options):
         """Returns Budi, who's next for the gong and the recorder, and Citra, who has the recorder."""
@@ -72,25 +54,25 @@ class Turns(StudioTest):
     def test_a_later_session_leaves_the_next_waiters_gear_alone_and_no_other(self):
         budi, citra = self.budi_is_next()
         self.assertIn("gong: free\n", self.status())
-        self.assertEqual(self.once("pelog gong"), (75, giving_way(budi, "gong") + gave_up("gong")))
-        self.assertEqual(self.once("pelog"), STARTS)
+        self.assertEqual(self.once("pelog gong"), gives_up("gong", giving_way(budi, "gong")))
+        self.assertEqual(self.once("pelog"), RECORDS)
         citra.finish()
         self.assert_order(budi)
 
     def test_a_session_that_cuts_in_only_waits_for_held_gear(self):
         budi, citra = self.budi_is_next()
         held = f"gear: recorder is {held_by(citra)}\n"
-        self.assertEqual(self.once("--cut-in gong"), STARTS)
-        self.assertEqual(self.once("--cut-in recorder"), (75, held + gave_up("recorder")))
+        self.assertEqual(self.once("--cut-in gong"), RECORDS)
+        self.assertEqual(self.once("--cut-in recorder"), gives_up("recorder", held))
         self.assertEqual(self.once("recorder gong"),
-                         (75, held + giving_way(budi, "gong, recorder") + gave_up("recorder")))
+                         gives_up("recorder", held + giving_way(budi, "gong, recorder")))
         citra.finish()
         self.assert_order(budi)
 
     def test_a_waiter_that_is_giving_way_says_so_once_and_has_no_turn(self):
         budi, citra = self.budi_is_next()
         dewi = self.queue("Dewi", "gong pelog")
-        self.assertEqual(self.once("pelog"), STARTS)
+        self.assertEqual(self.once("pelog"), RECORDS)
         time.sleep(1.5)
         self.assertEqual(self.line(), ["Budi: gong, recorder (next)", "Dewi: gong, pelog"])
         self.assertEqual(dewi.log(), giving_way(budi, "gong"))
@@ -99,34 +81,32 @@ class Turns(StudioTest):
 
     def test_a_stopped_waiter_loses_its_turn_until_it_goes_on_and_a_killed_one_for_good(self):
         budi, _ = self.budi_is_next()
-        budi.pause()
-        time.sleep(3)
-        self.assertEqual((self.line(), self.once("gong")), (["Budi: gong, recorder (suspended)"], STARTS))
-        budi.send_signal(signal.SIGCONT)
+        with budi.paused():
+            time.sleep(3)
+            self.assertEqual((self.line(), self.once("gong")), (["Budi: gong, recorder (suspended)"], RECORDS))
         wait_until(lambda: "(next)" in self.status(), "Budi to go on")
-        self.assertEqual(self.once("gong"), (75, giving_way(budi, "gong") + gave_up("gong")))
+        self.assertEqual(self.once("gong"), gives_up("gong", giving_way(budi, "gong")))
         budi.kill()
         budi.wait(PATIENCE)
-        self.assertEqual((self.line(), self.once("gong")), ([], STARTS))
+        self.assertEqual((self.line(), self.once("gong")), ([], RECORDS))
 
     def test_a_waiter_has_its_turn_back_after_the_folder_is_tidied(self):
         budi, citra = self.budi_is_next()
-        budi.pause()  # So that he can't get in before the reclaim.
-        for name in os.listdir("studio"):
-            os.remove(f"studio/{name}")
-        citra.says("reclaimed it")
-        budi.send_signal(signal.SIGCONT)
+        with budi.paused():  # So that he can't get in before the reclaim.
+            for name in os.listdir("studio"):
+                os.remove(f"studio/{name}")
+            citra.says("reclaimed it")
         time.sleep(2)
-        self.assertEqual(self.once("gong"), (75, giving_way(budi, "gong") + gave_up("gong")))
+        self.assertEqual(self.once("gong"), gives_up("gong", giving_way(budi, "gong")))
         self.assertEqual(citra.finish(), 0)
         self.assert_order(budi)
 
     def test_a_killed_sessions_leftovers_count_as_an_earlier_holder(self):
         budi, citra = self.budi_is_next(under=["nohup"], stdout=subprocess.DEVNULL)
-        self.assertEqual(self.once("gong"), (75, giving_way(budi, "gong") + gave_up("gong")))
+        self.assertEqual(self.once("gong"), gives_up("gong", giving_way(budi, "gong")))
         citra.kill()
         wait_until(lambda: "killed session" in self.status(), "Citra to be killed")
-        self.assertEqual((self.line(), self.once("gong")), (["Budi: gong, recorder"], STARTS))
+        self.assertEqual((self.line(), self.once("gong")), (["Budi: gong, recorder"], RECORDS))
         citra.finish()
         self.assert_order(budi)
 
@@ -157,7 +137,7 @@ class Turns(StudioTest):
         citra = self.start("Citra", "zither").started()
         ayu.finish()
         for _ in range(3):
-            self.assertEqual(self.once(" ".join(keys)), (75, giving_way(budi, ", ".join(keys)) + gave_up("key-0")))
+            self.assertEqual(self.once(" ".join(keys)), gives_up("key-0", giving_way(budi, ", ".join(keys))))
             time.sleep(1)
         citra.finish()
         self.assert_order(budi)
