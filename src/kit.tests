@@ -2,7 +2,7 @@ import io
 import system { Disks }
 import tasks
 import unix { FakeProcess }
-import ./studio { empty_studio, note_of }
+import ./studio { claimed, empty_studio, note_of }
 
 with Fs, Disk, Disks, FileInfo, FileControl = empty_studio(),
   Process, ProcessControl = FakeProcess.new()
@@ -47,18 +47,13 @@ test "a lock file that's deleted during the attempt doesn't count" {
   expect held_pieces(folder).is_empty()
 }
 
-fn claimed(folder: LockFolder, wanted: [Piece], name: Str) -> Kit {
-  :claimed(kit) = try_claim(folder, wanted, note_of(name)) else panic("the gear is free")
-  kit
-}
-
 fn is_all_held_by(folder: LockFolder, name: Str) -> Bool {
   gear.all(piece => folder.inspect("{piece}.lock") == :held(note_of(name)))
 }
 
 test "a lock file that's deleted or replaced is reclaimed, and reported once" {
   folder = LockFolder.open("studio")
-  var ayu = claimed(folder, gear, "Ayu")
+  var ayu = claimed(folder, gear, note_of("Ayu"))
   expect ayu.check(folder).is_empty()
 
   io.remove("studio/gong.lock")
@@ -69,7 +64,7 @@ test "a lock file that's deleted or replaced is reclaimed, and reported once" {
 
 test "a session isn't blocked by its own lock when that's renamed to another piece" {
   folder = LockFolder.open("studio")
-  var ayu = claimed(folder, gear, "Ayu")
+  var ayu = claimed(folder, gear, note_of("Ayu"))
   io.rename("studio/slendro.lock", "studio/gong.lock")
   expect ayu.check(folder) == [:reclaimed("slendro", :deleted), :reclaimed("gong", :replaced)]
   expect is_all_held_by(folder, "Ayu")
@@ -77,9 +72,9 @@ test "a session isn't blocked by its own lock when that's renamed to another pie
 
 test "a piece that someone else gets first is lost, until they're done" {
   folder = LockFolder.open("studio")
-  var ayu = claimed(folder, gear, "Ayu")
+  var ayu = claimed(folder, gear, note_of("Ayu"))
   io.remove("studio/gong.lock")
-  budi = claimed(folder, ["gong"], "Budi")
+  budi = claimed(folder, ["gong"], note_of("Budi"))
   expect ayu.check(folder) == [:lost("gong", :taken(:held(note_of("Budi"))))]
   expect ayu.check(folder).is_empty() and held_pieces(folder) == gear
 
@@ -89,16 +84,16 @@ test "a piece that someone else gets first is lost, until they're done" {
 
 test "a session that came and went unnoticed still counts as a loss" {
   folder = LockFolder.open("studio")
-  var ayu = claimed(folder, gear, "Ayu")
+  var ayu = claimed(folder, gear, note_of("Ayu"))
   io.remove("studio/gong.lock")
-  _ = claimed(folder, ["gong"], "Budi")
+  _ = claimed(folder, ["gong"], note_of("Budi"))
   expect ayu.check(folder) == [:lost("gong", :used_meanwhile(note_of("Budi")))]
   expect ayu.check(folder) == [:regained("gong")]
 }
 
 test "a waiter's passing attempt isn't a loss" {
   folder = LockFolder.open("studio")
-  var ayu = claimed(folder, gear, "Ayu")
+  var ayu = claimed(folder, gear, note_of("Ayu"))
   io.remove("studio/gong.lock")
   (events, _) = tasks.race(
     () => tasks.uncanceled(1m, () => ayu.check(folder)),
@@ -112,7 +107,7 @@ test "a waiter's passing attempt isn't a loss" {
 
 test "a lock that can't be made again, or can't be checked, is lost" {
   folder = LockFolder.open("studio")
-  var ayu = claimed(folder, gear, "Ayu")
+  var ayu = claimed(folder, gear, note_of("Ayu"))
   Fs.stat_path.answer_next(:failed(:other))
   expect ayu.check(folder) is [:lost("gong", :failed(_))] and is_all_held_by(folder, "Ayu")
   expect ayu.check(folder) == [:regained("gong")]
@@ -124,28 +119,28 @@ test "a lock that can't be made again, or can't be checked, is lost" {
 
 test "a note that's wiped is written again" {
   folder = LockFolder.open("studio")
-  var ayu = claimed(folder, gear, "Ayu")
+  var ayu = claimed(folder, gear, note_of("Ayu"))
   io.open_to_write("studio/gong.lock").resize(0)
   expect ayu.check(folder).is_empty() and is_all_held_by(folder, "Ayu")
 }
 
 test "a blocked attempt signs nothing, so that it's never taken for a use" {
   folder = LockFolder.open("studio")
-  _budi = claimed(folder, ["slendro"], "Budi")
+  _budi = claimed(folder, ["slendro"], note_of("Budi"))
   expect try_claim(folder, gear, note_of("Ayu")) is :blocked(_)
   expect io.read("studio/gong.lock").is_empty() and io.read("studio/recorder.lock").is_empty()
 }
 
 test "an old note that's restored from a backup isn't a loss" {
   folder = LockFolder.open("studio")
-  var ayu = claimed(folder, gear, "Ayu")
+  var ayu = claimed(folder, gear, note_of("Ayu"))
   io.save("studio/gong.lock", Note { ..note_of("Budi"), since: Moment.epoch() - 1s }.encode())
   expect ayu.check(folder) == [:reclaimed("gong", :replaced)] and is_all_held_by(folder, "Ayu")
 }
 
 test "a reclaim that's refused once is tried again" {
   folder = LockFolder.open("studio")
-  var ayu = claimed(folder, gear, "Ayu")
+  var ayu = claimed(folder, gear, note_of("Ayu"))
   io.remove("studio/gong.lock")
 
   // The first call unlocks the deleted file.
@@ -156,7 +151,7 @@ test "a reclaim that's refused once is tried again" {
 
 test "a holder with no note is given about a tenth of a second to let go" {
   folder = LockFolder.open("studio")
-  var ayu = claimed(folder, gear, "Ayu")
+  var ayu = claimed(folder, gear, note_of("Ayu"))
   io.remove("studio/gong.lock")
   _stranger = folder.try_lock("gong.lock")
   began = Clock.monotonic()
@@ -166,7 +161,7 @@ test "a holder with no note is given about a tenth of a second to let go" {
 
 test "a lock is reclaimed at once even if its note can't be written" {
   folder = LockFolder.open("studio")
-  var ayu = claimed(folder, gear, "Ayu")
+  var ayu = claimed(folder, gear, note_of("Ayu"))
   io.remove("studio/gong.lock")
   Disk.write_at.answer_next(:failed(:full))
   began = Clock.monotonic()
@@ -190,7 +185,7 @@ test "however the folder is tidied, a check leaves each piece held or announced 
   steps: List<Step>,
 ) {
   folder = LockFolder.open("studio")
-  var ayu = claimed(folder, gear, "Ayu"), budi = List<Kit>(), announced = Set<Piece>()
+  var ayu = claimed(folder, gear, note_of("Ayu")), budi = List<Kit>(), announced = Set<Piece>()
   for step in steps + [:check] {
     match step {
       :delete(piece) => io.remove("studio/{piece.name}.lock")

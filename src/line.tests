@@ -2,9 +2,9 @@ import io
 import system { Disks }
 import tasks
 import unix { FakeProcess }
-import ./kit { Kit }
+import ./kit
 import ./notes { Note }
-import ./studio { asking, empty_studio, note_of }
+import ./studio { asking, claimed, empty_studio, note_of }
 
 with Fs, Disk, Disks, FileInfo, FileControl = empty_studio(),
   Process, ProcessControl = FakeProcess.new()
@@ -20,15 +20,10 @@ fn next(folder: LockFolder) -> List<Text> {
   names
 }
 
-fn holding(folder: LockFolder, piece: Piece, note: Note) -> Kit {
-  :claimed(gear) = kit.try_claim(folder, [piece], note) else panic("it's free")
-  gear
-}
-
 test "a holder only takes the turn of a waiter who asked later, whenever it got the piece" {
   folder = LockFolder.open("studio")
   second = each(1, 3)
-  _ayu = holding(folder, "gong", asking("Ayu", second))
+  _ayu = claimed(folder, ["gong"], asking("Ayu", second))
   _budi = seats.sit(folder, asking("Budi", 2, ["gong", "recorder"]))
   _citra = seats.sit(folder, asking("Citra", 4, ["recorder"]))
   expect next(folder) == if second == 1 { ["Citra"] } else { ["Budi"] }
@@ -37,7 +32,7 @@ test "a holder only takes the turn of a waiter who asked later, whenever it got 
 test "a holder whose time of asking is unknown counts as earlier" {
   folder = LockFolder.open("studio")
   kind = each("earlier release", "wiped note", "unreadable")
-  _citra = holding(folder, "gong", match kind {
+  _citra = claimed(folder, ["gong"], match kind {
     "earlier release" => Note { ..note_of("Citra"), since: Clock.now() }
     else => asking("Citra", 3)
   })
@@ -93,7 +88,7 @@ test "an attempt gives way once it has its locks, signs nothing, and puts them b
 
 test "a take that reclaims a lock doesn't give way, and keeps its time of asking" {
   folder = LockFolder.open("studio")
-  var citra = holding(folder, "recorder", asking("Citra", 3))
+  var citra = claimed(folder, ["recorder"], asking("Citra", 3))
   _budi = seats.sit(folder, asking("Budi", 2, ["recorder"]))
   io.remove("studio/recorder.lock")
   expect citra.check(folder) == [:reclaimed("recorder", :deleted)]

@@ -10,10 +10,15 @@ import server/scenarios {
 
 with scenarios
 
+// In the studio, `tune` ends at once, `record` lasts a minute, and `play-5s` as long as it says.
 fn in_studio(scene: fn()) {
   Exec.only_scripts = true
   Exec.register("tune", Script {})
   Exec.register("record", Script { steps: [:sleep(1m)] })
+  for length in [1s, 1.1s, 5s, 10s, 11s, 20s] {
+    Exec.register("play-{length}", Script { steps: [:sleep(length)] })
+  }
+
   scenarios.run(
     main,
     autostart: false,
@@ -145,11 +150,10 @@ test "a waiter's pauses begin short, grow to at most a second, and vary" {
 
 test "sessions that want each other's gear all get a turn, and never at once" {
   in_studio(() => {
-    Exec.register("strike", Script { steps: [:sleep(20s)] })
     wants = ["gong drum", "drum flute", "flute gong"]
     began = Clock.monotonic()
     results =
-      simulate(only: [], () => tasks.map_index(3, at => run_command("run {wants[at]} -- strike")))
+      simulate(only: [], () => tasks.map_index(3, at => run_command("run {wants[at]} -- play-20s")))
 
     // Each pair shares a piece, so any overlap would make this shorter.
     expect results.all(result => result.exit_code == 0) and Exec.calls.size == 3
@@ -313,8 +317,7 @@ test "a lost piece is reported at once, again later and at the end, and the take
 test "a loss in the last moments of a take is still reported" {
   in_studio(() => {
     // This ends between two of the regular checks, and a denial wakes no watch.
-    Exec.register("strike", Script { steps: [:sleep(1.1s)] })
-    ayu = start_command("run gong -- strike")
+    ayu = start_command("run gong -- play-1.1s")
     wait(1.05s)
     main_host().edit_disk(disk => disk.denied = ["studio/gong.lock"])
     expect ayu.stderr() == "" and ayu.wait_for_exit(100ms) == 76
@@ -334,13 +337,12 @@ test "a take keeps its gear however old its note gets" {
 
 test "whenever a lock file is deleted, two takes never share its piece unannounced" {
   in_studio(() => {
-    Exec.register("strike", Script { steps: [:sleep(5s)] })
     moment = 100ms * each(0, 1, 10, 30)
     began = Clock.monotonic()
     (results, _) = simulate(
       only: [],
       () => tasks.all(
-        () => tasks.map_index(2, _ => run_command("run gong drum -- strike")),
+        () => tasks.map_index(2, _ => run_command("run gong drum -- play-5s")),
         () => {
           wait(moment)
           remove_file("studio/drum.lock")
@@ -370,10 +372,9 @@ test "a deletion is noticed at once, or within a quarter of a second if there ar
 
 test "of two sessions that start together, exactly one gets the gear" {
   in_studio(() => {
-    Exec.register("strike", Script { steps: [:sleep(10s)] })
     results = simulate(only: [], () => {
       sim.set_max_delay(10ms)
-      tasks.map_index(2, _ => run_command("run --wait 0s gong drum -- strike"))
+      tasks.map_index(2, _ => run_command("run --wait 0s gong drum -- play-10s"))
     })
 
     expect results.map(result => result.exit_code).sorted() == [0, 75] and Exec.calls.size == 1
@@ -390,7 +391,7 @@ test "whatever crashes or fails in one session, the next gets the gear at its fi
 // Starts a waiter that's next for these pieces for a minute, as it waits for one that a later take
 // has.
 fn make_next(name: Str, pieces: Str) -> HostProcess {
-  _ = start_command("run {name}-1 -- strike")
+  _ = start_command("run {name}-1 -- play-1s")
   wait(100ms)
   waiter = start_command("run --as {name} {name}-1 {name}-2 {pieces} -- tune")
   wait(100ms)
@@ -408,7 +409,6 @@ fn without_pids(messages: Str) -> List<Text> {
 
 test "each waiter that a session gives way to is named, earliest first, until its time is up" {
   in_studio(() => {
-    Exec.register("strike", Script { steps: [:sleep(1s)] })
     budi = make_next("Budi", "slendro pelog")
     _ = make_next("Citra", "gong")
     dewi = start_command("run --wait 20s slendro gong pelog drum -- tune")
@@ -430,7 +430,6 @@ test "each waiter that a session gives way to is named, earliest first, until it
 
 test "a session that cuts in has its own place and turn" {
   in_studio(() => {
-    Exec.register("strike", Script { steps: [:sleep(1s)] })
     _ = make_next("Budi", "gong --cut-in")
     expect without_pids(run_command("run --wait 0s gong -- tune").stderr)[0]
       == "gear: giving way to Budi, who is next for gong"
@@ -439,7 +438,6 @@ test "a session that cuts in has its own place and turn" {
 
 test "a waiter whose seat is deleted or wiped has its turn back within 2 seconds" {
   in_studio(() => {
-    Exec.register("strike", Script { steps: [:sleep(1s)] })
     _ = make_next("Budi", "gong")
     if each(true, false) {
       remove_file("studio/1.waiting")
@@ -569,8 +567,7 @@ test "after a loss in its count-in, a session waits empty-handed in its place, a
 
 test "after a loss in its count-in, a session only has what was left of its wait" {
   in_studio(() => {
-    Exec.register("strike", Script { steps: [:sleep(11s)] })
-    _ = start_command("run gong -- strike")
+    _ = start_command("run gong -- play-11s")
     wait(1s)
     ayu = start_command("run --wait 30s --count-in 1m gong -- tune")
     wait(50s)
@@ -578,7 +575,7 @@ test "after a loss in its count-in, a session only has what was left of its wait
 
     // The first wait took from 10 to 11 seconds.
     expect ayu.wait_for_exit(18.9s) is none and ayu.wait_for_exit(1.3s) == 75
-    expect Exec.calls == [["strike"], ["record"]]
+    expect Exec.calls == [["play-11s"], ["record"]]
   })
 }
 
@@ -595,13 +592,12 @@ test "a lock file that becomes unusable at the very end of a count-in stops the 
 
 test "whenever lock files are deleted during their count-ins, two sessions never record at once" {
   in_studio(() => {
-    Exec.register("strike", Script { steps: [:sleep(20s)] })
     moment = 100ms * each(0, 1, 10, 19)
     began = Clock.monotonic()
     (results, _) = simulate(only: [], () => {
       sim.set_max_delay(1ms)
       tasks.all(
-        () => tasks.map_index(2, _ => run_command("run --count-in 2s gong drum -- strike")),
+        () => tasks.map_index(2, _ => run_command("run --count-in 2s gong drum -- play-20s")),
         () => {
           wait(moment)
           remove_file("studio/drum.lock")

@@ -1,5 +1,7 @@
 // What the modules' tests share.
 import system { FakeDisk }
+import ./kit { Kit }
+import ./locks { LockFolder }
 import ./notes { Note, Session }
 import ./pieces { Piece }
 
@@ -18,4 +20,10 @@ pub fn note_of(name: Str) -> Note {
 pub fn asking(name: Str, second: Int, wants: [Piece] = []) -> Note {
   session = Session { ..note_of(name).session, asked: Moment.from_seconds(second) }
   Note { session, since: Clock.now(), wants: copy wants }
+}
+
+// Gets gear that the test knows to be free.
+pub fn claimed(folder: LockFolder, wanted: [Piece], note: Note) -> Kit {
+  :claimed(gear) = kit.try_claim(folder, wanted, note) else panic("the gear is free")
+  gear
 }
