@@ -10,7 +10,7 @@ import sys
 import time
 import unittest
 
-from studio import PATIENCE, StudioTest, gives_up, held_by, is_stopped, read, wait_until, write
+from studio import PATIENCE, RECORDS, StudioTest, gives_up, held_by, is_stopped, read, wait_until, write
 
 KEYS = " ".join(f"key-{n}" for n in range(2000))  # These make an attempt long enough to hit.
 
@@ -62,6 +62,21 @@ class Claiming(StudioTest):
         write("not-executable")
         self.assertEqual(self.gear("run", "gong", "--", "./not-executable").returncode, 126)
         self.assertEqual(self.gear("run", "gong", "--", "./missing").returncode, 127)
+
+    def test_a_mistake_is_reported_without_waiting_for_the_gear(self):
+        self.start("Ayu", "gong").started()
+        for arguments, code in [("run gong -- ./recrod", 127), ("run ../gong -- true", 2), ("run gong true", 2),
+                                ("--dir stduio run gong -- true", 74)]:
+            self.assertEqual(self.gear(*arguments.split()).returncode, code, arguments)
+
+    def test_a_script_with_no_first_line_or_a_link_for_a_lock_file_is_refused_and_keeps_nothing(self):
+        write("take", "echo recording")
+        os.chmod("take", 0o755)
+        self.assertEqual(self.gear("run", "gong", "--", "./take").returncode, 126)
+        write("studio/take.wav", "music")
+        os.symlink("take.wav", "studio/mic.lock")
+        self.assertEqual(self.once("gong mic")[:2], (74, ""))
+        self.assertEqual((read("studio/take.wav"), self.once("gong")), ("music", RECORDS))
 
     def test_a_lock_file_of_any_age_is_held_until_the_take_ends(self):
         ayu = self.start("Ayu", "gong").started()

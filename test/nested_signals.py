@@ -5,6 +5,7 @@ import random
 import shutil
 import signal
 import sys
+import time
 import unittest
 
 from studio import FATAL, PATIENCE, PROGRAM, StudioTest, is_running, read, wait_for_file, wait_until, write
@@ -132,6 +133,18 @@ class NestedSignals(StudioTest):
         write("inner", f"set -m; trap 'sleep 0.2; kill $!' TERM; {COUNT_SIGNALS} take & wait; wait")
         ayu = self.start_take('"$PROGRAM" run recorder -- bash inner; echo done', "SIGTERM", ["take"])
         self.assert_heard_once(ayu, "SIGTERM", ["take"])
+
+    def test_a_signal_does_not_go_past_an_inner_script_that_survives_it(self):
+        write("inner", f"set -m; trap ': > trapped' TERM; {COUNT_SIGNALS} take & echo $! > pid; wait; wait")
+        ayu = self.start_take('"$PROGRAM" run --as Ayu recorder -- bash inner; echo done', "SIGTERM", ["take"])
+        ayu.terminate()
+        wait_for_file("trapped")
+        ayu.says("the gear is kept")
+        time.sleep(0.5)
+        self.assertEqual(self.status().count("held by Ayu"), 2)
+        self.assertFalse(os.path.exists("take.heard"))
+        os.kill(int(read("pid")), signal.SIGKILL)
+        self.assertEqual((ayu.wait(PATIENCE), self.status()), (-signal.SIGTERM, "gong: free\nrecorder: free\n"))
 
     def test_an_inner_session_that_has_lost_all_of_its_gear(self):
         script = f"""trap 'sleep 0.2; trap - TERM; kill $$' TERM; "$PROGRAM" run mic -- {COUNT_SIGNALS} take & wait"""

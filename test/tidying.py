@@ -4,7 +4,7 @@ import os
 import subprocess
 import unittest
 
-from studio import PATIENCE, TAKE, StudioTest, read, wait_until, write
+from studio import PATIENCE, TAKE, StudioTest, ageless, held_by, read, wait_until, write
 
 
 class Tidying(StudioTest):
@@ -18,16 +18,38 @@ class Tidying(StudioTest):
         self.assertEqual(self.status().count("held by Ayu"), 2)
         self.assertEqual(ayu.finish(), 0)
 
-    def test_a_piece_that_another_session_gets_is_lost_and_the_take_goes_on(self):
+    def test_so_is_one_whose_folder_is_moved_away_and_each_reclaim_is_reported_once(self):
+        os.chmod("studio", 0o750)
         ayu = self.start("Ayu", "gong").started()
-        with ayu.losing("gong"):
-            budi = self.start("Budi", "gong").started()
-        ayu.says("*** LOST gong *** Its lock file vanished, and it's now held by Budi")
+        os.remove("studio/gong.lock")
+        ayu.says("deleted")
+        write("fresh", "tidied")
+        os.rename("fresh", "studio/gong.lock")
+        ayu.says("replaced")
+        os.rename("studio", "attic")
+        wait_until(lambda: ayu.log().count("reclaimed") == 3, "the third reclaim")
+        self.assertEqual(os.stat("studio").st_mode & 0o7777, 0o750)
+        self.assertEqual((ageless(self.status()), ayu.finish()), (f"gong: {held_by(ayu)}\n", 0))
+        self.assertEqual(ayu.log().splitlines(), [
+            f"gear: the lock file of gong was {how}; reclaimed it" for how in ["deleted", "replaced", "deleted"]
+        ])
 
-        self.assertEqual(budi.finish(), 0)
-        ayu.says("got gong back")
-        self.assertIsNone(ayu.poll())
-        self.assertEqual(ayu.finish(), 76)
+    def test_a_piece_that_another_session_gets_is_lost_and_the_take_goes_on(self):
+        for own_code, code in [(0, 76), (3, 3)]:
+            ayu = self.start("Ayu", "gong recorder", f"{TAKE}; exit {own_code}").started()
+            with ayu.losing("gong"):
+                budi = self.start("Budi", "gong").started()
+            ayu.says("*** LOST gong ***")
+
+            self.assertEqual(budi.finish(), 0)
+            ayu.says("got gong back")
+            self.assertIsNone(ayu.poll())
+            self.assertEqual(ayu.finish(), code)
+            self.assertEqual(ageless(ayu.log()).splitlines(), [
+                f"gear: *** LOST gong *** Its lock file vanished, and it's now {held_by(budi)}. The take goes on.",
+                "gear: got gong back",
+                "gear: *** CHECK THIS TAKE *** It was without gong for some of the time.",
+            ])
 
     def test_the_whole_folder_is_put_back_for_holders_and_waiters(self):
         os.chmod("studio", 0o2775)
