@@ -6,6 +6,6 @@ limits src/main.stet
   may read /proc
   // The engineer chooses the recording command.
   may run anything
-  only src/recording may use exec.any_program
+  only src/commands may use exec.any_program
   // That names a descriptor that an outer session has passed down.
   only src/escrow may use system.any_setting

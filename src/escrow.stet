@@ -16,8 +16,8 @@ import ./processes
 // The command gets its own session's end here, and those of the outer sessions just below, nearest
 // first. That's clear of the numbers that scripts choose, and under even a tight ulimit. The
 // runtime closes the descriptors between the standard streams and these for the command.
-pub const last_descriptor = 47
-const first_descriptor = 10
+const last_descriptor = 47
+const lowest_descriptor = 10
 
 // Linux's limit.
 const descriptors_per_message = 253
@@ -59,18 +59,33 @@ fn inherited_ends() -> List<net.Conn> {
 // `sender` is none once the escrow has failed.
 pub unique type Escrow { sender: net.Conn? }
 
-// Also returns its end for the command to inherit.
-pub fn Escrow.open(edit pair: SocketPair) -> (Escrow, net.Conn?) {
-  if take pair.ends.take() is some((sender, receiver)) { return (Escrow { sender }, receiver) }
-  warn()
-  (Escrow { sender: none }, none)
+// The `ends` that the command inherits, as consecutive descriptors. Drop it once the command has
+// started, which closes gear's copy of its `own_end`.
+pub unique type Inheritance { pub readonly ends: List<net.ConnId>, own_end: net.Conn? }
+
+pub fn Inheritance.first_descriptor(self) -> Int { last_descriptor + 1 - @ends.size }
+
+// Returns an escrow that has these locks, and what the command has to inherit to keep them.
+pub fn Escrow.open(edit pair: SocketPair, files: [system.FileId]) -> (Escrow, Inheritance) {
+  var escrow = Escrow { sender: none }, own_end: net.Conn? = none
+  if take pair.ends.take() is some((sender, receiver)) {
+    escrow.sender = sender
+    own_end = receiver
+  } else {
+    warn()
+  }
+
+  escrow.deposit(files)
+  var ends = escrow.hand_on(pair.outer)
+  if own_end is some(end) { ends.push(end.id()) }
+  (escrow, Inheritance { ends, own_end })
 }
 
 // Returns the outer sessions' ends for the command to inherit. Any that there's no descriptor for
 // are put in this escrow, where they keep their locks just as well, but /proc doesn't show them.
-pub fn Escrow.hand_on(edit self, pair: SocketPair) -> List<net.ConnId> {
-  ends = pair.outer.map(end => end.id())
-  excess = max(ends.size - (last_descriptor - first_descriptor), 0)
+fn Escrow.hand_on(edit self, outer: [net.Conn]) -> List<net.ConnId> {
+  ends = outer.map(end => end.id())
+  excess = max(ends.size - (last_descriptor - lowest_descriptor), 0)
   @send(ends[..excess].map(end => sockets.DescriptorId.stream(end)))
   copy ends[excess..]
 }

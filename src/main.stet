@@ -6,6 +6,7 @@ import io
 import settings
 import sockets
 import unix
+import ./commands { CommandLine }
 import ./count_in
 import ./escrow { SocketPair }
 import ./exit_codes
@@ -17,7 +18,7 @@ import ./missed
 import ./notes { Session }
 import ./pieces { Piece }
 import ./processes
-import ./recording { CommandLine }
+import ./recording
 import ./status
 import ./takes
 
@@ -151,7 +152,7 @@ fn run_session(folder: LockFolder, request: Request, options: Run, asked: Moment
   // A session only succeeds if its command ran and succeeded.
   claim if succeeds and result == 0 { Exec.wait returned :exited(0) }
 
-  recording.check_command(request.command)
+  commands.check(request.command)
   var pair = SocketPair.new()
   session = this_session(options.name, asked, pair)
   gear = count_in.get_ready(
@@ -175,7 +176,7 @@ fn run_session(folder: LockFolder, request: Request, options: Run, asked: Moment
 fn run(path: Path, words: [Word], options: Run, asked: Moment) -> u8 {
   request = parse_request(words) catch e { return cli.report(e) }
   folder = LockFolder.open(path)
-  run_session(folder, request, options, asked) catch recording.CannotStart { reason } {
+  run_session(folder, request, options, asked) catch commands.CannotStart { reason } {
     say("can't run {request.command[0]}: {reason}")
     match reason {
       :missing => exit_codes.not_found

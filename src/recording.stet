@@ -1,9 +1,9 @@
 // Runs the session's command.
 import exec
-import system
 import tasks
 import unix
-import ./escrow { Escrow, SocketPair }
+import ./commands { CommandLine }
+import ./escrow { Escrow, SocketPair, was_given }
 import ./holds { Event }
 import ./jobs { Tty }
 import ./kit { Kit }
@@ -11,9 +11,6 @@ import ./leftovers { Leftover, Orphans }
 import ./messages { Messages, say }
 import ./missed { Missed }
 import ./processes
-
-// This limit on open files leaves room for the most escrows that a command inherits.
-const ample_file_limit = 128
 
 pub type Ending = exited(u8) | killed(unix.SignalNumber)
 
@@ -33,71 +30,22 @@ pub unique type Recording {
   has_announced_leftovers: Bool = false,
 }
 
-pub data CannotStart { reason: system.FsError }
-
-pub type CommandLine = List<Text> where it.size > 0
-
-fn command_of(line: CommandLine) -> Command { exec.any_program(line[0], line[1..]) }
-
-// Fails if the command plainly can't be started, so that nobody waits for gear to learn of a typo.
-pub fn check_command(line: CommandLine) {
-  exec.check_exists(command_of(line)) catch reason { fail CannotStart { reason } }
-}
-
-// The runtime doesn't let a child in a new group inherit an ignored SIGHUP, so a session under
-// nohup starts its command by way of nohup too. That changes nothing else unless a stream is a
-// terminal.
-fn keeping_nohup(line: CommandLine) -> Command {
-  by_nohup = exec.any_program("nohup", line)
-  if not processes.ignores_hangups(Process.pid()) or jobs.has_terminal_stream() {
-    return command_of(line)
-  }
-
-  exec.check_exists(by_nohup) catch _ { return command_of(line) }
-  by_nohup
-}
-
 // Only a session that has all of its gear has a Kit to pass.
-pub fn start(line: CommandLine, gear: Kit, edit pair: SocketPair) -> Recording {
+pub fn start(command: CommandLine, gear: Kit, edit pair: SocketPair) -> Recording {
   // The locks are in escrow before the command runs.
   claim before exec.start(_, _) {
     every hold in gear.holds {
-      if hold.file_id() is some(file) { escrow.was_given(file) }
+      if hold.file_id() is some(file) { was_given(file) }
     }
   }
 
-  (opened, receiver) = Escrow.open(edit pair)
-  var deposits = opened
-  deposits.deposit(gear.file_ids(_ => true))
-  var ends = deposits.hand_on(pair)
-  if receiver is some(socket) { ends.push(socket.id()) }
-
-  options = exec.Start {
-    input: :inherit,
-    output: :inherit,
-    error: :inherit,
-    passes_inherited_fds: true,
-    // In gear's own group, it would get Ctrl-C twice: from the terminal, and then from gear.
-    group: :new_group,
-    // If gear is killed, nobody is watching the locks. This lets a recorder close its file and
-    // stop.
-    parent_death_signal: :hup,
-    first_extra_fd: escrow.last_descriptor + 1 - ends.size,
-    extra_fds: ends,
-  }
-
+  (escrow, inheritance) = Escrow.open(edit pair, gear.file_ids(_ => true))
   orphans = Orphans.adopt()
-  child = match exec.start(keeping_nohup(line), options) {
-    :started(started) => started
-    :not_runnable => fail CannotStart { reason: :invalid }
-    :failed(:invalid) if has_low_file_limit() => fail CannotStart { reason: :too_many }
-    :failed(reason) => fail CannotStart { reason }
-  }
-
+  child = commands.start(command, inheritance)
   recording = Recording {
     group: Exec.pid(child),
     child,
-    escrow: deposits,
+    escrow,
     orphans,
     missed: Missed.new(),
     tty: Tty.open(),
@@ -105,11 +53,6 @@ pub fn start(line: CommandLine, gear: Kit, edit pair: SocketPair) -> Recording {
 
   recording.offer_terminal()
   recording
-}
-
-// The runtime calls a start invalid unless the limit leaves it room to set up the escrows' ends.
-fn has_low_file_limit() -> Bool {
-  Process.resource_limit(:files) is :ok(_, limit) and limit < ample_file_limit
 }
 
 fn Recording.offer_terminal(self) {

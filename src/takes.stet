@@ -4,6 +4,7 @@ import sockets { SignalQueue }
 import tasks
 import unix
 import ./alarms { Alarms }
+import ./commands { CommandLine }
 import ./escrow { SocketPair }
 import ./jobs
 import ./kit { Kit }
@@ -11,7 +12,7 @@ import ./locks { LockFolder }
 import ./lookout { Lookout }
 import ./messages { Messages, Outbox }
 import ./missed { Missed }
-import ./recording { CommandLine, Ending, Recording }
+import ./recording { Ending, Recording }
 
 // SIGTSTP is passed on too, but gear has to stop catching that one to suspend itself.
 const passed_on: List<unix.SignalKind> = [
@@ -33,11 +34,11 @@ spec fn is_accurate(outcome: Outcome) -> Bool {
   recording.has_ended_by(outcome.ending) and outcome.has_lost_gear == kit.has_found_loss()
 }
 
-type Take { command: Recording, alarms: Alarms, lookout: Lookout }
+type Take { recording: Recording, alarms: Alarms, lookout: Lookout }
 
 // Runs the command, and releases the gear when the take is over.
 pub fn run(
-  line: CommandLine,
+  command: CommandLine,
   folder: LockFolder,
   take gear: Kit,
   edit pair: SocketPair,
@@ -62,7 +63,7 @@ pub fn run(
     // Signals are caught before the command starts, so that none can end gear and leave it running.
     sockets.receive_signals(
       passed_on,
-      signals => supervise(line, folder, edit gear, edit pair, signals),
+      signals => supervise(command, folder, edit gear, edit pair, signals),
     )
   }
 
@@ -77,7 +78,7 @@ pub fn run(
 }
 
 fn supervise(
-  line: CommandLine,
+  command: CommandLine,
   folder: LockFolder,
   edit gear: Kit,
   edit pair: SocketPair,
@@ -91,7 +92,7 @@ fn supervise(
   }
 
   (started, first_result) = sockets.receive_signals([:tstp], suspends => {
-    var fresh = Take.start(line, folder, gear, edit pair)
+    var fresh = Take.start(command, folder, gear, edit pair)
     ended = fresh.watch(folder, edit gear, signals, suspends)
     (fresh, ended)
   })
@@ -99,15 +100,15 @@ fn supervise(
   var current = started, ended = first_result
   loop {
     invariant current.alarms.has_seen_loss() == kit.has_found_loss()
-    invariant ended is none or ended == current.command.ending
-    invariant if current.command.ending is some(ending) { recording.has_ended_by(ending) }
+    invariant ended is none or ended == current.recording.ending
+    invariant if current.recording.ending is some(ending) { recording.has_ended_by(ending) }
 
     if ended is some(ending) {
       current.alarms.sum_up()
       return Outcome { ending, has_lost_gear: current.alarms.has_seen_loss() }
     }
 
-    jobs.suspend_own_job(current.command.wants_terminal())
+    jobs.suspend_own_job(current.recording.wants_terminal())
     ended = sockets.receive_signals([:tstp], suspends => {
       current.resume(folder, edit gear, signals)
       current.watch(folder, edit gear, signals, suspends)
@@ -115,9 +116,9 @@ fn supervise(
   }
 }
 
-fn Take.start(line: CommandLine, folder: LockFolder, gear: Kit, edit pair: SocketPair) -> Take {
+fn Take.start(command: CommandLine, folder: LockFolder, gear: Kit, edit pair: SocketPair) -> Take {
   Take {
-    command: recording.start(line, gear, edit pair),
+    recording: recording.start(command, gear, edit pair),
     alarms: Alarms.new(),
     lookout: Lookout.new(folder.path),
   }
@@ -133,11 +134,11 @@ fn Take.watch(
 ) -> Ending? {
   claim @alarms.has_seen_loss() == ((old @alarms).has_seen_loss() or kit.has_found_loss())
 
-  claim if @command.ending is some(ending) {
-    (old @command).ending == ending or recording.has_ended_by(ending)
+  claim if @recording.ending is some(ending) {
+    (old @recording).ending == ending or recording.has_ended_by(ending)
   }
 
-  claim result is none or result == @command.ending
+  claim result is none or result == @recording.ending
 
   // A take is only over when its recording says so, and the locks are checked once more after that.
   claim if result is not none { Recording.outcome returned some(_) }
@@ -156,21 +157,21 @@ fn Take.watch(
     invariant @alarms.has_seen_loss() == ((old @alarms).has_seen_loss() or kit.has_found_loss())
 
     (_, received, suspend, _) = tasks.race(
-      () => @command.wait(),
+      () => @recording.wait(),
       () => signals.next(),
       () => suspends.next(),
       () => @lookout.wait(),
     )
 
-    @command.pass_on_to_missed()
-    if suspend is some(signal) { @command.pass_on(signal) }
-    if received is some(signal) { @command.pass_on(signal) }
+    @recording.pass_on_to_missed()
+    if suspend is some(signal) { @recording.pass_on(signal) }
+    if received is some(signal) { @recording.pass_on(signal) }
 
     // The locks are checked once more after the end, so that no part of the take is left out.
-    outcome = @command.outcome()
+    outcome = @recording.outcome()
     @check_locks(folder, edit gear)
     if outcome is not none { return outcome }
-    if @command.handle_stop() { return none }
+    if @recording.handle_stop() { return none }
   }
 }
 
@@ -178,7 +179,7 @@ fn Take.watch(
 fn Take.resume(edit self, folder: LockFolder, edit gear: Kit, signals: SignalQueue) {
   claim @alarms.has_seen_loss() == ((old @alarms).has_seen_loss() or kit.has_found_loss())
 
-  claim @command.ending == (old @command).ending
+  claim @recording.ending == (old @recording).ending
 
   // The recording isn't woken until the locks have been checked.
   claim before Recording.send(_, _) { Take.check_locks returned _ }
@@ -197,10 +198,10 @@ fn Take.resume(edit self, folder: LockFolder, edit gear: Kit, signals: SignalQue
       seen is :cont or Recording.send(_, seen) called
     }
 
-    if signal is not :cont { @command.pass_on(signal) }
+    if signal is not :cont { @recording.pass_on(signal) }
   }
 
-  @command.resume()
+  @recording.resume()
 }
 
 fn Take.check_locks(edit self, folder: LockFolder, edit gear: Kit) {
@@ -231,8 +232,8 @@ fn Take.check_locks(edit self, folder: LockFolder, edit gear: Kit) {
   claim Exec.signal never called
 
   events = gear.check(folder)
-  @command.share_locks(gear, events)
+  @recording.share_locks(gear, events)
   @alarms.report_all(events, "The take goes on.")
   @alarms.remind(gear)
-  @command.flush_messages()
+  @recording.flush_messages()
 }
