@@ -2,18 +2,18 @@
 // variable, which `env -i` or sudo would drop and a daemon would keep after its take had ended.
 import unix
 import ./locks { LockFolder, State }
-import ./notes { Session }
+import ./members { Footprint }
 import ./pieces
-import ./processes { ProcessStat }
+import ./processes
 
 // Whether this process is part of a take that holds a piece in this folder.
 pub fn is_inside_take(folder: LockFolder) -> Bool {
   lineage = processes.lineage(Process.pid())
   holders(folder).any(state => match state {
-    :held(note) => is_here(note.session)
-      and (is_below(note.session, lineage) or has_escrow(Process.pid(), note.session))
+    :held(note) =>
+      Footprint.of(note.session) is some(footprint) and footprint.is_live_take_of(lineage)
     :killed(note) =>
-      is_here(note.session) and lineage.any((pid, _) => has_escrow(pid, note.session))
+      Footprint.of(note.session) is some(footprint) and footprint.is_killed_take_of(lineage)
     :free | :held_unsigned => false
   })
 }
@@ -29,18 +29,4 @@ fn holders(folder: LockFolder) -> List<State> {
   }
 
   found
-}
-
-// Pids and sockets mean something else on another machine.
-fn is_here(session: Session) -> Bool { session.host == processes.host_name() }
-
-// A session adopts its take's orphans, so even a daemon stays below it. So does a process that the
-// session's caller started, which isn't part of the take.
-fn is_below(session: Session, lineage: Map<Int, ProcessStat>) -> Bool {
-  lineage.any((_, stat) => stat.parent == session.pid and not session.bystanders.has(stat.group))
-}
-
-// The escrow is inherited, so it marks a take whose gear has been killed, or is outside a sandbox.
-fn has_escrow(pid: Int, session: Session) -> Bool {
-  session.escrow is some(escrow) and processes.socket_inodes(pid).any(socket => escrow.has(socket))
 }

@@ -13,6 +13,7 @@ import ./exit_codes
 import ./jobs
 import ./kit
 import ./locks { LockFolder }
+import ./members
 import ./messages { say }
 import ./missed
 import ./notes { Session }
@@ -138,7 +139,7 @@ fn this_session(name: Text?, asked: Moment, pair: SocketPair) -> Session {
     host: processes.host_name(),
     escrow: pair.inodes,
     asked,
-    bystanders: processes.with_groups(processes.children(Process.pid())),
+    bystanders: members.bystanders_before_wait(),
   }
 }
 

@@ -2,7 +2,7 @@
 // by a script's `timeout`. That's right while the command lives, since it may pass the signal on
 // itself. But those processes are remembered, in case the signal kills it.
 import unix { SignalKind }
-import ./leftovers { Member }
+import ./members { Member }
 import ./messages { say }
 import ./processes
 import ./relays
@@ -61,7 +61,7 @@ pub fn Missed.send(edit self, signal: SignalKind) {
 
   // Nor does it go to one that a live session inside the take is found to answer for.
   claim before ProcessControl.signal_exact(pid, _, _) {
-    last relays.inner_takes returned relayed and not relayed.has(pid)
+    last relays.inner_takes returned inner and not inner.relay_group_by_pid.has(pid)
   }
 
   claim every other: SignalKind {
@@ -71,13 +71,13 @@ pub fn Missed.send(edit self, signal: SignalKind) {
   targets = @by_signal.swap_remove(signal) else return
 
   // An inner session that was missed is a target too, and passes it on unless it has been killed.
-  relayed = relays.inner_takes()
+  inner = relays.inner_takes()
 
   // Parents come first, so that a script doesn't go on to its next line.
   for pid, start_time in targets {
-    if relayed.has(pid) { continue }
+    if inner.relay_group_by_pid.has(pid) { continue }
     stat = processes.stat(pid) else continue
-    if stat.session != Process.identity().session { continue }  // It has become a daemon.
+    if members.is_daemon(stat) { continue }  // It has become a daemon.
     if ProcessControl.signal_exact(pid, start_time, signal) is :failed(reason)
         and reason is not :missing {
       say("couldn't pass SIG{signal.name.upper_ascii()} on to pid {pid}: {reason}")

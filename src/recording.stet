@@ -7,7 +7,8 @@ import ./escrow { Escrow, SocketPair, was_given }
 import ./holds { Event }
 import ./jobs { Tty }
 import ./kit { Kit }
-import ./leftovers { Leftover, Orphans }
+import ./leftovers
+import ./members { Leftover, Roster }
 import ./messages { Messages, say }
 import ./missed { Missed }
 import ./processes
@@ -20,7 +21,7 @@ pub unique type Recording {
   child: exec.Child,
   group: Int,
   escrow: Escrow,
-  orphans: Orphans,
+  roster: Roster,
   missed: Missed,
   tty: Tty,
   stopped_by: unix.SignalKind? = none,
@@ -40,13 +41,13 @@ pub fn start(command: CommandLine, gear: Kit, edit pair: SocketPair) -> Recordin
   }
 
   (escrow, inheritance) = Escrow.open(edit pair, gear.file_ids(_ => true))
-  orphans = Orphans.adopt()
+  roster = Roster.open()
   child = commands.start(command, inheritance)
   recording = Recording {
     group: Exec.pid(child),
     child,
     escrow,
-    orphans,
+    roster,
     missed: Missed.new(),
     tty: Tty.open(),
   }
@@ -185,7 +186,7 @@ pub fn Recording.pass_on(edit self, signal: unix.SignalKind) {
   if signal is :cont { return @resume() }
   if @ending is none and signal is not :tstp | :winch {
     // Afterward would be too late to tell what was running from what the signal has set off.
-    running = @orphans.whole_take(@group)
+    running = @roster.members(@group)
     @missed.remember(signal, running, @send(signal))
   } else {
     _ = @send(signal)
@@ -228,7 +229,7 @@ fn Recording.send(self, signal: unix.SignalKind) -> List<Int> {
   claim every ProcessControl.signal_group(group, _) returned _ { result.has(group) }
 
   // Once a group is empty its number may be reused, so only those with a known member get it.
-  var groups = @orphans.find().filter_map(leftover => leftover.group)
+  var groups = @roster.leftovers().filter_map(leftover => leftover.group)
   if @ending is none { groups.push(@group) }
   groups.sort()
   groups.dedup()
@@ -245,25 +246,25 @@ fn Recording.send(self, signal: unix.SignalKind) -> List<Int> {
 
 // Returns the command's ending once the whole take is over, which is when the gear can be released.
 pub fn Recording.outcome(edit self) -> Ending? {
-  claim if result is not none { result == @ending and last Orphans.are_gone returned true }
+  claim if result is not none { result == @ending and last leftovers.are_gone returned true }
 
   // Until then, whatever an ended command has left is looked after.
   claim if result is none and @ending is not none {
-    last Orphans.are_gone returned false and Recording.look_after returned _
+    last leftovers.are_gone returned false and Recording.look_after returned _
   }
 
   claim before Recording.look_after(_, remaining) {
-    last Orphans.find returned found and found == remaining
+    last Roster.leftovers returned found and found == remaining
   }
 
-  _ = @orphans.reap()
+  _ = leftovers.reap(edit @roster)
   ending = try @ending
-  if @orphans.are_gone() {
+  if leftovers.are_gone(edit @roster) {
     @take_terminal_back()
     return ending
   }
 
-  @look_after(@orphans.find())
+  @look_after(@roster.leftovers())
   none
 }
 

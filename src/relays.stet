@@ -31,19 +31,21 @@ pub fn covers(pid: Int, group: Int) -> Bool {
   group >= 0 and open_file(pid) is some(file) and Disk.is_locked(file.handle, group, 1) is :locked
 }
 
-// Returns the processes in the takes of the sessions below this one. Each comes with the group of
-// the outermost of those that it's inside, which is where a signal has to go to reach it.
-pub fn inner_takes() -> Map<Int, Int> {
-  var found = Map<Int, Int>(), groups = Map<Int, Int>()
+// The processes in the takes of the sessions below this one. A process's relay group is that of the
+// outermost of those sessions that it's inside, which is where a signal has to go to reach it.
+pub data InnerTakes { relay_group_by_pid: Map<Int, Int> }
+
+pub fn inner_takes() -> InnerTakes {
+  var relay_group_by_pid = Map<Int, Int>(), group_by_pid = Map<Int, Int>()
   for pid in processes.descendants(Process.pid()) {
     stat = processes.stat(pid) else continue
-    groups[pid] = stat.group
-    if found.get(stat.parent) is some(group) {
-      found[pid] = group
-    } else if groups.get(stat.parent) is some(group) and covers(stat.parent, stat.group) {
-      found[pid] = group
+    group_by_pid[pid] = stat.group
+    if relay_group_by_pid.get(stat.parent) is some(group) {
+      relay_group_by_pid[pid] = group
+    } else if group_by_pid.get(stat.parent) is some(group) and covers(stat.parent, stat.group) {
+      relay_group_by_pid[pid] = group
     }
   }
 
-  found
+  InnerTakes { relay_group_by_pid }
 }
