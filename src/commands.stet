@@ -3,8 +3,8 @@ import exec
 import system
 import unix
 import ./escrow { Inheritance }
-import ./jobs
 import ./processes
+import ./tty
 
 // This limit on open files leaves room for the most escrows that a command inherits.
 const ample_file_limit = 128
@@ -25,7 +25,7 @@ pub fn check(command: CommandLine) {
 // terminal.
 fn keeping_nohup(command: CommandLine) -> Command {
   by_nohup = exec.any_program("nohup", command)
-  if not processes.ignores_hangups(Process.pid()) or jobs.has_terminal_stream() {
+  if not processes.ignores_hangups(Process.pid()) or tty.has_terminal_stream() {
     return program_of(command)
   }
 

@@ -1,63 +1,148 @@
 // Job control. The command has a process group of its own, so gear stands in for the shell: it
 // lends the terminal to the command, and stops itself when the command is suspended.
-import exec
-import net
 import tasks
-import unix
+import unix { SignalKind }
+import ./messages { Messages, say }
 import ./processes
+import ./recording { Recording }
 import ./relays
+import ./tty { Foreground, Tty }
 
-// Which process group the terminal takes input for. It's `nobody` if there's no terminal.
-pub type Foreground = gear | command | other | nobody
+// Why a command has been stopped.
+type Cause = terminal | ctrl_z | other
 
-pub type Reaction = lend_terminal | suspend | keep_watching
+table cause_of(signal: SignalKind) -> Cause {
+  :ttin or :ttou => :terminal
+  :tstp          => :ctrl_z
+  else           => :other
+}
 
-// What to do when the command has been stopped by this signal.
-pub table reaction(stopped_by: unix.SignalKind, foreground: Foreground) -> Reaction {
-  _                       | :nobody           => :keep_watching
-  :ttin or :ttou          | :gear or :command => :lend_terminal
-  :ttin or :ttou or :tstp | _                 => :suspend
+// A command is `stranded` from when it's stopped for the terminal, with no shell to resume it,
+// until gear continues it. Both cases have the cause of its latest stop.
+type State = running | stopped(Cause) | stranded(Cause)
+
+type Reaction = keep_watching | lend_terminal | suspend | announce_stranding | resume
+
+// What gear does about a command in this state.
+table reaction(state: State, foreground: Foreground) -> Reaction {
+  :running             | _                 => :keep_watching
+  :stopped(_)          | :nobody           => :keep_watching
+  // The terminal has gone, which the command can only find out by asking again.
+  :stranded(_)         | :nobody           => :resume
+  :stopped(:terminal)  | :gear or :command => :lend_terminal
+  :stranded(:terminal) | :gear or :command => :lend_terminal
+  :stopped(:terminal)  | :other            => :suspend
+  :stranded(:terminal) | :other            => :announce_stranding
+  :stopped(:ctrl_z)    | _                 => :suspend
+  :stranded(:ctrl_z)   | _                 => :suspend
   // Some programs answer Ctrl-Z with SIGSTOP, and would leave the terminal dead.
-  _                       | :command          => :suspend
-  _                       | _                 => :keep_watching
+  _                    | :command          => :suspend
+  :stopped(_)          | _                 => :keep_watching
+  :stranded(_)         | _                 => :resume
 }
 
-pub unique type Tty { conn: net.Conn? }
+pub unique type Job { tty: Tty, state: State = :running, has_announced_stranding: Bool = false }
 
-pub fn Tty.open() -> Tty {
-  Tty { conn: if take Exec.open_stream("/dev/tty", :reads) is :ok(conn) { conn } else { none } }
+// Begins job control for a command that has just been started.
+pub fn Job.new(recording: Recording) -> Job {
+  job = Job { tty: Tty.open() }
+  job.offer_terminal(recording)
+  job
 }
 
-pub fn Tty.foreground(self, command_group: Int) -> Foreground {
-  some(conn) = @conn else return :nobody
-  :ok(group) = Exec.foreground(conn) else return :nobody  // The terminal has been closed.
-  if group == command_group { return :command }
-  if group == Process.identity().process_group { :gear } else { :other }
+pub fn Job.is_stopped(self) -> Bool { @state is not :running }
+pub fn Job.is_stranded(self) -> Bool { @state is :stranded(_) }
+
+pub fn Job.wants_terminal(self) -> Bool { @state is :stopped(:terminal) | :stranded(:terminal) }
+
+pub fn Job.note_stop(edit self, signal: SignalKind) {
+  cause = cause_of(signal)
+  @state = if @is_stranded() { :stranded(cause) } else { :stopped(cause) }
 }
 
-// Whether a message from the background would stop gear, as it does after `stty tostop`.
-pub fn Tty.stops_background_writer(self) -> Bool {
-  some(conn) = @conn else return false
-  Terminal.is_terminal(:error) and Exec.modes(conn) is :ok(modes) and modes.has(:tostop)
+// Deals with a command that has been stopped. Returns true if gear has to suspend itself too.
+pub fn Job.handle_stop(edit self, recording: Recording) -> Bool {
+  if recording.ending is not none { return false }
+  if @state is :running {
+    if not @has_hidden_stop(recording) { return false }
+    @state = :stopped(:terminal)
+  }
+
+  // Looking for a shell reads all of /proc, so that's only done when the answer matters.
+  foreground = @tty.foreground(recording.group)
+  if @state is :stopped(:terminal) and foreground is :other and not may_have_shell() {
+    @state = :stranded(:terminal)
+  }
+
+  action = reaction(@state, foreground)
+  match action {
+    :keep_watching => {}
+    :lend_terminal => {
+      @tty.lend(recording.child)
+      @resume(recording)
+    }
+    :suspend => @take_terminal_back(recording)
+    :announce_stranding => @announce_stranding()
+    :resume => @resume(recording)
+  }
+
+  action is :suspend
 }
 
-// These two fail only if the terminal or the command has gone, and then there's nothing to do.
-pub fn Tty.lend(self, child: exec.Child) {
-  if @conn is some(conn) { _ = Exec.set_foreground(conn, child) }
+// Whether the terminal has stopped a process in the command's group. Only the command's own stops
+// are reported to gear, and a wrapper such as timeout ignores these signals.
+fn Job.has_hidden_stop(self, recording: Recording) -> Bool {
+  if @tty.foreground(recording.group) is :nobody { return false }
+  processes.descendants(Process.pid()).any(pid => {
+    stat = processes.stat(pid) else return false
+    stat.group == recording.group and stat.stopped_by is some(:ttin | :ttou)
+  })
 }
 
-pub fn Tty.take_back(self) {
-  if @conn is some(conn) { _ = Exec.reclaim_foreground(conn) }
+fn Job.announce_stranding(edit self) {
+  // A line that's held back would be untrue by the time that it could be printed.
+  if @has_announced_stranding or @tty.stops_background_writer() { return }
+  problem = "the command is stopped until it gets the terminal, and no shell can resume it"
+  say("{problem}; end this session (pid {Process.pid()}) to free the gear")
+  @has_announced_stranding = true
 }
 
-// Whether the command should have the terminal before it asks. In a pipeline it shouldn't, since a
-// neighbor such as a pager may be using it.
-pub fn is_interactive() -> Bool {
-  Terminal.is_terminal(:input) and Terminal.is_terminal(:output)
+// Continues the take, with the terminal if it should have it.
+pub fn Job.resume(edit self, recording: Recording) {
+  @offer_terminal(recording)
+  @state = :running
+  _ = recording.send(:cont)
 }
 
-pub fn has_terminal_stream() -> Bool {
-  Terminal.is_terminal(:input) or Terminal.is_terminal(:output) or Terminal.is_terminal(:error)
+fn Job.offer_terminal(self, recording: Recording) {
+  if tty.is_interactive() and @tty.foreground(recording.group) is :gear {
+    @tty.lend(recording.child)
+  }
+}
+
+pub fn Job.take_terminal_back(self, recording: Recording) {
+  if @tty.foreground(recording.group) is :command { @tty.take_back() }
+}
+
+// Writes gear's messages, unless that would get gear stopped, which would leave the locks
+// unwatched.
+pub fn Job.flush_messages(self, recording: Recording) {
+  claim Messages.flush called
+    or Messages.has_unsent returned false
+    or Tty.stops_background_writer returned true
+
+  if not Messages.has_unsent() { return }
+  if not @tty.stops_background_writer() { return Messages.flush() }
+  match @tty.foreground(recording.group) {
+    :gear | :nobody => Messages.flush()
+    :command if recording.ending is none => {
+      @tty.take_back()
+      Messages.flush()
+      @tty.lend(recording.child)
+    }
+    // The terminal isn't gear's to take, or couldn't be given back to an ended command's group.
+    :command | :other => {}
+  }
 }
 
 // Whether a shell might resume gear's job. One hears of a stop from its own children in the job, so
@@ -92,7 +177,7 @@ pub fn suspend_own_job(wants_terminal: Bool) {
 
   // An outer session would take SIGTSTP for Ctrl-Z, and never lend the terminal.
   is_take = processes.stat(group) is some(leader) and relays.covers(leader.parent, group)
-  signal: unix.SignalKind = if wants_terminal and is_take { :ttin } else { :tstp }
+  signal: SignalKind = if wants_terminal and is_take { :ttin } else { :tstp }
   if group > 1 { _ = ProcessControl.signal_group(group, signal) }
   wait_for_stop()
 }
@@ -106,3 +191,14 @@ pub fn suspend_self() {
 
 // The signal may be handled by another thread, a moment later.
 fn wait_for_stop() { _ = tasks.sleep(50ms) }
+
+test "a command that wants the terminal only suspends gear if a shell can resume it" {
+  expect reaction(:stopped(cause_of(each(:ttin, :ttou))), :other) is :suspend
+  expect reaction(:stranded(:terminal), each(Foreground.all)) is not :suspend
+}
+
+test "a stranded command is continued when the terminal goes, and a paused one isn't" {
+  cause = each(Cause.all)
+  expect reaction(:stranded(cause), :nobody) is :resume
+  expect reaction(:stopped(cause), :nobody) is :keep_watching
+}

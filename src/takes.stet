@@ -6,8 +6,10 @@ import unix
 import ./alarms { Alarms }
 import ./commands { CommandLine }
 import ./escrow { SocketPair }
-import ./jobs
+import ./forwarding
+import ./jobs { Job }
 import ./kit { Kit }
+import ./leftovers { Leftovers }
 import ./locks { LockFolder }
 import ./lookout { Lookout }
 import ./messages { Messages, Outbox }
@@ -34,7 +36,14 @@ spec fn is_accurate(outcome: Outcome) -> Bool {
   recording.has_ended_by(outcome.ending) and outcome.has_lost_gear == kit.has_found_loss()
 }
 
-type Take { recording: Recording, alarms: Alarms, lookout: Lookout }
+type Take {
+  recording: Recording,
+  job: Job,
+  missed: Missed,
+  leftovers: Leftovers,
+  alarms: Alarms,
+  lookout: Lookout,
+}
 
 // Runs the command, and releases the gear when the take is over.
 pub fn run(
@@ -54,8 +63,8 @@ pub fn run(
   // The claims on these functions cover every signal and every check.
   claim never uses SignalQueue.next except [Take.watch, Take.resume]
   claim never uses Recording.send except [Take.watch, Take.resume]
-  claim never uses Missed.send except [Recording.pass_on_to_missed]
-  claim never uses Missed.remember except [Recording.pass_on]
+  claim never uses Missed.send except [forwarding.pass_on_to_missed]
+  claim never uses Missed.remember except [forwarding.pass_on]
   claim never uses Kit.check except [Take.check_locks]
 
   var outbox = Outbox.open()
@@ -108,7 +117,7 @@ fn supervise(
       return Outcome { ending, has_lost_gear: current.alarms.has_seen_loss() }
     }
 
-    jobs.suspend_own_job(current.recording.wants_terminal())
+    jobs.suspend_own_job(current.job.wants_terminal())
     ended = sockets.receive_signals([:tstp], suspends => {
       current.resume(folder, edit gear, signals)
       current.watch(folder, edit gear, signals, suspends)
@@ -117,8 +126,12 @@ fn supervise(
 }
 
 fn Take.start(command: CommandLine, folder: LockFolder, gear: Kit, edit pair: SocketPair) -> Take {
+  started = recording.start(command, gear, edit pair)
   Take {
-    recording: recording.start(command, gear, edit pair),
+    job: Job.new(started),
+    recording: started,
+    missed: Missed.new(),
+    leftovers: Leftovers.new(),
     alarms: Alarms.new(),
     lookout: Lookout.new(folder.path),
   }
@@ -141,8 +154,8 @@ fn Take.watch(
   claim result is none or result == @recording.ending
 
   // A take is only over when its recording says so, and the locks are checked once more after that.
-  claim if result is not none { Recording.outcome returned some(_) }
-  claim after Recording.outcome returned some(_) { Take.check_locks returned _ }
+  claim if result is not none { Leftovers.wind_up returned some(_) }
+  claim after Leftovers.wind_up returned some(_) { Take.check_locks returned _ }
 
   // Each signal that's received is sent on, and the only one that gear adds is SIGCONT.
   claim after SignalQueue.next returned some(signal) { Recording.send(_, signal) called }
@@ -151,27 +164,28 @@ fn Take.watch(
   }
 
   // If a signal kills the command, what it missed is seen to.
-  claim after Exec.wait returned :killed(_) { Recording.pass_on_to_missed returned _ }
+  claim after Exec.wait returned :killed(_) { forwarding.pass_on_to_missed returned _ }
 
   loop {
     invariant @alarms.has_seen_loss() == ((old @alarms).has_seen_loss() or kit.has_found_loss())
 
-    (_, received, suspend, _) = tasks.race(
+    (stop, received, suspend, _) = tasks.race(
       () => @recording.wait(),
       () => signals.next(),
       () => suspends.next(),
       () => @lookout.wait(),
     )
 
-    @recording.pass_on_to_missed()
-    if suspend is some(signal) { @recording.pass_on(signal) }
-    if received is some(signal) { @recording.pass_on(signal) }
+    if stop is some(signal) { @job.note_stop(signal) }
+    forwarding.pass_on_to_missed(@recording, edit @missed)
+    if suspend is some(signal) { @pass_on(signal) }
+    if received is some(signal) { @pass_on(signal) }
 
     // The locks are checked once more after the end, so that no part of the take is left out.
-    outcome = @recording.outcome()
+    ending = @leftovers.wind_up(edit @recording, @job)
     @check_locks(folder, edit gear)
-    if outcome is not none { return outcome }
-    if @recording.handle_stop() { return none }
+    if ending is not none { return ending }
+    if @job.handle_stop(@recording) { return none }
   }
 }
 
@@ -198,10 +212,14 @@ fn Take.resume(edit self, folder: LockFolder, edit gear: Kit, signals: SignalQue
       seen is :cont or Recording.send(_, seen) called
     }
 
-    if signal is not :cont { @recording.pass_on(signal) }
+    if signal is not :cont { @pass_on(signal) }
   }
 
-  @recording.resume()
+  @job.resume(@recording)
+}
+
+fn Take.pass_on(edit self, signal: unix.SignalKind) {
+  forwarding.pass_on(signal, @recording, edit @job, edit @missed)
 }
 
 fn Take.check_locks(edit self, folder: LockFolder, edit gear: Kit) {
@@ -214,7 +232,7 @@ fn Take.check_locks(edit self, folder: LockFolder, edit gear: Kit) {
     }
   }
 
-  claim after messages.say returned _ { Recording.flush_messages returned _ }
+  claim after messages.say returned _ { Job.flush_messages returned _ }
 
   // Each lock that it has taken is put in escrow, in case gear is killed.
   claim every at in 0..gear.holds.size {
@@ -235,5 +253,5 @@ fn Take.check_locks(edit self, folder: LockFolder, edit gear: Kit) {
   @recording.share_locks(gear, events)
   @alarms.report_all(events, "The take goes on.")
   @alarms.remind(gear)
-  @recording.flush_messages()
+  @job.flush_messages(@recording)
 }
