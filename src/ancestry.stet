@@ -1,7 +1,8 @@
 // Finds out whether a running take started this session. That goes by the processes, and not by a
 // variable, which `env -i` or sudo would drop and a daemon would keep after its take had ended.
 import unix
-import ./locks { LockFolder, State }
+import ./folders { LockFolder }
+import ./locks { State }
 import ./members { Footprint }
 import ./pieces
 import ./processes
@@ -24,7 +25,7 @@ fn holders(folder: LockFolder) -> List<State> {
   var found = List<State>()
   for name in names {
     if pieces.of_file_name(name) is none { continue }
-    state = folder.inspect(name) catch _ { continue }
+    state = locks.inspect(folder, name) catch _ { continue }
     found.push_unique(state)
   }
 

@@ -2,8 +2,8 @@
 import tasks
 import ./alarms { Alarms }
 import ./ancestry
+import ./folders { LockFolder }
 import ./kit { Kit }
-import ./locks { LockFolder }
 import ./lookout { Lookout }
 import ./messages { Messages, Outbox, say }
 import ./notes { Session }

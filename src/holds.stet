@@ -1,7 +1,8 @@
 // A session's hold on one piece, and how that's mended if the lock file vanishes.
 import io
 import system
-import ./locks { Lock, LockFolder, Placement, State }
+import ./folders { LockFolder }
+import ./locks { Lock, Placement, State }
 import ./notes { Note }
 import ./pieces { Piece }
 
@@ -37,8 +38,7 @@ pub fn Hold.check(edit self, folder: LockFolder, note: Note, is_last_try: Bool) 
 
   // A piece is only called secure if its lock was just seen in place, or was just taken.
   claim if @standing is :secure {
-    @lock is not none
-      and (LockFolder.placement returned :in_place or LockFolder.try_lock returned some(_))
+    @lock is not none and (locks.placement returned :in_place or locks.try_lock returned some(_))
   }
 
   // The last try always decides, and a loss is reported exactly when it's new.
@@ -48,7 +48,7 @@ pub fn Hold.check(edit self, folder: LockFolder, note: Note, is_last_try: Bool) 
 
   // A lock is only let go once its file has been seen to be deleted or replaced.
   claim if (old self).file_id() is not none and @file_id() != (old self).file_id() {
-    LockFolder.placement returned :deleted | :replaced
+    locks.placement returned :deleted | :replaced
   }
 
   // It never takes a new lock without saying so.
@@ -57,7 +57,7 @@ pub fn Hold.check(edit self, folder: LockFolder, note: Note, is_last_try: Bool) 
   }
 
   if @lock is some(lock) {
-    placement = folder.placement(lock) catch e { return @lose(:failed(e)) }
+    placement = locks.placement(folder, lock) catch e { return @lose(:failed(e)) }
     if placement is :in_place {
       renew_note(lock, note)
       return @secure()
@@ -89,7 +89,7 @@ fn Cause.may_pass(self, own: Note) -> Bool {
 // Locks whatever file has the piece's name now. Returns none if all is well.
 fn Hold.relock(edit self, folder: LockFolder, note: Note) -> Cause? {
   name = pieces.file_name(@piece)
-  lock = folder.try_lock(name) else return :taken(folder.inspect(name))
+  lock = locks.try_lock(folder, name) else return :taken(locks.inspect(folder, name))
   previous = lock.read_note()
   renew_note(lock, note)
   @lock = lock

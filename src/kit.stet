@@ -1,9 +1,10 @@
 // A session's gear, which is locked all together or not at all.
 import system
 import tasks
+import ./folders { LockFolder }
 import ./holds { Event, Hold }
 import ./line
-import ./locks { Lock, LockFolder }
+import ./locks { Lock }
 import ./notes { Note }
 import ./pieces { Piece }
 import ./seats
@@ -33,14 +34,14 @@ pub fn try_claim(
 
   claim if succeeds and result is :claimed(_) {
     every piece in wanted {
-      LockFolder.try_lock(_, pieces.file_name(piece), _) returned some(_)
+      locks.try_lock(_, pieces.file_name(piece), _) returned some(_)
     }
   }
 
   // None of those locks has been let go, and each was seen in place.
   claim if succeeds and result is :claimed(_) {
     every piece in wanted {
-      any LockFolder.placement(_, lock) returned :in_place { lock.name == pieces.file_name(piece) }
+      any locks.placement(_, lock) returned :in_place { lock.name == pieces.file_name(piece) }
     }
   }
 
@@ -49,8 +50,8 @@ pub fn try_claim(
   // Only a live lock, a vanished file or a waiter's turn stops an attempt, and never a holder's
   // age.
   claim if succeeds and result is :blocked(piece) {
-    LockFolder.try_lock(_, pieces.file_name(piece), _) returned none
-      or LockFolder.placement returned :deleted | :replaced
+    locks.try_lock(_, pieces.file_name(piece), _) returned none
+      or locks.placement returned :deleted | :replaced
       or (not cuts_in and line.first_contested returned some(piece))
   }
 
@@ -62,7 +63,7 @@ pub fn try_claim(
 
   claim before line.rivals(_, _, _, _) {
     every piece in wanted {
-      LockFolder.try_lock(_, pieces.file_name(piece), _) returned some(_)
+      locks.try_lock(_, pieces.file_name(piece), _) returned some(_)
     }
   }
 
@@ -72,7 +73,7 @@ pub fn try_claim(
 
   // One that succeeds has each of them in its Kit.
   claim if succeeds and result is :claimed(kit) {
-    every LockFolder.try_lock returned found {
+    every locks.try_lock returned found {
       if found is some(lock) {
         any hold in kit.holds { hold.file_id() == lock.file_id }
       }
@@ -107,7 +108,7 @@ pub fn try_claim(
 
 // Whether every lock that has been taken is in this list.
 spec fn has_every_lock(held: [Lock]) -> Bool {
-  every LockFolder.try_lock returned found {
+  every locks.try_lock returned found {
     if found is some(lock) {
       any kept in held { kept.file_id == lock.file_id }
     }
@@ -119,20 +120,20 @@ fn lock_each(folder: LockFolder, wanted: [Piece], now: Moment, edit held: List<L
   proved require held.is_empty()
   claim has_every_lock(held)
   claim if succeeds and result is some(piece) {
-    LockFolder.try_lock(_, pieces.file_name(piece), _) returned none
+    locks.try_lock(_, pieces.file_name(piece), _) returned none
   }
 
   claim if succeeds and result is none {
     held.size == wanted.size and every at in 0..wanted.size {
       held[at].name == pieces.file_name(wanted[at])
-        and LockFolder.try_lock(_, pieces.file_name(wanted[at]), _) returned some(_)
+        and locks.try_lock(_, pieces.file_name(wanted[at]), _) returned some(_)
     }
   }
 
   claim if succeeds { Disk.lock(_, _, _, :unlock) never called }
 
   for piece in wanted {
-    held.push(folder.try_lock(pieces.file_name(piece), now) else return piece)
+    held.push(locks.try_lock(folder, pieces.file_name(piece), now) else return piece)
   }
 
   none
@@ -141,19 +142,19 @@ fn lock_each(folder: LockFolder, wanted: [Piece], now: Moment, edit held: List<L
 // Returns a piece whose lock is on a file that has been deleted since it was opened, and so keeps
 // nobody out.
 fn sign_and_verify(folder: LockFolder, wanted: [Piece], held: [Lock], note: Note) -> Piece? {
-  claim LockFolder.try_lock never called
+  claim locks.try_lock never called
   claim if succeeds { Disk.lock(_, _, _, :unlock) never called }
-  claim if succeeds and result is not none { LockFolder.placement returned :deleted | :replaced }
+  claim if succeeds and result is not none { locks.placement returned :deleted | :replaced }
   claim if succeeds and result is none {
     every lock in held {
-      any LockFolder.placement(_, seen) returned :in_place { seen.name == lock.name }
+      any locks.placement(_, seen) returned :in_place { seen.name == lock.name }
     }
   }
 
   // Notes come last, so that nobody is named for a piece that they're about to put back.
   for lock in held { lock.sign(note) }
   for at, lock in held {
-    if folder.placement(lock) is not :in_place { return wanted[at] }
+    if locks.placement(folder, lock) is not :in_place { return wanted[at] }
   }
 
   none

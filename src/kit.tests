@@ -10,7 +10,7 @@ with Fs, Disk, Disks, FileInfo, FileControl = empty_studio(),
 const gear: List<Piece> = ["gong", "recorder", "slendro"]
 
 fn held_pieces(folder: LockFolder) -> List<Piece> {
-  gear.filter(piece => folder.inspect("{piece}.lock") is not :free)
+  gear.filter(piece => locks.inspect(folder, "{piece}.lock") is not :free)
 }
 
 test "a claim has every piece, until it's dropped" {
@@ -18,7 +18,7 @@ test "a claim has every piece, until it's dropped" {
   attempt = try_claim(folder, gear, note_of("Ayu"))
   expect attempt is :claimed(_)
   for piece in gear {
-    expect folder.inspect("{piece}.lock") == :held(note_of("Ayu"))
+    expect locks.inspect(folder, "{piece}.lock") == :held(note_of("Ayu"))
   }
 
   _ = take attempt
@@ -37,7 +37,8 @@ test "if a piece can't be locked, the rest are put back" {
   folder = LockFolder.open("studio")
   io.make_folders("studio/slendro.lock")
   expect try_claim(folder, gear, note_of("Ayu")) fails io.Error { reason: :is_folder, .. }
-  expect folder.inspect("gong.lock") is :free and folder.inspect("recorder.lock") is :free
+  expect locks.inspect(folder, "gong.lock") is :free
+    and locks.inspect(folder, "recorder.lock") is :free
 }
 
 test "a lock file that's deleted during the attempt doesn't count" {
@@ -48,7 +49,7 @@ test "a lock file that's deleted during the attempt doesn't count" {
 }
 
 fn is_all_held_by(folder: LockFolder, name: Str) -> Bool {
-  gear.all(piece => folder.inspect("{piece}.lock") == :held(note_of(name)))
+  gear.all(piece => locks.inspect(folder, "{piece}.lock") == :held(note_of(name)))
 }
 
 test "a lock file that's deleted or replaced is reclaimed, and reported once" {
@@ -98,7 +99,7 @@ test "a waiter's passing attempt isn't a loss" {
   (events, _) = tasks.race(
     () => tasks.uncanceled(1m, () => ayu.check(folder)),
     () => {
-      _lock = folder.try_lock("gong.lock") catch e { panic("{e}") }
+      _lock = locks.try_lock(folder, "gong.lock") catch e { panic("{e}") }
       _ = tasks.sleep(25ms)
     },
   )
@@ -153,7 +154,7 @@ test "a holder with no note is given about a tenth of a second to let go" {
   folder = LockFolder.open("studio")
   var ayu = claimed(folder, gear, note_of("Ayu"))
   io.remove("studio/gong.lock")
-  _stranger = folder.try_lock("gong.lock")
+  _stranger = locks.try_lock(folder, "gong.lock")
   began = Clock.monotonic()
   expect ayu.check(folder) == [:lost("gong", :taken(:held_unsigned))]
   expect 80ms <= Clock.monotonic() - began <= 120ms
@@ -166,7 +167,7 @@ test "a lock is reclaimed at once even if its note can't be written" {
   Disk.write_at.answer_next(:failed(:full))
   began = Clock.monotonic()
   expect ayu.check(folder) == [:reclaimed("gong", :deleted)] and Clock.monotonic() - began < 10ms
-  expect folder.inspect("gong.lock") is :held_unsigned
+  expect locks.inspect(folder, "gong.lock") is :held_unsigned
   expect ayu.check(folder).is_empty() and is_all_held_by(folder, "Ayu")
 }
 
@@ -206,7 +207,8 @@ test "however the folder is tidied, a check leaves each piece held or announced 
         }
 
         for piece in gear {
-          expect announced.has(piece) or folder.inspect("{piece}.lock") == :held(note_of("Ayu"))
+          expect announced.has(piece)
+            or locks.inspect(folder, "{piece}.lock") == :held(note_of("Ayu"))
         }
       }
     }

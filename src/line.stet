@@ -1,6 +1,7 @@
 // Reads the line from the shared folder, without taking any lock.
 import ./ancestry
-import ./locks { LockFolder }
+import ./folders { LockFolder }
+import ./locks
 import ./notes { Place }
 import ./pieces { Piece }
 import ./seats { Waiter }
@@ -95,7 +96,7 @@ pub fn find_turns(folder: LockFolder, waiters: [Waiter], own: [Piece] = []) -> L
 fn find_holder(folder: LockFolder, piece: Piece) -> Holder? {
   name = pieces.file_name(piece)
   for _ in 0..looks {
-    match folder.inspect(name) {
+    match locks.inspect(folder, name) {
       :free => return none
       :killed(_) => break
       :held(note) => {
@@ -105,7 +106,7 @@ fn find_holder(folder: LockFolder, piece: Piece) -> Holder? {
       // An attempt that's under way holds nothing yet. Otherwise a waiter would lose its turn to
       // every session that tried its luck, and even to itself.
       :held_unsigned => {
-        marks = folder.marks(name)
+        marks = locks.marks(folder, name)
         if marks.has_lease and not marks.is_signed { return none }
       }
     }

@@ -54,7 +54,7 @@ test "so does another program's lock, even on a file that has a later session's 
 
 test "an attempt that's under way takes nobody's turn, unless it stalls" {
   folder = LockFolder.open("studio")
-  _attempt = folder.try_lock("gong.lock", Clock.now())
+  _attempt = locks.try_lock(folder, "gong.lock", Clock.now())
   note = asking("Budi", 2, ["gong"])
   seat = seats.sit(folder, note)
   expect next(folder) == ["Budi"]
@@ -66,7 +66,7 @@ test "an attempt that's under way takes nobody's turn, unless it stalls" {
 
 test "a waiter of an earlier release is listed, but never has a turn and isn't called suspended" {
   folder = LockFolder.open("studio")
-  seat = folder.try_lock("1.waiting") else panic("it's free")
+  seat = locks.try_lock(folder, "1.waiting") else panic("it's free")
   seat.sign(Note { ..note_of("Ayu"), wants: ["gong"] })
   _budi = seats.sit(folder, asking("Budi", 2, ["gong"]))
   expect seats.waiters(folder).map(waiter => waiter.is_suspended) == [false, false]
@@ -80,7 +80,7 @@ test "an attempt gives way once it has its locks, signs nothing, and puts them b
   // It makes no difference if the attempt has stalled for so long that its lease has run out.
   dewi = Note { ..asking("Dewi", 3), since: Clock.now() - each(0s, 1m) }
   expect kit.try_claim(folder, ["drum", "gong"], dewi) is :blocked("gong")
-  expect io.read("studio/gong.lock").is_empty() and folder.inspect("drum.lock") is :free
+  expect io.read("studio/gong.lock").is_empty() and locks.inspect(folder, "drum.lock") is :free
 
   expect kit.try_claim(folder, ["drum", "gong"], dewi, cuts_in: true) is :claimed(_)
   expect kit.try_claim(folder, ["drum", "gong"], asking("Ayu", 1)) is :claimed(_)

@@ -3,9 +3,9 @@
 // These are open file description locks, which the system releases when the last process that has
 // one ends. Unlike an flock, one can be looked at without taking it, so asking who has a piece
 // never gets in a session's way.
-import file_details
 import io
 import system
+import ./folders { LockFolder }
 import ./keepers { Keepers }
 import ./notes { Note }
 
@@ -42,12 +42,6 @@ const lease_time = 2.5s
 // A larger file is something that was copied over a lock file, and isn't read.
 const max_note_bytes = 16 << 20
 
-type Mode = Int where 0 <= it <= 0o7777
-type GroupId = Int where 0 <= it < 0xffff_ffff
-
-// The folder's permissions are kept in case it has to be made again.
-pub type LockFolder { pub readonly path: Path, mode: Mode, group: GroupId }
-
 // Closing the file wouldn't release the lock while a copy is in escrow, so it's unlocked first.
 pub unique type Lock {
   pub readonly name: Text,
@@ -59,9 +53,7 @@ pub unique type Lock {
 
 // Whether the system has been told to release each lock that has been taken.
 pub spec fn are_all_put_back() -> Bool {
-  not any LockFolder.try_lock returned some(lock) {
-    Disk.lock(lock.file_id, 0, 2, :unlock) never called
-  }
+  not any try_lock returned some(lock) { Disk.lock(lock.file_id, 0, 2, :unlock) never called }
 }
 
 // What a lock's name leads to now. A lock keeps others out only while that's the locked file.
@@ -82,19 +74,9 @@ pub fn State.describe(self, now: Moment, edit keepers: Keepers) -> Text {
   }
 }
 
-// The folder has to exist. If it were made here, a mistyped path would give a session a folder of
-// its own, where everything is free.
-pub fn LockFolder.open(path: Path) -> LockFolder {
-  metadata = file_details.metadata(path, true) else fail io.error(path, :missing)
-  if metadata.kind is not :folder { fail io.error(path, :not_folder) }
-  LockFolder { path, mode: metadata.mode, group: metadata.group }
-}
-
-pub fn LockFolder.file_names(self) -> List<Text> { io.list_names(@path) }
-
 // Returns none at once if someone else has the lock. It lasts until the result is dropped. With
 // `leased_at` it has a lease from the start, by which an attempt is told from an unknown holder.
-pub fn LockFolder.try_lock(self, name: Str, leased_at: Moment? = none) -> Lock? {
+pub fn try_lock(folder: LockFolder, name: Str, leased_at: Moment? = none) -> Lock? {
   // The system's answer alone decides.
   claim if succeeds {
     if result is some(lock) {
@@ -104,10 +86,7 @@ pub fn LockFolder.try_lock(self, name: Str, leased_at: Moment? = none) -> Lock? 
     }
   }
 
-  (file, pulse_file) = @open_twice(name) catch io.Error { reason: :missing, .. } {
-    @make_again()
-    @open_twice(name)
-  }
+  (file, pulse_file) = folder.open_twice_to_lock(name)
 
   // The lease is only for the line, so the lock is tried whatever becomes of it.
   if leased_at is some(now) {
@@ -122,64 +101,11 @@ pub fn LockFolder.try_lock(self, name: Str, leased_at: Moment? = none) -> Lock? 
 }
 
 // Whether `try_lock` would return none. It makes the file, and fails, just as that does.
-pub fn LockFolder.is_taken(self, name: Str) -> Bool {
+pub fn is_taken(folder: LockFolder, name: Str) -> Bool {
   claim if succeeds { result == last Disk.is_locked(_, 0, 1) returned :locked }
   claim never uses Disk.lock
 
-  file = @open_for_locking(name) catch io.Error { reason: :missing, .. } {
-    @make_again()
-    @open_for_locking(name)
-  }
-
-  is_locked(file, taken_byte)
-}
-
-// Returns two descriptors for one file, which share no locks.
-fn LockFolder.open_twice(self, name: Str) -> (io.File, io.File) {
-  loop {
-    first = @open_for_locking(name)
-    second = @open_for_locking(name)
-    if first.stat().is_same_file(second.stat()) { return (first, second) }
-  }
-}
-
-fn LockFolder.open_for_locking(self, name: Str) -> io.File {
-  // An io.Folder follows no link that someone has left in place of a lock file.
-  folder = io.Folder.open_to_edit(@path)
-
-  // Every engineer has to be able to lock the file, so only the folder's permissions limit who may.
-  // A chmod would come too late for a session that arrives just then, or after a crash.
-  file = without_umask(() => folder.open_to_write(name, mode: 0o666, durable: false))
-
-  // A second name could be another piece's, or that of a file that mustn't be written to.
-  if file_details.metadata_of(file).links > 1 {
-    fail io.Error { path: "{file.name} (it has a second hard link)", reason: :denied }
-  }
-
-  file
-}
-
-// Puts back a folder that was tidied away, so that the same people can use it as before.
-fn LockFolder.make_again(self) {
-  file_details.make_folder(@path, 0o700, durable: false) catch io.Error { reason: :exists, .. } {
-    return  // Another session was quicker.
-  }
-
-  // A user who isn't in that group can't give the folder to it, and still needs the folder.
-  folder = io.Folder.open_to_edit(@path)
-  file_details.set_metadata(folder, group: @group) catch io.Error { reason: :denied, .. } {}
-  file_details.set_metadata(folder, mode: @mode)
-}
-
-fn without_umask(open: fn() -> io.File fails io.Error) -> io.File {
-  umask = ProcessControl.umask(0)
-  file = open() catch e {
-    _ = ProcessControl.umask(umask)
-    fail e
-  }
-
-  _ = ProcessControl.umask(umask)
-  file
+  is_locked(folder.open_to_lock(name), taken_byte)
 }
 
 // Says who has this lock. The note is written in place, since a new file would have no lock on it.
@@ -230,21 +156,21 @@ fn lock_bytes(file: io.File, first: Int, end: Int, mode: system.Lock) {
 // Returns the note in the file, which is the previous holder's until this lock is signed.
 pub fn Lock.read_note(self) -> Note? { read_note(@file) }
 
-pub fn LockFolder.placement(self, lock: Lock) -> Placement {
+pub fn placement(folder: LockFolder, lock: Lock) -> Placement {
   // It's in place exactly if its name leads to the file that was locked.
   claim if succeeds {
     last io.stat_no_follow returned found
       and (result is :in_place) == (found is some(file) and file.is_same_file(lock.identity))
   }
 
-  found = io.stat_no_follow("{@path}/{lock.name}") else return :deleted
+  found = io.stat_no_follow("{folder.path}/{lock.name}") else return :deleted
 
   // The locked file is open, so its inode can't have been given to another.
   if found.is_same_file(lock.identity) { :in_place } else { :replaced }
 }
 
 // Looks at a lock without taking it or changing anything.
-pub fn LockFolder.inspect(self, name: Str) -> State {
+pub fn inspect(folder: LockFolder, name: Str) -> State {
   // The live lock alone says whether a piece is free.
   claim if succeeds {
     (result is not :free) == last Disk.is_locked(_, 0, 1) returned :locked
@@ -268,10 +194,7 @@ pub fn LockFolder.inspect(self, name: Str) -> State {
   claim never uses Disk.lock
   claim never uses Clock
 
-  file = io.Folder.open_to_read(@path).open(name) catch io.Error { reason: :missing, .. } {
-    return :free
-  }
-
+  file = folder.open_to_look(name) else return :free
   loop {
     if not is_locked(file, taken_byte) { return :free }
     note = signed_note(file) else return :held_unsigned
@@ -283,10 +206,8 @@ pub fn LockFolder.inspect(self, name: Str) -> State {
   }
 }
 
-pub fn LockFolder.marks(self, name: Str) -> Marks {
-  file = io.Folder.open_to_read(@path).open(name) catch io.Error { reason: :missing, .. } {
-    return Marks { has_lease: false, is_signed: false }
-  }
+pub fn marks(folder: LockFolder, name: Str) -> Marks {
+  file = folder.open_to_look(name) else return Marks { has_lease: false, is_signed: false }
 
   // A holder lets go of its lease last, so in this order one that's leaving doesn't look stalled.
   has_lease = is_locked(file, lease_byte(Clock.now()))

@@ -10,9 +10,9 @@ import ./commands { CommandLine }
 import ./count_in
 import ./escrow { SocketPair }
 import ./exit_codes
+import ./folders { LockFolder }
 import ./jobs
 import ./kit
-import ./locks { LockFolder }
 import ./members
 import ./messages { say }
 import ./missed

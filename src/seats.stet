@@ -1,7 +1,8 @@
 // How a session shows that it's waiting: it holds the lock on a numbered file, its seat. So a
 // waiter that crashes leaves the list by itself, and the next one reuses the file. One that's
 // suspended or stuck keeps its seat, but the seat's lease runs out.
-import ./locks { Lock, LockFolder }
+import ./folders { LockFolder }
+import ./locks { Lock }
 import ./notes { Note }
 
 const suffix = ".waiting"
@@ -12,7 +13,7 @@ pub data Waiter { note: Note, is_suspended: Bool }
 pub fn sit(folder: LockFolder, note: Note) -> Lock {
   var number = 1
   loop {
-    if take folder.try_lock("{number}{suffix}") is some(seat) {
+    if take locks.try_lock(folder, "{number}{suffix}") is some(seat) {
       renew(seat, note)
       return seat
     }
@@ -46,8 +47,8 @@ pub fn waiters(folder: LockFolder, skips_unreadable: Bool = false) -> List<Waite
 }
 
 fn occupant(folder: LockFolder, name: Str) -> Waiter? {
-  :held(note) = folder.inspect(name) else return none
-  marks = folder.marks(name)
+  :held(note) = locks.inspect(folder, name) else return none
+  marks = locks.marks(folder, name)
 
   // The note's session has just left.
   if not marks.is_signed { return none }

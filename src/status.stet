@@ -1,7 +1,8 @@
 // What `gear status` prints.
+import ./folders { LockFolder }
 import ./keepers { Keepers }
 import ./line
-import ./locks { LockFolder }
+import ./locks
 import ./pieces
 import ./seats
 
@@ -10,7 +11,10 @@ pub fn report(folder: LockFolder, now: Moment) -> List<Text> {
   var lines = List<Text>(), keepers = Keepers.new()
   for name in folder.file_names() {
     piece = pieces.of_file_name(name) else continue
-    state = folder.inspect(name).describe(now, edit keepers) catch e { "unknown: {e.unquoted()}" }
+    state = locks.inspect(folder, name).describe(now, edit keepers) catch e {
+      "unknown: {e.unquoted()}"
+    }
+
     lines.push("{piece}: {state}")
   }
 

@@ -1,7 +1,7 @@
 // What the modules' tests share.
 import system { FakeDisk }
+import ./folders { LockFolder }
 import ./kit { Kit }
-import ./locks { LockFolder }
 import ./notes { Note, Session }
 import ./pieces { Piece }
 

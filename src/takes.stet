@@ -6,11 +6,11 @@ import unix
 import ./alarms { Alarms }
 import ./commands { CommandLine }
 import ./escrow { SocketPair }
+import ./folders { LockFolder }
 import ./forwarding
 import ./jobs { Job }
 import ./kit { Kit }
 import ./leftovers { Leftovers }
-import ./locks { LockFolder }
 import ./lookout { Lookout }
 import ./messages { Messages, Outbox }
 import ./missed { Missed }

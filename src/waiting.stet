@@ -3,11 +3,12 @@ import sockets
 import tasks
 import ./ancestry
 import ./delays { Backoff }
+import ./folders { LockFolder }
 import ./jobs
 import ./keepers { Keepers }
 import ./kit { Attempt, Kit }
 import ./line
-import ./locks { Lock, LockFolder, State }
+import ./locks { Lock, State }
 import ./messages { say }
 import ./notes { Note, Place, Session }
 import ./pieces { Piece }
@@ -60,7 +61,7 @@ pub fn claim_gear(
   claim if old cuts_in { cuts_in } else { not cuts_in or ancestry.is_inside_take returned true }
 
   // Apart from its attempts, the only lock that it takes is its seat.
-  claim never uses LockFolder.try_lock except [kit.try_claim, seats.sit]
+  claim never uses locks.try_lock except [kit.try_claim, seats.sit]
   claim never uses kit.try_claim except [make_attempt]
 
   began = Clock.monotonic()
@@ -117,7 +118,7 @@ fn foresee_blocker(
 ) -> Piece? {
   // Only a live lock or a waiter's turn puts an attempt off.
   claim if succeeds and result is some(piece) {
-    LockFolder.is_taken(_, pieces.file_name(piece)) returned true
+    locks.is_taken(_, pieces.file_name(piece)) returned true
       or (not cuts_in and line.first_contested returned some(piece))
   }
 
@@ -129,7 +130,7 @@ fn foresee_blocker(
 
 fn first_taken(folder: LockFolder, wanted: [Piece]) -> Piece? {
   for piece in wanted {
-    if folder.is_taken(pieces.file_name(piece)) { return piece }
+    if locks.is_taken(folder, pieces.file_name(piece)) { return piece }
   }
 
   none
@@ -174,7 +175,7 @@ fn pause(time: Duration) { _ = tasks.sleep(time) }
 fn find_holders(folder: LockFolder, wanted: [Piece]) -> Holders {
   var holders = Holders()
   for piece in wanted {
-    state = folder.inspect(pieces.file_name(piece))
+    state = locks.inspect(folder, pieces.file_name(piece))
     if state is not :free { holders.push((piece, state)) }
   }
 
@@ -199,7 +200,7 @@ fn Obstacles.announce(self, known: Obstacles) {
 
 // Renews the seat, or takes a new one if there's none or its file was tidied away.
 fn Listing.keep_seat(edit self, folder: LockFolder, note: Note) {
-  if self is :seated(seat) and folder.placement(seat) is :in_place {
+  if self is :seated(seat) and locks.placement(folder, seat) is :in_place {
     seats.renew(seat, note)
   } else {
     self = :seated(seats.sit(folder, note))
