@@ -1,9 +1,9 @@
 // Tells the engineer what has happened to their locks.
 import ./holds { Cause, Event }
-import ./keepers { Keepers }
 import ./kit { Kit }
 import ./messages { say }
 import ./pieces { Piece }
+import ./wording { Describer }
 
 // A recorder's own output soon scrolls one message away.
 const reminder_interval = 30s
@@ -29,7 +29,7 @@ pub fn Alarms.report_all(edit self, events: [Event], sequel: Str) {
   claim @has_seen_loss()
     == ((old self).has_seen_loss() or any event in events { event is :lost(_, _) })
 
-  var keepers = Keepers.new()
+  var describer = Describer.new()
   for at, event in events {
     invariant @has_seen_loss()
       == ((old self).has_seen_loss() or any done in events[..at] { done is :lost(_, _) })
@@ -37,11 +37,11 @@ pub fn Alarms.report_all(edit self, events: [Event], sequel: Str) {
       if done is :lost(piece, _) { has_announced_loss(piece) }
     }
 
-    @report(event, edit keepers, sequel)
+    @report(event, edit describer, sequel)
   }
 }
 
-fn Alarms.report(edit self, event: Event, edit keepers: Keepers, sequel: Str) {
+fn Alarms.report(edit self, event: Event, edit describer: Describer, sequel: Str) {
   claim if event is :lost(piece, _) { has_announced_loss(piece) }
   claim @has_seen_loss() == ((old self).has_seen_loss() or event is :lost(_, _))
 
@@ -51,7 +51,7 @@ fn Alarms.report(edit self, event: Event, edit keepers: Keepers, sequel: Str) {
     :regained(piece) => say("got {piece} back")
     :lost(piece, cause) => {
       @ever_lost.push_unique(piece)
-      @raise("LOST {piece}", "{describe(cause, edit keepers)}. {sequel}")
+      @raise("LOST {piece}", "{describe(cause, edit describer)}. {sequel}")
     }
   }
 }
@@ -74,11 +74,10 @@ fn Alarms.raise(edit self, headline: Str, detail: Str) {
   @last_raised = Clock.monotonic()
 }
 
-fn describe(cause: Cause, edit keepers: Keepers) -> Text {
+fn describe(cause: Cause, edit describer: Describer) -> Text {
   match cause {
     :taken(:free) => "Its lock file vanished, and others keep getting to the new one first"
-    :taken(state) =>
-      "Its lock file vanished, and it's now {state.describe(Clock.now(), edit keepers)}"
+    :taken(state) => "Its lock file vanished, and it's now {describer.describe(state, Clock.now())}"
     :used_meanwhile(note) =>
       "Its lock file vanished, and {note.session.describe()} has used it since"
     :failed(e) => "Its lock file can't be used ({e.unquoted()})"

@@ -6,7 +6,6 @@
 import io
 import system
 import ./folders { LockFolder }
-import ./keepers { Keepers }
 import ./notes { Note }
 
 // A file counts as taken while this byte is locked.
@@ -64,15 +63,6 @@ pub type State = free | held(Note) | killed(Note) | held_unsigned
 
 // What's locked in a file, besides the byte that makes it taken.
 pub data Marks { has_lease: Bool, is_signed: Bool }
-
-pub fn State.describe(self, now: Moment, edit keepers: Keepers) -> Text {
-  match self {
-    :free => "free"
-    :held(note) => "held by {note.describe(now)}"
-    :killed(note) => "held by {note.describe_killed(keepers.find(note.session), now)}"
-    :held_unsigned => "held by a process that has left no note"
-  }
-}
 
 // Returns none at once if someone else has the lock. It lasts until the result is dropped. With
 // `leased_at` it has a lease from the start, by which an attempt is told from an unknown holder.

@@ -1,17 +1,17 @@
 // What `gear status` prints.
 import ./folders { LockFolder }
-import ./keepers { Keepers }
 import ./line
 import ./locks
 import ./pieces
 import ./seats
+import ./wording { Describer }
 
 // Returns a line for each piece that has a lock file, and then one for each session that's waiting.
 pub fn report(folder: LockFolder, now: Moment) -> List<Text> {
-  var lines = List<Text>(), keepers = Keepers.new()
+  var lines = List<Text>(), describer = Describer.new()
   for name in folder.file_names() {
     piece = pieces.of_file_name(name) else continue
-    state = locks.inspect(folder, name).describe(now, edit keepers) catch e {
+    state = describer.describe(locks.inspect(folder, name), now) catch e {
       "unknown: {e.unquoted()}"
     }
 

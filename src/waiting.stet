@@ -5,7 +5,6 @@ import ./ancestry
 import ./delays { Backoff }
 import ./folders { LockFolder }
 import ./jobs
-import ./keepers { Keepers }
 import ./kit { Attempt, Kit }
 import ./line
 import ./locks { Lock, State }
@@ -14,6 +13,7 @@ import ./notes { Note, Place, Session }
 import ./pieces { Piece }
 import ./seats
 import ./turns { Rival }
+import ./wording { Describer }
 
 type Holders = List<(Piece, State)>
 
@@ -184,10 +184,10 @@ fn find_holders(folder: LockFolder, wanted: [Piece]) -> Holders {
 
 // Says what has changed since the last look.
 fn Obstacles.announce(self, known: Obstacles) {
-  var keepers = Keepers.new()
+  var describer = Describer.new()
   for (piece, state) in @holders {
     if not known.holders.has((piece, state)) {
-      say("{piece} is {state.describe(Clock.now(), edit keepers)}")
+      say("{piece} is {describer.describe(state, Clock.now())}")
     }
   }
 
