@@ -97,7 +97,7 @@ pub fn try_claim(
     // Dropping the list releases each lock in it.
     spec files = held.map(lock => lock.file_id)
     _ = take held
-    prove every file in files { Disk.lock(file, 0, 2, :unlock) called }
+    prove every file in files { locks.was_put_back(file) }
     return :blocked(piece)
   }
 
@@ -163,7 +163,7 @@ fn sign_and_verify(folder: LockFolder, wanted: [Piece], held: [Lock], note: Note
 // Puts back all of the gear.
 pub fn Kit.release(take self) {
   claim every hold in @holds {
-    if hold.file_id() is some(file) { Disk.lock(file, 0, 2, :unlock) called }
+    if hold.file_id() is some(file) { locks.was_put_back(file) }
   }
 
   _ = take self

@@ -6,37 +6,14 @@
 import io
 import system
 import ./folders { LockFolder }
+import ./leases
+import ./lock_bytes { foreign_byte, is_locked, pulse_byte, signed_byte, taken_byte }
 import ./notes { Note }
-
-// A file counts as taken while this byte is locked.
-const taken_byte = 0
-
-// The holder locks this one too once it has written its note. Until then, the note in the file is
-// an earlier session's.
-const signed_byte = 1
-
-// The holder's pulse is a lock on this byte, through a descriptor that's never put in escrow. So it
-// ends with gear itself, while the other two last as long as anything that gear left running.
-const pulse_byte = 2
-
-// No session locks this one. A program that locks the whole file does, and so seems to have signed
-// whatever note is in it.
-const foreign_byte = 3
 
 // The system is asked about one byte at a time, so a program that keeps taking and dropping its
 // lock could pass for a session. It can't keep step with looks at each byte in runs of these
 // lengths.
 const look_runs = [1, 2, 3]
-
-// A lease shows that a session is still running, and not just alive. Far past the end of the file,
-// there's a byte for each millisecond of the clock, and the session locks those around the present.
-// Unlike a time in the note, that can't be read half written, and a full disk doesn't stop it.
-const epoch_byte = 1 << 50
-const first_lease_byte = 1 << 48
-const last_lease_byte = 1 << 51
-
-// This is well over a waiter's longest pause, and under the 3 seconds in which a turn has to go.
-const lease_time = 2.5s
 
 // A larger file is something that was copied over a lock file, and isn't read.
 const max_note_bytes = 16 << 20
@@ -50,9 +27,14 @@ pub unique type Lock {
   identity: io.Stat,
 } cleanup Disk.lock(file_id, taken_byte, signed_byte + 1, :unlock)
 
-// Whether the system has been told to release each lock that has been taken.
+// Whether the system has been told to release this lock, which is two bytes: taken and signed.
+pub spec fn was_put_back(file: system.FileId) -> Bool {
+  Disk.lock(file, taken_byte, 2, :unlock) called
+}
+
+// Whether it has been told that of each lock that has been taken.
 pub spec fn are_all_put_back() -> Bool {
-  not any try_lock returned some(lock) { Disk.lock(lock.file_id, 0, 2, :unlock) never called }
+  not any try_lock returned some(lock) { not was_put_back(lock.file_id) }
 }
 
 // What a lock's name leads to now. A lock keeps others out only while that's the locked file.
@@ -70,9 +52,9 @@ pub fn try_lock(folder: LockFolder, name: Str, leased_at: Moment? = none) -> Loc
   // The system's answer alone decides.
   claim if succeeds {
     if result is some(lock) {
-      lock.name == name and last Disk.lock(_, 0, 1, :exclusive) returned :done
+      lock.name == name and last Disk.lock(_, taken_byte, 1, :exclusive) returned :done
     } else {
-      last Disk.lock(_, 0, 1, :exclusive) returned :failed(:busy)
+      last Disk.lock(_, taken_byte, 1, :exclusive) returned :failed(:busy)
     }
   }
 
@@ -80,7 +62,7 @@ pub fn try_lock(folder: LockFolder, name: Str, leased_at: Moment? = none) -> Loc
 
   // The lease is only for the line, so the lock is tried whatever becomes of it.
   if leased_at is some(now) {
-    extend_lease(pulse_file, now) catch _ {}
+    leases.extend(pulse_file, now) catch _ {}
   }
 
   match Disk.lock(file.handle, taken_byte, 1, :exclusive) {
@@ -92,7 +74,10 @@ pub fn try_lock(folder: LockFolder, name: Str, leased_at: Moment? = none) -> Loc
 
 // Whether `try_lock` would return none. It makes the file, and fails, just as that does.
 pub fn is_taken(folder: LockFolder, name: Str) -> Bool {
-  claim if succeeds { result == last Disk.is_locked(_, 0, 1) returned :locked }
+  claim if succeeds {
+    result == last Disk.is_locked(_, taken_byte, 1) returned :locked
+  }
+
   claim never uses Disk.lock
 
   is_locked(folder.open_to_lock(name), taken_byte)
@@ -106,7 +91,7 @@ pub fn Lock.sign(self, note: Note) {
 
   // Nor until the pulse has begun, or a live session would look killed.
   claim before Disk.lock(_, byte, _, _) {
-    byte == 2 or Disk.lock(@pulse_file.handle.id(), 2, 1, :shared) returned :done
+    byte == pulse_byte or Disk.lock(@pulse_file.handle.id(), pulse_byte, 1, :shared) returned :done
   }
 
   contents = note.encode().into_bytes()
@@ -125,23 +110,7 @@ pub fn Lock.sign(self, note: Note) {
   }
 }
 
-// Moves the lease to the present. It runs out by itself unless that's done again.
-pub fn Lock.renew_lease(self, now: Moment) {
-  // The new bytes come first, so that there's no gap.
-  extend_lease(@pulse_file, now)
-  lock_bytes(@pulse_file, first_lease_byte, lease_byte(now - lease_time), :unlock)
-  lock_bytes(@pulse_file, lease_byte(now + lease_time), last_lease_byte, :unlock)
-}
-
-fn extend_lease(file: io.File, now: Moment) {
-  lock_bytes(file, lease_byte(now - lease_time), lease_byte(now + lease_time), :shared)
-}
-
-fn lease_byte(time: Moment) -> Int { epoch_byte + time.ms() }
-
-fn lock_bytes(file: io.File, first: Int, end: Int, mode: system.Lock) {
-  if Disk.lock(file.handle, first, end - first, mode) is :failed(reason) { fail file.error(reason) }
-}
+pub fn Lock.renew_lease(self, now: Moment) { leases.renew(@pulse_file, now) }
 
 // Returns the note in the file, which is the previous holder's until this lock is signed.
 pub fn Lock.read_note(self) -> Note? { read_note(@file) }
@@ -163,22 +132,25 @@ pub fn placement(folder: LockFolder, lock: Lock) -> Placement {
 pub fn inspect(folder: LockFolder, name: Str) -> State {
   // The live lock alone says whether a piece is free.
   claim if succeeds {
-    (result is not :free) == last Disk.is_locked(_, 0, 1) returned :locked
+    (result is not :free) == last Disk.is_locked(_, taken_byte, 1) returned :locked
   }
 
   // A note is only read once a holder has signed it, so one that's left over is never shown.
-  claim before read_note(_) { last Disk.is_locked(_, 1, 1) returned :locked }
+  claim before read_note(_) { last Disk.is_locked(_, signed_byte, 1) returned :locked }
   claim if succeeds and result is :held(note) | :killed(note) { last read_note returned some(note) }
 
   // Nor is one that's under a lock on the whole file, which no session takes.
   claim if succeeds and result is :held(_) | :killed(_) {
-    last Disk.is_locked(_, 3, 1) returned :unlocked
+    last Disk.is_locked(_, foreign_byte, 1) returned :unlocked
   }
 
   // The pulse alone says whether the session has been killed, and never its pid.
-  claim if succeeds and result is :killed(_) { last Disk.is_locked(_, 2, 1) returned :unlocked }
+  claim if succeeds and result is :killed(_) {
+    last Disk.is_locked(_, pulse_byte, 1) returned :unlocked
+  }
+
   claim if succeeds and result is :held(note) and note.session.escrow is not none {
-    last Disk.is_locked(_, 2, 1) returned :locked
+    last Disk.is_locked(_, pulse_byte, 1) returned :locked
   }
 
   claim never uses Disk.lock
@@ -200,7 +172,7 @@ pub fn marks(folder: LockFolder, name: Str) -> Marks {
   file = folder.open_to_look(name) else return Marks { has_lease: false, is_signed: false }
 
   // A holder lets go of its lease last, so in this order one that's leaving doesn't look stalled.
-  has_lease = is_locked(file, lease_byte(Clock.now()))
+  has_lease = leases.is_live(file, Clock.now())
   Marks { has_lease, is_signed: is_locked(file, signed_byte) }
 }
 
@@ -224,12 +196,4 @@ fn read_note(file: io.File) -> Note? {
   }
 
   notes.decode(contents)
-}
-
-fn is_locked(file: io.File, byte: Int) -> Bool {
-  match Disk.is_locked(file.handle, byte, 1) {
-    :locked => true
-    :unlocked => false
-    :failed(reason) => fail file.error(reason)
-  }
 }
