@@ -10,7 +10,7 @@ import ./processes
 // Whether this process is part of a take that holds a piece in this folder.
 pub fn is_inside_take(folder: LockFolder) -> Bool {
   lineage = processes.lineage(Process.pid())
-  holders(folder).any(state => match state {
+  lock_states(folder).any(state => match state {
     :held(note) =>
       Footprint.of(note.session) is some(footprint) and footprint.is_live_take_of(lineage)
     :killed(note) =>
@@ -19,8 +19,8 @@ pub fn is_inside_take(folder: LockFolder) -> Bool {
   })
 }
 
-// Returns each holder once, leaving out any that can't be looked at.
-fn holders(folder: LockFolder) -> List<State> {
+// Returns the states of the pieces' locks, without repeats or any that can't be looked at.
+fn lock_states(folder: LockFolder) -> List<State> {
   names = folder.file_names() catch _ { return [] }
   var found = List<State>()
   for name in names {

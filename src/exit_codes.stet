@@ -1,7 +1,7 @@
 // The codes that gear exits with. Its own are from sysexits.h, or are the ones that shells use.
 import ./takes { Outcome }
 
-pub const folder_error: u8 = 74
+pub const io_error: u8 = 74  // The folder or a lock file can't be used, or too many files are open.
 pub const gear_is_taken: u8 = 75
 pub const gear_was_lost: u8 = 76
 pub const cannot_run: u8 = 126

@@ -3,7 +3,7 @@ import system
 import tasks
 import ./folders { LockFolder }
 import ./holds { Event, Hold }
-import ./line
+import ./waiting_line
 import ./locks { Lock }
 import ./notes { Note }
 import ./pieces { Piece }
@@ -52,16 +52,16 @@ pub fn try_claim(
   claim if succeeds and result is :blocked(piece) {
     locks.try_lock(_, pieces.file_name(piece), _) returned none
       or locks.placement returned :deleted | :replaced
-      or (not cuts_in and line.first_contested returned some(piece))
+      or (not cuts_in and waiting_line.first_contested returned some(piece))
   }
 
   // Unless it cuts in, it has read the line with all of its locks taken, and found nobody in its
   // way.
   claim if succeeds and result is :claimed(_) and not cuts_in {
-    line.rivals(_, note.place(), wanted, _) returned []
+    waiting_line.rivals(_, note.place(), wanted, _) returned []
   }
 
-  claim before line.rivals(_, _, _, _) {
+  claim before waiting_line.rivals(_, _, _, _) {
     every piece in wanted {
       locks.try_lock(_, pieces.file_name(piece), _) returned some(_)
     }
@@ -80,7 +80,7 @@ pub fn try_claim(
     }
   }
 
-  claim never uses Clock except [line.first_contested]
+  claim never uses Clock except [waiting_line.first_contested]
   claim never uses tasks
 
   // The line is read once the locks are taken. Any sooner, and a holder could end in between, which
@@ -90,7 +90,7 @@ pub fn try_claim(
     else (if cuts_in {
       none
     } else {
-      line.first_contested(folder, note.place(), wanted, has_locks: true)
+      waiting_line.first_contested(folder, note.place(), wanted, has_locks: true)
     })
     else sign_and_verify(folder, wanted, held, note)
   if blocker is some(piece) {

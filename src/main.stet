@@ -18,6 +18,7 @@ import ./messages { say }
 import ./missed
 import ./notes { Session }
 import ./pieces { Piece }
+import ./preparation
 import ./processes
 import ./recording
 import ./status
@@ -156,7 +157,7 @@ fn run_session(folder: LockFolder, request: Request, options: Run, asked: Moment
   commands.check(request.command)
   var pair = SocketPair.new()
   session = this_session(options.name, asked, pair)
-  gear = count_in.get_ready(
+  gear = preparation.wait_and_count_in(
     folder,
     request.gear,
     session,
@@ -181,7 +182,7 @@ fn run(path: Path, words: [Word], options: Run, asked: Moment) -> u8 {
     say("can't run {request.command[0]}: {reason}")
     match reason {
       :missing => exit_codes.not_found
-      :too_many => exit_codes.folder_error  // As it would be with one more piece.
+      :too_many => exit_codes.io_error  // As it would be with one more piece.
       else => exit_codes.cannot_run
     }
   }
@@ -196,7 +197,7 @@ fn main() -> u8 {
   // A loss during a take never ends in success. One during a count-in is made good before the
   // start.
   claim if succeeds and result == 0 {
-    after count_in.get_ready returned _ { not kit.has_found_loss() }
+    after preparation.wait_and_count_in returned _ { not kit.has_found_loss() }
   }
 
   claim if succeeds and kit.has_found_loss() and count_in.count never called { result != 0 }
@@ -222,6 +223,6 @@ fn main() -> u8 {
     :run(words, run_options) => run(path, words, run_options, began)
     :status => show_status(path)
   } catch e {
-    io.report(exit_codes.folder_error, "gear: {e}")
+    io.report(exit_codes.io_error, "gear: {e}")
   }
 }

@@ -14,7 +14,7 @@ pub fn sit(folder: LockFolder, note: Note) -> Lock {
   var number = 1
   loop {
     if take locks.try_lock(folder, "{number}{suffix}") is some(seat) {
-      renew(seat, note)
+      show_running(seat, note)
       return seat
     }
 
@@ -23,7 +23,7 @@ pub fn sit(folder: LockFolder, note: Note) -> Lock {
 }
 
 // Shows that the waiter is still running, and mends its note if that has been wiped.
-pub fn renew(seat: Lock, note: Note) {
+pub fn show_running(seat: Lock, note: Note) {
   seat.renew_lease(Clock.now())
   seat.sign(note)
 }

@@ -1,6 +1,6 @@
 // What `gear status` prints.
 import ./folders { LockFolder }
-import ./line
+import ./waiting_line
 import ./locks
 import ./pieces
 import ./seats
@@ -19,7 +19,7 @@ pub fn report(folder: LockFolder, now: Moment) -> List<Text> {
   }
 
   waiters = seats.waiters(folder)
-  turns = line.find_turns(folder, waiters)
+  turns = waiting_line.find_turns(folder, waiters)
   for at, waiter in waiters {
     remark = if turns[at] { " (next)" } else if waiter.is_suspended { " (suspended)" } else { "" }
     lines.push("waiting: {waiter.note.describe(now)}, wants {waiter.note.wants.join(", ")}{remark}")

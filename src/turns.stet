@@ -8,7 +8,7 @@ import ./seats { Waiter }
 pub type Holder = session(Place) | unknown
 
 // Only the pieces that are held are in it.
-pub type Holders = Map<Piece, Holder>
+pub type HolderByPiece = Map<Piece, Holder>
 
 // A waiter that a session gives way to, and the pieces that both of them want.
 pub data Rival { session: Session, pieces: Pieces }
@@ -19,20 +19,20 @@ pub spec fn wants_any(waiter: Waiter, pieces: [Piece]) -> Bool {
   any piece in pieces { waiter.note.wants.has(piece) }
 }
 
-spec fn is_held_earlier(waiter: Waiter, holders: Holders) -> Bool {
+spec fn is_held_earlier(waiter: Waiter, holders: HolderByPiece) -> Bool {
   any piece in waiter.note.wants {
     holders.get(piece) is some(holder)
       and not (holder is :session(place) and place >= waiter.note.place())
   }
 }
 
-spec fn can_be_next(waiter: Waiter, holders: Holders) -> Bool {
+spec fn can_be_next(waiter: Waiter, holders: HolderByPiece) -> Bool {
   not waiter.is_suspended
     and waiter.note.session.asked is not none
     and not is_held_earlier(waiter, holders)
 }
 
-spec fn follows_rule(waiters: [Waiter], holders: Holders, turns: [Bool], at: Int) -> Bool {
+spec fn follows_rule(waiters: [Waiter], holders: HolderByPiece, turns: [Bool], at: Int) -> Bool {
   require 0 <= at < turns.size and at < waiters.size
 
   turns[at]
@@ -42,7 +42,7 @@ spec fn follows_rule(waiters: [Waiter], holders: Holders, turns: [Bool], at: Int
 }
 
 // Returns whether it's the turn of each of these waiters, who are in order of asking.
-pub fn decide(waiters: [Waiter], holders: Holders) -> List<Bool> {
+pub fn decide(waiters: [Waiter], holders: HolderByPiece) -> List<Bool> {
   claim result.size == waiters.size
   claim every at in 0..waiters.size { follows_rule(waiters, holders, result, at) }
 
@@ -74,7 +74,7 @@ pub fn decide(waiters: [Waiter], holders: Holders) -> List<Bool> {
 }
 
 // Whether a waiter has the turn unless another waiter is in its way.
-fn is_ready(waiter: Waiter, holders: Holders) -> Bool {
+fn is_ready(waiter: Waiter, holders: HolderByPiece) -> Bool {
   claim result == can_be_next(waiter, holders)
 
   if waiter.is_suspended or waiter.note.session.asked is none { return false }

@@ -6,7 +6,7 @@ import ./delays { Backoff }
 import ./folders { LockFolder }
 import ./jobs
 import ./kit { Attempt, Kit }
-import ./line
+import ./waiting_line
 import ./locks { Lock, State }
 import ./messages { say }
 import ./notes { Note, Place, Session }
@@ -15,10 +15,11 @@ import ./seats
 import ./turns { Rival }
 import ./wording { Describer }
 
-type Holders = List<(Piece, State)>
+// The wanted pieces that aren't free, each with what a look at its lock found.
+type HeldPieces = List<(Piece, State)>
 
 // What a session is waiting for.
-type Obstacles { holders: Holders = [], rivals: List<Rival> = [] }
+type Obstacles { held: HeldPieces = [], rivals: List<Rival> = [] }
 
 // Whether this session shows up as waiting. After `failed`, it has said why it doesn't.
 type Listing = unlisted | seated(Lock) | failed
@@ -81,15 +82,19 @@ pub fn claim_gear(
     // Nothing is held from here on.
     if time_left(patience, began) > 0s {
       // A message may be slow to be read, so the seat comes first. A failure is reported below.
-      listing.keep_seat(folder, waiting_note) catch _ {}
+      listing.ensure_seated(folder, waiting_note) catch _ {}
 
       // A session that a take started goes on cutting in, even if that take ends while it waits.
       if not is_retry { cuts_in = cuts_in or ancestry.is_inside_take(folder) }
     }
 
     obstacles = Obstacles {
-      holders: find_holders(folder, wanted),
-      rivals: if cuts_in { [] } else { line.rivals(folder, place, wanted, has_locks: false) },
+      held: find_held_pieces(folder, wanted),
+      rivals: if cuts_in {
+        []
+      } else {
+        waiting_line.rivals(folder, place, wanted, has_locks: false)
+      },
     }
 
     obstacles.announce(known: announced)
@@ -101,7 +106,7 @@ pub fn claim_gear(
       return none
     }
 
-    listing.renew(folder, waiting_note)
+    listing.ensure_seated_or_warn(folder, waiting_note)
     pause(min(Duration.from_ms(backoff.next_ms()), left))
     is_retry = true
   }
@@ -119,12 +124,12 @@ fn foresee_blocker(
   // Only a live lock or a waiter's turn puts an attempt off.
   claim if succeeds and result is some(piece) {
     locks.is_taken(_, pieces.file_name(piece)) returned true
-      or (not cuts_in and line.first_contested returned some(piece))
+      or (not cuts_in and waiting_line.first_contested returned some(piece))
   }
 
   if is_retry and first_taken(folder, wanted) is some(piece) { return piece }
   if cuts_in { return none }
-  contested = try line.first_contested(folder, place, wanted, has_locks: false)
+  contested = try waiting_line.first_contested(folder, place, wanted, has_locks: false)
   first_taken(folder, wanted) else contested
 }
 
@@ -172,21 +177,21 @@ fn time_left(patience: Duration, began: MonotonicTime) -> Duration {
 
 fn pause(time: Duration) { _ = tasks.sleep(time) }
 
-fn find_holders(folder: LockFolder, wanted: [Piece]) -> Holders {
-  var holders = Holders()
+fn find_held_pieces(folder: LockFolder, wanted: [Piece]) -> HeldPieces {
+  var held = HeldPieces()
   for piece in wanted {
     state = locks.inspect(folder, pieces.file_name(piece))
-    if state is not :free { holders.push((piece, state)) }
+    if state is not :free { held.push((piece, state)) }
   }
 
-  holders
+  held
 }
 
 // Says what has changed since the last look.
 fn Obstacles.announce(self, known: Obstacles) {
   var describer = Describer.new()
-  for (piece, state) in @holders {
-    if not known.holders.has((piece, state)) {
+  for (piece, state) in @held {
+    if not known.held.has((piece, state)) {
       say("{piece} is {describer.describe(state, Clock.now())}")
     }
   }
@@ -199,17 +204,17 @@ fn Obstacles.announce(self, known: Obstacles) {
 }
 
 // Renews the seat, or takes a new one if there's none or its file was tidied away.
-fn Listing.keep_seat(edit self, folder: LockFolder, note: Note) {
+fn Listing.ensure_seated(edit self, folder: LockFolder, note: Note) {
   if self is :seated(seat) and locks.placement(folder, seat) is :in_place {
-    seats.renew(seat, note)
+    seats.show_running(seat, note)
   } else {
     self = :seated(seats.sit(folder, note))
   }
 }
 
 // A session that can't get on the list says so once, and goes on waiting.
-fn Listing.renew(edit self, folder: LockFolder, note: Note) {
-  @keep_seat(folder, note) catch e {
+fn Listing.ensure_seated_or_warn(edit self, folder: LockFolder, note: Note) {
+  @ensure_seated(folder, note) catch e {
     if self is not :failed {
       say("this session won't be listed as waiting: {e.unquoted()}")
     }

@@ -1,11 +1,11 @@
-// Reads the line from the shared folder, without taking any lock.
+// Reads the line of waiters from the shared folder, without taking any lock.
 import ./ancestry
 import ./folders { LockFolder }
 import ./locks
 import ./notes { Place }
 import ./pieces { Piece }
 import ./seats { Waiter }
-import ./turns { Holder, Holders, Rival }
+import ./turns { Holder, HolderByPiece, Rival }
 
 // A piece may be changing hands, so it takes this many looks to call its holder unknown.
 const looks = 3
@@ -80,7 +80,7 @@ pub fn find_turns(folder: LockFolder, waiters: [Waiter], own: [Piece] = []) -> L
   claim last turns.decide(judged, _) returned decided and judged == waiters and decided == result
   claim every at in 0..waiters.size { not (result[at] and waiters[at].is_suspended) }
 
-  var holders = Holders(), seen = Set.of(own)
+  var holders = HolderByPiece(), seen = Set.of(own)
   for waiter in waiters {
     for piece in waiter.note.wants {
       if seen.has(piece) { continue }

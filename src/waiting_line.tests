@@ -60,7 +60,7 @@ test "an attempt that's under way takes nobody's turn, unless it stalls" {
   expect next(folder) == ["Budi"]
 
   _ = tasks.sleep(3s)
-  seats.renew(seat, note)
+  seats.show_running(seat, note)
   expect next(folder).is_empty()
 }
 
