@@ -26,11 +26,7 @@ pub fn try_claim(
   cuts_in: Bool = false,
 ) -> Attempt {
   // A Kit has every piece that was wanted, and each of them was locked.
-  claim if succeeds and result is :claimed(kit) {
-    kit.holds.size == wanted.size and every at in 0..wanted.size {
-      kit.holds[at].piece == wanted[at] and kit.holds[at].standing is :secure
-    }
-  }
+  claim if succeeds and result is :claimed(kit) { kit.pieces() == wanted and kit.is_secure() }
 
   claim if succeeds and result is :claimed(_) {
     every piece in wanted {
@@ -172,8 +168,7 @@ pub fn Kit.release(take self) {
 // Checks every lock, reclaims those that have vanished, and returns what has to be reported.
 pub fn Kit.check(edit self, folder: LockFolder) -> List<Event> {
   // Every piece is left secure or lost, and none becomes lost without a report.
-  claim @holds.size == (old @holds).size
-  claim every at in 0..@holds.size { @holds[at].piece == (old @holds)[at].piece }
+  claim @pieces() == (old self).pieces()
   claim every hold in @holds { hold.standing is :secure | :lost }
   claim every at in 0..@holds.size {
     if @holds[at].standing is :lost and (old @holds)[at].standing is not :lost {
@@ -216,7 +211,12 @@ pub spec fn has_found_loss() -> Bool {
   }
 }
 
-pub fn Kit.pieces(self) -> List<Piece> { @holds.map(hold => hold.piece) }
+pub fn Kit.pieces(self) -> List<Piece> {
+  // Other claims say which pieces a Kit has by calling this, so it's claimed to give just those.
+  claim result.size == @holds.size and every at in 0..@holds.size { result[at] == @holds[at].piece }
+
+  @holds.map(hold => hold.piece)
+}
 
 pub spec fn Kit.is_secure(self) -> Bool {
   every hold in @holds { hold.standing is :secure }

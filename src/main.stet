@@ -68,7 +68,7 @@ claim before recording.start(_, _, _) {
 // That gear has every piece that the command line names.
 claim before recording.start(_, gear, _) {
   any cli.read<Options>(_, _, _, _, _) returned options {
-    options.action is :run(words, _) and has_named_pieces(gear.holds.map(hold => hold.piece), words)
+    options.action is :run(words, _) and has_named_pieces(gear.pieces(), words)
   }
 }
 
@@ -146,10 +146,7 @@ fn this_session(name: Text?, asked: Moment, pair: SocketPair) -> Session {
 
 fn run_session(folder: LockFolder, request: Request, options: Run, asked: Moment) -> u8 {
   // The take gets a Kit with every piece of the request.
-  claim before takes.run(_, _, gear, _) {
-    gear.holds.size == request.gear.size
-      and every at in 0..request.gear.size { gear.holds[at].piece == request.gear[at] }
-  }
+  claim before takes.run(_, _, gear, _) { gear.pieces() == request.gear }
 
   // A session only succeeds if its command ran and succeeded.
   claim if succeeds and result == 0 { Exec.wait returned :exited(0) }
@@ -194,13 +191,14 @@ fn show_status(path: Path) -> u8 {
 }
 
 fn main() -> u8 {
-  // A loss during a take never ends in success. One during a count-in is made good before the
-  // start.
+  // A loss never ends in success, unless it came in a count-in and was made good before the take.
   claim if succeeds and result == 0 {
-    after preparation.wait_and_count_in returned _ { not kit.has_found_loss() }
+    if count_in.count called {
+      after preparation.wait_and_count_in returned _ { not kit.has_found_loss() }
+    } else {
+      not kit.has_found_loss()
+    }
   }
-
-  claim if succeeds and kit.has_found_loss() and count_in.count never called { result != 0 }
 
   // A take gives its command's own code, except that a success becomes 76 after a loss.
   claim if succeeds {

@@ -33,12 +33,7 @@ pub fn claim_gear(
   patience: Duration,
   edit cuts_in: Bool,
 ) -> Kit? {
-  claim if succeeds and result is some(gear) {
-    gear.holds.size == wanted.size
-      and every at in 0..wanted.size { gear.holds[at].piece == wanted[at] }
-  }
-
-  claim if succeeds and result is some(gear) { gear.is_secure() }
+  claim if succeeds and result is some(gear) { gear.pieces() == wanted and gear.is_secure() }
 
   // It only waits while no attempt has kept anything.
   claim before pause(_) {
