@@ -1,13 +1,32 @@
 # gear
 
-Locks all the equipment that a recording session needs, or none of it, runs the session's command,
-and notices if a lock file is deleted underneath it. It's for Linux.
+`gear` is a Linux command for a gamelan studio whose engineers share instruments and recorders. You
+name the equipment that you need and a recording command. `gear` locks all of that equipment or none
+of it, tells you who has it while you wait, and then runs your command. If somebody deletes a lock
+file while you record, it takes the lock back or warns you loudly, and never stops the recording.
+
+These words are used throughout:
+
+- A **piece** is one item of equipment, such as the big gong. It has a lock file in a shared folder.
+- A **session** is one `gear run`, from when it asks for its pieces, its gear, until it ends. While
+  it's waiting for them, it's a **waiter**.
+- A **take** is the recording itself: the session's command, and whatever that starts. It lasts
+  until all of those have ended.
+- A **daemon** is a process that has detached itself to run on alone, as `setsid` makes one do. A
+  take doesn't wait for its daemons, and they aren't sent its signals.
+- A **note** is what a session writes in a lock file to say who it is. Only the lock decides whether
+  a piece is free, so a note that's left behind blocks nobody.
 
 ## Running it
 
-Build it with `stet release -o out/gear`, and put `out` on your PATH. Make one folder that every
-engineer can write, and name it in `GEAR_DIR` or with `--dir`. A sticky one like /tmp is
-unsupported.
+Build it in this folder, and put it on your PATH:
+
+    stet release -o out/gear
+    export PATH=$PWD/out:$PATH
+
+The studio needs one folder that every engineer can write, named in `GEAR_DIR` or with `--dir`. A
+sticky folder like /tmp itself is unsupported. In this example, Ayu records for five seconds, and
+Budi asks for the recorder while she has it:
 
     mkdir -m 777 studio
     export GEAR_DIR=$PWD/studio
@@ -17,16 +36,22 @@ unsupported.
     gear run --as Budi --wait 10m pelog recorder -- echo recording &
     sleep 1
     gear status
+    wait
 
-Budi is told `gear: recorder is held by Ayu (pid 812 on booth) for 1s`, holds nothing, and tries
-again after random waits of up to a second. Without `--wait` he'd never give up, and with
-`--wait 0s` he'd try once. `gear status` prints:
+Budi is told who has the recorder, and status shows them both. When Ayu's take ends, his command
+runs. Your pids, host name and times will differ:
 
+    gear: recorder is held by Ayu (pid 812 on booth) for 1s
     big-gong: held by Ayu (pid 812 on booth) for 2s
     pelog: free
     recorder: held by Ayu (pid 812 on booth) for 2s
     slendro: held by Ayu (pid 812 on booth) for 2s
     waiting: Budi (pid 815 on booth) for 1s, wants pelog, recorder
+    recording
+
+Budi holds nothing while he waits, and tries again after random pauses of up to a second. Without
+`--wait` he'd never give up, and with `--wait 0s` he'd try once. For a real take, put your recorder
+after the `--`, as in `gear run slendro recorder -- arecord take.wav`.
 
 A piece's name has ASCII letters, digits, `-` and `.`. `"Big Gong"`, `big_gong` and `big-gong` are
 one piece, whose lock is `big-gong.lock`. It's an fcntl lock, which flock(1) doesn't see. Another
@@ -54,8 +79,8 @@ folder, always cuts in.
 - A waiter that starts, gives up or is killed leaves the line at once.
 - One that's suspended, or stuck as on a full pipe, loses any turn within 3 seconds, and status ends
   its line with `(suspended)`. It has its old place when it goes on.
-- A killed session's leftovers count as an earlier session. So does a holder whose time of asking is
-  unknown, such as an earlier release. A waiter of an earlier release never has a turn.
+- What a killed session left running counts as an earlier session. So does a holder whose time of
+  asking is unknown, such as an earlier release of `gear`, whose waiters never have a turn.
 - If the folder is tidied, each waiter has its place back within 2 seconds, and may be overtaken
   until then. A take that's reclaiming a lock never gives way. Trouble with the line never stops a
   session from starting on free gear.
@@ -94,8 +119,8 @@ time rounded up to whole seconds, and lets that time pass before it runs the com
   if the signal kills the command, each part of the take that was running when it came, and that it
   missed, then gets it once. Daemons don't. A wrapper such as `timeout` may pass on a copy too.
 - **If the command survives the signal or exits by itself, nothing more is sent,** and the gear is
-  kept for what runs on. Nor is it for a Ctrl-C that goes straight from the terminal to the command.
-  Once the command has ended, another signal goes to the groups that it has left.
+  kept for what runs on. The same goes for a Ctrl-C that goes straight from the terminal to the
+  command. Once the command has ended, another signal goes to the groups that it has left.
 - A take may run sessions of its own, on any folder. Each passes signals on to its own take, so the
   recorder gets one copy. If an inner `gear` has been killed, the next one out does that for it.
 - Under `nohup gear run …`, SIGHUP is ignored and isn't passed on, so the take outlasts its
@@ -110,6 +135,8 @@ A background job is suspended when its command wants the terminal. A detached on
 `(gear run … &)`, has no `fg`. It keeps its gear and watches its locks until you end it, and says:
 
     gear: the command is stopped until it gets the terminal, and no shell can resume it; end this session (pid 812) to free the gear
+
+## Exit codes
 
 | Exit code | Meaning |
 |-|-|
@@ -146,87 +173,113 @@ user's, are left out, and with none it says `(on booth)`. Then ask Ayu, or root,
   `setsid` makes it a daemon. Leave `setsid` out.
 - **Ctrl-Z doesn't pause a recorder that a script runs under `timeout`,** but it does stop `gear`
   from watching the locks until `fg`.
-- **A backup of the folder by `cp -al` makes every piece unusable,** since it gives each file a second
-  hard link. Sessions then stop with 74, though status calls the pieces free. Delete the .lock files,
-  and the .waiting files too, or no waiter is listed or has a turn.
+- **A backup of the folder by `cp -al` makes every piece unusable,** since it gives each file a
+  second hard link. Sessions then stop with 74, though status calls the pieces free. Delete the
+  .lock files, and the .waiting files too, or no waiter is listed or has a turn.
 
-## How sure it is
+## What is proved
 
-The proofs are about the calls that `gear` makes and the answers that it gets. They take it on
-trust that the system's locks and signals work. Each item says where its proof stops.
+`stet prove` shows that these statements hold for every input. They're about the calls that `gear`
+makes and the answers that it gets, so they take it on trust that the system's locks and signals
+work. Where one says that something was found, the search for it is only tested.
 
-Proved, about getting the gear:
+**Getting the gear**
 - The command starts only after an attempt in which the system granted a lock for every piece named
-  before the `--`, with none of them let go and each then seen in place. Reading the options, and
-  which spellings are one piece, are only tested.
-- An attempt is only blocked or put off by a live lock, a lock file that vanishes during it, or
-  giving way, though it can also fail with an error if the folder or a file is unusable. It only
-  reads the clock to read the line, so a lock's age never frees it.
-- An attempt that's blocked, or fails, has put back its locks, and a session only backs off with all
-  of them put back. Ctrl-Z is caught during an attempt, and they're put back before it takes effect.
+  before the `--`, with none of them let go and each then seen in place.
+- Only a live lock, a lock file that vanishes, giving way or an error can block an attempt. A lock's
+  age never frees it.
+- An attempt that's blocked has put back its locks, and a session only pauses with all of them put
+  back. If Ctrl-Z comes during an attempt, they're put back before it takes effect.
 - Each pause is a new random draw, from 25 ms to 1 s, under a ceiling that doubles up to 1 s. It's
-  only cut short to what's left of `--wait`. Working that out, and the sleep, are only tested.
-- A look at a lock calls it held exactly if the system says that it's locked, and reads its note
-  only once the holder has marked it as signed. It only names a session if it has just found no lock
-  on the whole file. A look takes several calls, so a lock that changes during one is only tested.
-- Each session keeps a second lock, its pulse, which begins before its note is signed. A look only
-  calls it killed if the system says that the pulse has gone, and only calls it alive if it's there,
-  unless the note is an earlier release's. That the pulse ends with `gear` and no sooner, which
-  locks are looked at, the pids, and what's printed about holders and waiters, are only tested.
+  only cut short to what's left of `--wait`.
 
-Proved, about turns:
-- From a list of waiters in order and of who holds what, the turns are worked out exactly by the
-  rule above. No piece is promised to two waiters, and none to a suspended one.
+**Who has a piece**
+- A look at a lock calls it held exactly if the system says that it's locked. It only names a
+  session from a note that the holder has marked as written, and only if it has just found no lock
+  on the whole file.
+- Each session keeps a second lock, its pulse, which begins before its note counts. A look only
+  calls it killed if the pulse has gone, and only calls it alive if the pulse is there or the note
+  is an earlier release's.
+
+**Turns**
+- Given the waiters in order and who holds what, the turns follow the rule above exactly. No piece
+  is promised to two waiters, and none to a suspended one.
 - A session only gives way to a waiter that asked earlier and isn't suspended. Reading the line
   can't fail, and a reclaim never reads it.
 - Unless it was told to cut in or was found to be part of a take, a session only gets its gear if,
   after taking its locks, it finds that no earlier waiter who wants any of it has the turn.
-- Only tested: finding the waiters and the holders, their order, who's suspended, what's part of a
-  take, and what's printed. So are races between sessions, since the line is read a file at a time.
 
-Proved, about the count-in:
+**The count-in**
 - The command only starts once the whole count-in has passed since the session last got its gear,
   and a check after that has found all of its locks in place.
 - If a check finds a piece lost, a LOST message that names it is queued, and the gear is put back
-  before the session waits again. The one exception is a check that finds too many files open, which
-  ends the count-in with an error.
-- Only tested: that the LOST message is then printed, how soon a loss is found, the "got" line and
-  that the time runs from it, that the count-in ever ends, what's left of `--wait`, and signals.
+  before the session waits again. If too many files are open, the count-in fails instead.
 
-Proved, about the take:
-- A check of the locks leaves each piece either secure or lost. It's secure only if its lock was
-  just taken, or its file was just found to be the one that's locked. A lock is only let go once its
-  file is seen to be deleted or replaced. Looking at the right path, and promptly, are only tested.
-- A check can't fail or panic, and sends the take no signal.
-- The locks are checked once more after the take has ended, and before a suspended take goes on.
+**The take**
+- A check of the locks leaves each piece either lost or secure, which means that its lock was just
+  taken or just seen in place. It only lets go of a lock whose file was deleted or replaced.
+- A check can't fail or panic, and sends the take no signal. There's one more after the take has
+  ended, and one before a suspended take goes on.
 - Each new loss is announced by name. A message only leaves the queue of unsent ones by being
-  handed to standard error, and the rest are handed over when the take ends. How soon one appears,
-  the reminders and the closing summary are only tested.
+  handed to standard error, and the rest are handed over when the take ends.
 - Each lock is handed to the code that keeps it if `gear` is killed, before the command starts or in
-  the check that takes it. That it's then kept, also inside other sessions, is only tested.
+  the check that takes it.
+- A take only ends once its command has, and a search has found nothing left running. If the search
+  finds a stopped process, the take is sent SIGCONT.
+- A session exits with 0 only if its command did, and no check during the take found a loss. After
+  such a loss it's 76 in place of 0. A command's own failure code is kept, and a signal gives 128
+  plus its number.
+
+**Signals**
 - Until the command ends, each signal that `gear` catches and reads is sent to the command's process
   group, even one that came while `gear` was suspended. No group is sent it twice, and the only
-  signal that `gear` adds is SIGCONT. Which signals it catches, and that they reach what the command
-  has left running, are only tested.
+  signal that `gear` adds is SIGCONT.
 - A signal is only sent a second way once it has killed the command. It then goes to no process
-  twice, and only to one that was found running in a group that it hadn't been sent to. Nor does
-  it go to one that an inner session was found to answer for. Finding those, that each of the rest
-  gets it, and that several sessions together send just one copy, are only tested.
-- A take only ends once its command has, and a search has found nothing left running. If it finds
-  a stopped leftover, the take is sent SIGCONT. The search, and which processes count, are only
-  tested.
-- A session exits with 0 only if the system said that its command did, and no check during the take
-  found a loss. After such a loss it's 76 in place of 0. A command's own failure code is kept, and a
-  signal gives 128 plus its number. Ending by that same signal is only tested.
+  twice, and only to one that was found running in a group that it hadn't been sent to, and that no
+  inner session was found to answer for.
 
 The compiler also checks that `gear` never removes or renames a file, starts a program in just one
 place, and only sends a signal to pass one on or to suspend itself. Apart from that, the command
 gets SIGHUP if `gear` is killed, and would be killed if `gear` panicked.
 
-Only tested, on a simulated machine and with real processes: that a session gets its gear once it's
-free, that competing sessions never share a piece, that a reclaim succeeds when it can, `nohup`, the
-terminal, detached takes, crashes and the limit on open files. The scripts in test/ need Python 3
-and bash.
+## What is only tested
 
-Not tested: several user accounts or machines, and network file systems. On those, a deletion by
-another machine is only found by the check that runs four times a second.
+These things are tested, on a simulated machine or with real processes, but aren't proved.
+
+- **Getting the gear.** Tests show that a session gets its gear once it's free, and that competing
+  sessions never share a piece. They cover the options, which spellings are one piece, how long a
+  session sleeps, what's left of `--wait`, and the limit on open files.
+- **Who has a piece.** Tests cover which locks are looked at, a lock that changes during a look, and
+  the pids that are shown. They show that the pulse ends with `gear` and no sooner.
+- **Turns.** Tests cover finding the waiters and the holders, their order, who's suspended, which
+  sessions are part of a take, and races between sessions.
+- **The count-in.** Tests show that it ends, that its time runs from the "got" line, and that a
+  signal stops it.
+- **The take.** Tests show that the right files are checked promptly, that a reclaim succeeds when
+  it can, and that a killed session's gear stays locked, also inside other sessions. They cover the
+  search for what's left running, `nohup`, the terminal and detached takes.
+- **Signals.** Tests cover which signals are caught, and finding the processes that they're for.
+  They show that each of those gets just one copy, even under several sessions, and that `gear` ends
+  by the signal that ended its command.
+- **Messages.** Tests cover what's printed and how soon, including the reminders and the summary.
+
+Several user accounts, several machines and network file systems aren't tested at all. On a network
+file system, a deletion by another machine is only found by the check that runs four times a second.
+
+## Working on it
+
+Run `stet prove` and `stet test --scripts`. The scripts in test/ need Python 3 and bash, and share
+test/studio.py. NOTES.md has the rules that must always hold, and the finer ones that aren't here.
+
+In src/, main.stet calls preparation.stet to get the gear, and then takes.stet to run the take.
+
+| For | Read |
+|-|-|
+| The folder and its locks | folders, locks, lock_bytes, leases, notes, pieces |
+| Getting the gear | waiting, delays, kit, count_in |
+| Turns | turns, waiting_line, seats, ancestry |
+| Watching the locks | lookout, holds, alarms, escrow |
+| Running the command | commands, recording, jobs, tty, leftovers, exit_codes |
+| Which processes belong to a take | members, relays, processes |
+| Passing signals on | forwarding, missed |
+| What's printed | status, wording, messages |
