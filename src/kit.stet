@@ -168,7 +168,8 @@ pub fn Kit.release(take self) {
 // Checks every lock, reclaims those that have vanished, and returns what has to be reported.
 pub fn Kit.check(edit self, folder: LockFolder) -> List<Event> {
   // Every piece is left secure or lost, and none becomes lost without a report.
-  claim @pieces() == (old self).pieces()
+  claim @holds.size == (old @holds).size
+  claim every at in 0..@holds.size { @holds[at].piece == (old @holds)[at].piece }
   claim every hold in @holds { hold.standing is :secure | :lost }
   claim every at in 0..@holds.size {
     if @holds[at].standing is :lost and (old @holds)[at].standing is not :lost {

@@ -153,7 +153,7 @@ fn Take.watch(
 
   claim result is none or result == @recording.ending
 
-  // A take is only over when its recording says so, and the locks are checked once more after that.
+  // A take is only over once it has been wound up, and the locks are checked once more after that.
   claim if result is not none { Leftovers.wind_up returned some(_) }
   claim after Leftovers.wind_up returned some(_) { Take.check_locks returned _ }
 
